@@ -1,0 +1,70 @@
+// The dish is the grid that the cells live in.
+
+// The order of these rows settles a tie between two births that come from the same card.
+pub table Color | letter: u8 {
+  green         | 'G'
+  yellow        | 'Y'
+  blue          | 'B'
+  pink          | 'P'
+}
+
+pub fn Color.from_letter(letter: u8) -> Color? {
+  Color.all.first_where(color => color.letter == letter)
+}
+
+// The eight neighbors of a square, in reading order.
+pub table Direction | dx: Int | dy: Int | label: Str {
+  up_left           | -1      | -1      | "upper left"
+  up                | 0       | -1      | "top"
+  up_right          | 1       | -1      | "upper right"
+  left              | -1      | 0       | "left"
+  right             | 1       | 0       | "right"
+  down_left         | -1      | 1       | "lower left"
+  down              | 0       | 1       | "bottom"
+  down_right        | 1       | 1       | "lower right"
+}
+
+// A lizard lies across the dish, so its mirror image swaps the top and the bottom.
+pub fn Direction.flipped(self) -> Direction {
+  claim result.dx == @dx and result.dy == -@dy
+
+  match self {
+    :up_left => :down_left
+    :up => :down
+    :up_right => :down_right
+    :left | :right => self
+    :down_left => :up_left
+    :down => :up
+    :down_right => :up_right
+  }
+}
+
+pub data Square { x: Int, y: Int }
+
+pub fn Square.toward(self, direction: Direction) -> Square {
+  Square { x: @x + direction.dx, y: @y + direction.dy }
+}
+
+pub fn Square.away_from(self, direction: Direction) -> Square {
+  Square { x: @x - direction.dx, y: @y - direction.dy }
+}
+
+pub data Dish { rows: List<List<Color?>> }
+
+pub fn Dish.has(self, square: Square) -> Bool {
+  0 <= square.y < @rows.size and 0 <= square.x < @rows[square.y].size
+}
+
+// Everything beyond the rim counts as empty.
+pub fn Dish.at(self, square: Square) -> Color? {
+  if @has(square) { @rows[square.y][square.x] } else { none }
+}
+
+// Makes a dish of the same size, with whatever `content` puts in each square.
+pub fn Dish.refilled(self, content: pure fn(Square) -> Color?) -> Dish {
+  Dish {
+    rows: List.filled_by(@rows.size, y => {
+      List.filled_by(@rows[y].size, x => content(Square { x, y }))
+    }),
+  }
+}
