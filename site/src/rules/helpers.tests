@@ -1,6 +1,42 @@
+import random
+import ./card { Action, Card, Wanted }
 import ./dish { Color, Dish }
 
 // Reads a dish such as "..G/.Y.", whose rows are separated by slashes.
 pub fn dish_of(drawing: Str) -> Dish {
   Dish { rows: drawing.split('/').list().map(row => row.bytes.map(Color.from_letter)) }
+}
+
+// These pictures ask for little, since a picture that's wholly random almost never matches.
+pub fn random_cards(edit rng: random.Rng) -> List<Card> {
+  var cards = List<Card>()
+  for _ in 0..6 {
+    var picture = [Wanted.anything; 8]
+    for _ in 0..rng.below(3) {
+      choices = [Wanted.empty, Wanted.alive, Wanted.colored(random_color(edit rng))]
+      picture[rng.below(8)] = choices[rng.below(3)]
+    }
+
+    color = random_color(edit rng)
+    cards.push(Card {
+      color,
+      picture,
+      action: random_action(edit rng),
+      is_mirrored: rng.below(2) == 0,
+    })
+  }
+
+  cards
+}
+
+fn random_color(edit rng: random.Rng) -> Color { Color.all[rng.below(4)] }
+
+fn random_action(edit rng: random.Rng) -> Action {
+  var daughters: [Color?; 8] = [none; 8]
+  for _ in 0..3 { daughters[rng.below(8)] = random_color(edit rng) }
+  match rng.below(6) {
+    0 => :die
+    1 => :become(random_color(edit rng))
+    else => :divide(daughters)
+  }
 }
