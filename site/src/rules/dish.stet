@@ -68,3 +68,23 @@ pub fn Dish.refilled(self, content: pure fn(Square) -> Color?) -> Dish {
     }),
   }
 }
+
+// Every square of the dish, in reading order.
+pub fn Dish.squares(self) -> List<Square> {
+  claim every square: Square { result.has(square) == @has(square) }
+
+  var squares = List<Square>()
+  for y, row in @rows {
+    invariant every square: Square { squares.has(square) == (@has(square) and square.y < y) }
+
+    for x in 0..row.size {
+      invariant every square: Square {
+        squares.has(square) == (@has(square) and (square.y, square.x) < (y, x))
+      }
+
+      squares.push(Square { x, y })
+    }
+  }
+
+  squares
+}
