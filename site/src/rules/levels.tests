@@ -1,0 +1,47 @@
+import ./card { Card }
+import ./dish { Direction }
+import ./trial { Outcome, Trial }
+
+fn outcomes(level: Level, cards: [Card]) -> List<Outcome> {
+  Trial(cards, level.silhouette, level.cuts()).stages.map(stage => stage.outcome)
+}
+
+test "every level can be solved with what it allows" {
+  level = levels[each(0..levels.size)]
+  expect outcomes(level, level.solution) == List.filled(level.injuries.size + 1, Outcome.whole)
+  expect level.par() < level.allowance.cards
+  expect level.solution.all(card => level.allowance.permits(card))
+}
+
+test "no solution leans on the rim of the dish" {
+  level = levels[each(0..levels.size)]
+  for frame in Trial(level.solution, level.silhouette, level.cuts()).frames() {
+    for square in frame.dish.squares() {
+      is_inside = Direction.all.all(direction => frame.dish.has(square.toward(direction)))
+      expect is_inside or frame.dish.at(square) is none
+    }
+  }
+}
+
+test "every level starts unsolved from one cell, and each cut takes something" {
+  level = levels[each(0..levels.size)]
+  start = level.silhouette.start
+  expect start.squares().count(square => start.at(square) is not none) == 1
+  expect not Trial(level.given, level.silhouette, level.cuts()).is_passed
+  expect level.given.all(card => level.allowance.permits(card))
+  expect level.cuts().all(cut => not cut.squares.is_empty())
+}
+
+test "the chameleon has the two faults that its hint describes" {
+  expect outcomes(chameleon, chameleon.given) == [:whole, :whole, :misshapen]
+  expect outcomes(chameleon, chameleon.given[1..]) == [:whole, :whole, :whole, :misshapen]
+}
+
+test "the dragon is as large as its story says, and its last cut takes every limb" {
+  expect komodo.silhouette.parts.size == 38
+  expect komodo.cuts().map(cut => cut.squares.size) == [5, 3, 17]
+}
+
+test "no two levels are saved under the same id" {
+  expect Set.of(levels.map(level => level.id)).size == levels.size
+}
