@@ -1,0 +1,71 @@
+// The cells as they're seen. They swell, slide and shrink toward whatever the dish holds, so any
+// jump between generations is smooth. Nothing here affects the rules.
+import ../rules/dish { Color, Direction, Dish, Square }
+import ../rules/silhouette { Part, Silhouette }
+
+// `x` and `y` are in squares, and `size` runs from 0 to 1.
+pub data Blob { color: Color, x: F64, y: F64, size: F64 = 0.0 }
+
+pub data Flesh { blobs: Map<Square, Blob> = Map() }
+
+// Closes this share of the gap between what's seen and what's in the dish.
+pub fn Flesh.approach(edit self, dish: Dish, share: F64) {
+  for square in dish.squares() {
+    color = dish.at(square) else continue
+    if not @blobs.has(square) { @blobs[square] = @bud(square, color) }
+  }
+
+  for square, edit blob in @blobs {
+    blob.x += (F64(square.x) - blob.x) * share
+    blob.y += (F64(square.y) - blob.y) * share
+    blob.size += ((if dish.at(square) is none { 0.0 } else { 1.0 }) - blob.size) * share
+    blob.color = dish.at(square) else blob.color
+  }
+
+  @blobs.retain((square, blob) => blob.size > 0.05 or dish.at(square) is not none)
+}
+
+// A new cell slides out of a grown neighbor.
+fn Flesh.bud(self, square: Square, color: Color) -> Blob {
+  neighbors = Direction.all.map(direction => square.toward(direction))
+  origin = neighbors.first_where(other => (@blobs.get(other)?.size else 0.0) > 0.5) else square
+  Blob { color, x: F64(origin.x), y: F64(origin.y) }
+}
+
+// Two squares that touch at a corner are joined only if nothing else bridges them.
+pub fn joined_to(square: Square, is_filled: fn(Square) -> Bool) -> List<Square> {
+  Direction.all.map(direction => square.toward(direction)).filter(other => {
+    is_beside = other.x == square.x or other.y == square.y
+    is_filled(other)
+      and (is_beside
+        or not (is_filled(Square { x: square.x, y: other.y })
+          or is_filled(Square { x: other.x, y: square.y })))
+  })
+}
+
+// How the cell in a square is dressed. A foot's toes point away from its `ankle`.
+pub data Feature { radius: F64 = 0.33, ankle: Square? = none, has_eyes: Bool = false }
+
+table radius_of(part: Part) -> F64 {
+  :head     => 0.6
+  :trunk    => 0.5
+  :tail     => 0.38
+  :tail_tip => 0.23
+  else      => 0.25
+}
+
+pub fn features(silhouette: Silhouette) -> Map<Square, Feature> {
+  nose = silhouette.parts.keys().max_by(square => square.x)
+  var found = Map<Square, Feature>()
+  for square, part in silhouette.parts {
+    joints = joined_to(square, other => silhouette.parts.has(other))
+    is_foot = joints.size == 1 and part is not :head | :trunk | :tail | :tail_tip
+    found[square] = Feature {
+      radius: radius_of(part),
+      ankle: if is_foot { joints[0] } else { none },
+      has_eyes: nose == square,
+    }
+  }
+
+  found
+}

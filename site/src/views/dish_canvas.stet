@@ -1,0 +1,44 @@
+import browser
+import ../canvas/layout { Layout }
+import ../canvas/scene { Scene }
+import ../canvas/shapes { Pen }
+import ../game
+
+pub view DishCanvas() {
+  <canvas
+    key={game.level.id}
+    role="img"
+    aria-label="The dish"
+    on.mount={await animate(element)}
+  ></canvas>
+}
+
+fn animate(canvas: HTMLCanvasElement) {
+  pen = canvas.get_context("2d") else return
+  var scene = Scene(game.level.silhouette)
+  var last_time = await Window.next_frame()
+  loop {
+    now = await Window.next_frame()
+    if Window.matches_media("(prefers-reduced-motion: reduce)") {
+      scene.jump_to(game.dish)
+    } else {
+      scene.advance(game.dish, (now - last_time) / 1000.0)
+    }
+
+    last_time = now
+    scene.draw(pen, wipe(canvas, pen))
+  }
+}
+
+// Clears the canvas, and gives it one pixel for each of the screen's.
+fn wipe(canvas: HTMLCanvasElement, pen: Pen) -> Layout {
+  (width, height) = (F64(canvas.client_width), F64(canvas.client_height))
+  density = window.device_pixel_ratio
+  pixels_across = (width * density).to_int_clamped(1, 8192)
+  pixels_down = (height * density).to_int_clamped(1, 8192)
+  if canvas.width != pixels_across { canvas.width = pixels_across }
+  if canvas.height != pixels_down { canvas.height = pixels_down }
+  pen.set_transform(density, 0, 0, density, 0, 0)
+  pen.clear_rect(0, 0, width, height)
+  Layout(game.dish, width, height)
+}
