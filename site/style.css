@@ -4,6 +4,7 @@
 
 :root {
   --radius: 10px;
+  --tile: 1.7rem;
   --font-heading: "Iowan Old Style", "Palatino Linotype", Palatino, Georgia, serif;
 
   /* canvas/lizard.stet paints the cells in the same four colors. */
@@ -27,6 +28,8 @@ html, body { background: var(--night) }
   --popover: var(--panel);
   --border: var(--line);
   --accent: var(--line);
+  --secondary: var(--line);
+  --muted: var(--line);
   --muted-foreground: #a3bcb2;
 
   max-width: 92rem;
@@ -56,7 +59,7 @@ html, body { background: var(--night) }
 
 .puzzle {
   display: grid;
-  grid-template: "story stack" auto "bench stack" auto "inspector stack" 1fr / minmax(0, 1fr) 26rem;
+  grid-template: "story stack" auto "bench stack" auto "inspector stack" 1fr / minmax(0, 1fr) 25rem;
   align-items: start;
   gap: 0.75rem 1.5rem;
   padding: 0;

@@ -1,4 +1,5 @@
 import widgets/tabs
+import ./views/stack_panel { StackPanel }
 import ./game
 import ./views/dish_canvas { DishCanvas }
 import ./views/level_picker { LevelPicker }
@@ -18,6 +19,7 @@ view Page() {
         <section class="bench" aria-label="Bench">
           <DishCanvas/>
         </section>
+        <StackPanel/>
       </tabs.Panel>
     </main>
   </div>

@@ -49,9 +49,9 @@ pub data Feature { radius: F64 = 0.33, ankle: Square? = none, has_eyes: Bool = f
 table radius_of(part: Part) -> F64 {
   :head     => 0.6
   :trunk    => 0.5
-  :tail     => 0.38
-  :tail_tip => 0.23
-  else      => 0.25
+  :tail     => 0.35
+  :tail_tip => 0.25
+  else      => 0.24
 }
 
 pub fn features(silhouette: Silhouette) -> Map<Square, Feature> {

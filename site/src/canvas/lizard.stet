@@ -64,7 +64,7 @@ fn skeleton(discs: Map<Square, Disc>, features: Map<Square, Feature>) -> List<(D
 
 // A leg stays slim where it meets the trunk.
 fn joint(one: Disc, other: Disc) -> (Disc, Disc) {
-  widest = min(one.radius, other.radius) * 1.25
+  widest = min(one.radius, other.radius) * 1.42
   (
     Disc { ..one, radius: min(one.radius, widest) },
     Disc { ..other, radius: min(other.radius, widest) },

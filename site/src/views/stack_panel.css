@@ -1,0 +1,30 @@
+.stack-panel { grid-area: stack; display: flex; flex-direction: column; gap: 0.5rem }
+header { display: flex; align-items: center; gap: 0.25rem }
+h2 { margin: 0; font: bold 1.2rem var(--font-heading) }
+.count { margin: 0 auto 0 0.5rem }
+
+.priority { margin: 0; color: var(--muted-foreground); font-size: 0.82rem; line-height: 1.6 }
+
+.cards { outline: none }
+.cards :global(ul) { display: grid; grid-template-columns: minmax(0, 1fr); gap: 0.5rem; min-height: 0; margin: 0; padding: 0 }
+.cards :global(li) {
+  position: relative;
+  gap: 0;
+  margin: 0;
+  padding: 0.35rem 0.6rem 0.55rem 0.1rem;
+  border: 1px solid var(--line);
+  border-radius: 12px;
+  background: var(--panel);
+}
+
+.rule { flex: 1; min-width: 0 }
+.rank { position: absolute; top: 0.35rem; left: 0; width: 2.1rem; font: bold 1.15rem var(--font-heading); text-align: center }
+
+.add { flex: none; min-height: 2.6rem; border: 1px dashed #5d7f74; background: none }
+.add:enabled:hover { background: var(--panel) }
+
+/* A long stack scrolls by itself, so that the dish stays in view. */
+@media (min-width: 58.01rem) {
+  .stack-panel { position: sticky; top: 0.75rem; max-height: calc(100dvh - 7rem) }
+  .cards { overflow-y: auto; scrollbar-width: thin }
+}

@@ -1,0 +1,86 @@
+// The stack of cards, in the order that cells read them.
+import icons { Icon }
+import extra/sortable { Sortable }
+import ../game
+import ../rules/stack { Entry }
+import ./card_editor { CardEditor }
+import ./tiles { Swatch }
+
+pub view StackPanel() {
+  <section class="stack-panel" aria-label="Rule cards">
+    <header>
+      <h2>"Rule cards"</h2>
+      <span class="count muted">"{game.cards.size} of {game.level.allowance.cards}"</span>
+      <button
+        class="ghost icon"
+        aria-label="Undo"
+        disabled={not game.history.can_undo()}
+        on.click={game.undo_change()}
+      >
+        <Icon name={icons.undo_2}/>
+      </button>
+      <button
+        class="ghost icon"
+        aria-label="Redo"
+        disabled={not game.history.can_redo()}
+        on.click={game.redo_change()}
+      >
+        <Icon name={icons.redo_2}/>
+      </button>
+    </header>
+    <Priority/>
+    <div class="cards" id="cards" tabindex="-1">
+      <Sortable
+        key={game.level.id}
+        items={game.stack.entries}
+        id={entry => entry.id}
+        name={entry => "{entry.card.color.name} card"}
+        label="Cards"
+        by_handle_only
+        on.move={game.move_card(value.id, value.to.index)}
+      >
+        view row(entry) { <Row entry={entry}/> }
+      </Sortable>
+      if game.cards.is_empty() {
+        <p class="empty">"With no cards, the green cell just sits there."</p>
+      }
+    </div>
+    <button class="add" disabled={game.stack.is_full()} on.click={game.add_card()}>
+      if game.stack.is_full() {
+        "The stack is full"
+      } else {
+        <Icon name={icons.plus}/> "Add a card"
+      }
+    </button>
+  </section>
+}
+
+view Priority() {
+  <p class="priority">
+    "A cell obeys its first matching card. If births compete, the higher card wins"
+    if game.level.allowance.colors.size > 1 {
+      ", and then "
+      for i, color in game.level.allowance.colors key color {
+        if i > 0 { " over " }
+        <span role="img" aria-label={color.name}><Swatch shows={:colored(color)}/></span>
+      }
+    } else {
+      "."
+    }
+  </p>
+}
+
+view Row(entry: Entry) {
+  position = game.stack.position_of(entry.id) else return
+
+  <div class="rule" id="card-{position}">
+    <b class="rank">{position + 1}</b>
+    <CardEditor
+      card={entry.card}
+      number={position + 1}
+      allowance={game.level.allowance}
+      on.rewrite={game.rewrite_card(entry.id, value)}
+      on.remove={game.remove_card(entry.id)}
+    />
+  </div>
+}
