@@ -1,4 +1,5 @@
 import widgets/tabs
+import ./views/transport { Stages, Transport }
 import ./views/stack_panel { StackPanel }
 import ./game
 import ./views/dish_canvas { DishCanvas }
@@ -17,7 +18,9 @@ view Page() {
           <p>{game.level.story}</p>
         </hgroup>
         <section class="bench" aria-label="Bench">
+          <Stages/>
           <DishCanvas/>
+          <Transport/>
         </section>
         <StackPanel/>
       </tabs.Panel>

@@ -1,16 +1,17 @@
-import test_tabs { css, open_tab }
+import test_tabs { becomes_true, css, wait }
+import ./helpers { finish_hatchling, open_game, verdict }
 
 with test_tabs
 
 test "the page opens on the hatchling, and any lizard can be picked" {
-  tab = open_tab("/")
+  tab = open_game()
   expect tab.texts(css(".story h2")) == ["Hatchling"]
   tab.click("Gecko")
   expect tab.texts(css(".story h2")) == ["Gecko"]
 }
 
 test "a card can be added, edited, removed and brought back" {
-  tab = open_tab("/")
+  tab = open_game()
   tab.click("Add a card")
   expect tab.texts("Card 3: color") == ["A yellow cell"]
   tab.click("Card 3: top neighbor")
@@ -26,10 +27,76 @@ test "a card can be added, edited, removed and brought back" {
 }
 
 test "a full stack takes no more, and Undo doesn't reach into another level" {
-  tab = open_tab("/")
+  tab = open_game()
   tab.click("Add a card")
   tab.click("Add a card")
   expect tab.is_disabled("The stack is full")
   tab.click("Gecko")
   expect tab.is_disabled("Undo") and tab.texts(css(".count")) == ["0 of 10"]
+}
+
+test "the test grows a lizard from one cell, cuts it twice and watches it heal" {
+  tab = open_game()
+  expect verdict(tab) == "It stopped growing with 2 cells missing."
+  finish_hatchling(tab)
+  expect verdict(tab) == "That's the shape, and it holds still. But can it heal?"
+  expect tab.texts(css(".stages .passed")) == ["Grow"]
+  tab.click("Run the test")
+  expect verdict(tab) == "One living cell." and tab.count(css(".stages .passed")) == 0
+  expect becomes_true(5s, () => verdict(tab) == "Snip! It has lost its tail.")
+  expect becomes_true(5s, () => verdict(tab) == "The tail grew back, cell for cell.")
+  expect tab.is_visible("Generation 2")
+  expect becomes_true(5s, () => tab.is_visible("Run the test"))
+  expect tab.texts(css(".stages .passed")) == ["Grow", "Heal the tail", "Heal the front leg"]
+}
+
+test "a test can be paused, stepped and resumed" {
+  tab = open_game()
+  finish_hatchling(tab)
+  tab.click("Run the test")
+  wait(1s)
+  tab.click("Pause")
+  wait(3s)
+  expect tab.is_visible("Generation 1")
+  tab.click("Step back")
+  expect tab.is_disabled("Step back")
+  tab.type("Timeline", "4")
+  tab.click("Resume")
+  expect verdict(tab) == "Snip! It has lost its tail."
+  wait(1s)
+  expect verdict(tab) == "Healing…" and tab.value("Timeline") == "5"
+}
+
+test "an edit or a change of level stops a test that's running" {
+  tab = open_game()
+  finish_hatchling(tab)
+  tab.click("Run the test")
+  wait(4s)
+  (button, missing) = each(("Remove card 1", 9), ("Skink", 14))
+  tab.click(button)
+  wait(3s)
+  expect verdict(tab) == "It stopped growing with {missing} cells missing."
+  expect tab.is_visible("Run the test") and tab.texts(css(".stages .failed")) == ["Grow"]
+}
+
+test "mending a card shows at once whether the wound now heals" {
+  tab = open_game()
+  tab.click("Chameleon")
+  expect tab.value("Timeline") == "6"
+  tab.press_in("Timeline", "end")
+  expect verdict(tab) == "The tail didn't heal: 4 cells missing."
+  tab.click("Remove card 1")
+  expect verdict(tab) == "The tail grew back, cell for cell."
+}
+
+test "moving a card above another changes which is obeyed" {
+  tab = open_game()
+  tab.click("Add a card")
+  tab.click("Card 3: color")
+  tab.click("A pink cell")
+  expect verdict(tab) == "It stopped growing with 2 cells missing."
+  tab.press_in(css(".cards li:nth-child(3) > button"), "space")
+  tab.press("up")
+  tab.press("space")
+  expect verdict(tab) == "It stopped growing with 3 cells missing."
 }

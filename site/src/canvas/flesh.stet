@@ -25,6 +25,12 @@ pub fn Flesh.approach(edit self, dish: Dish, share: F64) {
   @blobs.retain((square, blob) => blob.size > 0.05 or dish.at(square) is not none)
 }
 
+pub fn Flesh.split_off(edit self, squares: [Square]) -> Flesh {
+  piece = Flesh { blobs: @blobs.filter((square, _) => squares.has(square)) }
+  @blobs.retain((square, _) => not squares.has(square))
+  piece
+}
+
 // A new cell slides out of a grown neighbor.
 fn Flesh.bud(self, square: Square, color: Color) -> Blob {
   neighbors = Direction.all.map(direction => square.toward(direction))

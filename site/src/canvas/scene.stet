@@ -1,40 +1,80 @@
 // Draws the whole canvas: the dish, the silhouette, the lizard and the marks on it.
 import browser
-import ../rules/dish { Dish, Square }
+import ../rules/marks { Mark }
+import ../rules/trial { Frame }
+import ./overlay { draw_mark }
+import ./scissors { draw_scissors }
+import ../rules/dish { Square }
 import ../rules/silhouette { Silhouette }
 import ./flesh { Feature, Flesh, features }
 import ./layout { Layout }
 import ./lizard { draw_lizard }
-import ./shapes { Pen, fill_disc }
+import ./shapes { Pen }
 
-// What the picture remembers from one frame of animation to the next.
+// What the canvas is asked to show. `doomed` has the squares that are about to be cut.
+pub data Sight { frame: Frame, marks: List<(Square, Mark)>, doomed: List<Square> }
+
+// What the picture remembers from one frame of animation to the next. Times are in seconds.
 pub type Scene {
   silhouette: Silhouette,
   features: Map<Square, Feature>,
   flesh: Flesh = Flesh {},
-  seconds: F64 = 0.0,
+  time: F64 = 0.0,
+  doomed: List<Square> = [],
+  time_doomed: F64 = 0.0,
+  severed: Flesh = Flesh {},
+  time_severed: F64 = 0.0,
 }
 
 pub fn Scene.new(silhouette: Silhouette) -> Scene {
   Scene { silhouette, features: features(silhouette) }
 }
 
-pub fn Scene.advance(edit self, dish: Dish, elapsed: F64) {
-  @seconds += elapsed
-  @flesh.approach(dish, 1.0 - (-elapsed * 11.0).exp())
+pub fn Scene.advance(edit self, sight: Sight, elapsed: F64) {
+  @time += elapsed
+  if sight.doomed != @doomed {
+    if sight.frame.is_fresh_wound() {
+      @severed = @flesh.split_off(@doomed)
+      @time_severed = @time
+    }
+
+    @doomed = sight.doomed
+    @time_doomed = @time
+  }
+
+  @flesh.approach(sight.frame.dish, 1.0 - (-elapsed * 11.0).exp())
 }
 
 // Shows the dish at once, for people who have asked for less motion.
-pub fn Scene.jump_to(edit self, dish: Dish) { @flesh.approach(dish, 1.0) }
+pub fn Scene.jump_to(edit self, sight: Sight) { @flesh.approach(sight.frame.dish, 1.0) }
 
-pub fn Scene.draw(self, pen: Pen, layout: Layout) {
+pub fn Scene.draw(self, pen: Pen, layout: Layout, sight: Sight) {
   pen.save()
   pen.translate(layout.left, layout.top)
   pen.scale(layout.scale, layout.scale)
   pen.translate(0.5, 0.5)  // A square's coordinates are now those of its center.
   pen.line_cap = :round
   draw_dish(pen, @silhouette)
-  draw_lizard(pen, @flesh, @features, @seconds)
+  draw_lizard(pen, @flesh, @features, @time)
+  @draw_severed(pen)
+  for (square, mark) in sight.marks { draw_mark(pen, square, mark) }
+  draw_scissors(pen, sight.frame.dish, @doomed, @time - @time_doomed)
+  pen.restore()
+}
+
+// A piece that's cut off twitches as it drifts away from the middle of the dish.
+fn Scene.draw_severed(self, pen: Pen) {
+  age = @time - @time_severed
+  if age >= 1.0 { return }
+  (middle_x, middle_y) =
+    (F64(@silhouette.start.rows[0].size - 1) / 2.0, F64(@silhouette.start.rows.size - 1) / 2.0)
+  spread = 1.0 + 0.3 * age.sqrt()
+  pen.save()
+  pen.global_alpha = min(1.0, (1.0 - age) * 2.5)
+  pen.translate(middle_x, middle_y)
+  pen.scale(spread, spread)
+  pen.translate(-middle_x, -middle_y)
+  draw_lizard(pen, @severed, @features, @time + age * 12.0)
   pen.restore()
 }
 

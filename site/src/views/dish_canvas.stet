@@ -1,8 +1,17 @@
 import browser
 import ../canvas/layout { Layout }
-import ../canvas/scene { Scene }
+import ../canvas/scene { Scene, Sight }
 import ../canvas/shapes { Pen }
 import ../game
+
+// The scissors stay away from a body that's only being previewed.
+live next_cut = if game.mode != :idle and game.frame.outcome == :whole {
+  game.cuts.get(game.frame.stage)
+} else {
+  none
+}
+
+live sight = Sight { frame: game.frame, marks: game.marks, doomed: @next_cut?.squares else [] }
 
 pub view DishCanvas() {
   <canvas
@@ -20,13 +29,13 @@ fn animate(canvas: HTMLCanvasElement) {
   loop {
     now = await Window.next_frame()
     if Window.matches_media("(prefers-reduced-motion: reduce)") {
-      scene.jump_to(game.dish)
+      scene.jump_to(@sight)
     } else {
-      scene.advance(game.dish, (now - last_time) / 1000.0)
+      scene.advance(@sight, (now - last_time) / 1000.0)
     }
 
     last_time = now
-    scene.draw(pen, wipe(canvas, pen))
+    scene.draw(pen, wipe(canvas, pen), @sight)
   }
 }
 
@@ -40,5 +49,5 @@ fn wipe(canvas: HTMLCanvasElement, pen: Pen) -> Layout {
   if canvas.height != pixels_down { canvas.height = pixels_down }
   pen.set_transform(density, 0, 0, density, 0, 0)
   pen.clear_rect(0, 0, width, height)
-  Layout(game.dish, width, height)
+  Layout(game.frame.dish, width, height)
 }
