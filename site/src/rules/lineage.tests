@@ -1,0 +1,58 @@
+import random
+import ./helpers { dish_of, random_cards }
+import ./notation { read_card }
+import ./silhouette { Silhouette }
+import ./trial { Cut, Trial }
+
+fn story(written: [Str], cuts: [Cut], x: Int) -> List<Text> {
+  cards = written.map(read_card)
+  frames = Trial(cards, Silhouette("utO"), cuts).frames()
+  lineage(cards, frames, Square { x, y: 1 }).map(event => "{event.position}: {event.cause.words()}")
+}
+
+const ripening = [
+  "???/?G?/??? divide .../Y../...",
+  "???/?Y?/??? become B",
+  "???/_B?/??? divide .../P../...",
+  "???/?B?/??? become P",
+]
+
+test "a cell's story has what its parent did before the birth, but not after" {
+  expect story(ripening, [], 1) == [
+    "3: Born pink by card 3",
+    "2: Turned blue by card 2",
+    "1: Born yellow by card 1",
+    "0: The first cell",
+  ]
+}
+
+test "an empty square says whether it was cut, killed or never reached" {
+  tip = Cut { name: "tip", squares: [Square { x: 1, y: 1 }] }
+  expect story(ripening, [tip], 1)[..2] == ["5: Snipped off", "3: Born pink by card 3"]
+  expect story(["???/?G?/??? die"], [], 3) == ["1: Killed by card 1", "0: The first cell"]
+  expect story(ripening, [], 0).is_empty()
+}
+
+test "the outlook names the winner and the loser of a contest" {
+  cards = ["???/?Y?/??? divide .../P../...", "???/?G?/??? divide .../..B/..."].map(read_card)
+  dish = dish_of("..G.Y..B")
+  expect [0, 1, 2, 3, 6, 7].map(x => outlook(cards, dish, Square { x, y: 0 })) == [
+    "No cell is next to it.",
+    "The cells next to it obey card 2, and send no daughter here.",
+    "It now obeys card 2.",
+    "Next: born pink by card 1, beating card 2's blue.",
+    "No card matches the cells next to it.",
+    "No card matches it, so it rests.",
+  ]
+}
+
+test "every living cell leads back to the first one" (seed: u32) {
+  var rng = random.new(seed)
+  cards = random_cards(edit rng)
+  frames = Trial(cards, Silhouette("tO"), []).frames()
+  dish = frames[frames.size - 1].dish
+  for square in dish.squares() {
+    expect dish.at(square) is none
+      or lineage(cards, frames, square).last()?.cause == Cause.first_cell
+  }
+}
