@@ -1,4 +1,5 @@
 import widgets/tabs
+import ./views/inspector { Inspector }
 import ./views/transport { Stages, Transport }
 import ./views/stack_panel { StackPanel }
 import ./game
@@ -22,6 +23,7 @@ view Page() {
           <DishCanvas/>
           <Transport/>
         </section>
+        <Inspector/>
         <StackPanel/>
       </tabs.Panel>
     </main>

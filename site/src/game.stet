@@ -1,7 +1,9 @@
 // The state of the game, and everything that a player can do to it.
 import extra/undo
 import ./rules/marks { marks_on }
-import ./rules/card { Card }
+import ./rules/card { Card, first_match, portrait }
+import ./rules/dish { Direction, Square }
+import ./rules/lineage { Event, lineage }
 import ./rules/levels { levels }
 import ./rules/stack { Stack }
 import ./rules/trial { Frame, Trial }
@@ -15,7 +17,7 @@ pub live cards = @stack.cards()
 
 pub live cuts = @level.cuts()
 live trial = Trial(@cards, @level.silhouette, @cuts)
-live frames = @trial.frames()
+pub live frames = @trial.frames()
 
 // The test starts from the first cell when it's idle, and from where it is when it's paused.
 pub type Mode = idle | playing | paused
@@ -36,6 +38,32 @@ pub live position: Int = match @playhead {
 pub live frame = @frames[@position]
 pub live has_failed = @frame.outcome is some(outcome) and outcome != :whole
 pub live marks = marks_on(@cards, @level.silhouette, @frame)
+
+pub var selected: Square? = none
+
+pub live events: List<Event> = if @selected is some(square) {
+  lineage(@cards, @frames[..@position + 1], square)
+} else {
+  []
+}
+
+pub fn select(square: Square) {
+  if not @frame.dish.has(square) { return }
+  @selected = square
+  if @mode == :playing { @mode = :paused }
+}
+
+// The first press of an arrow key goes to the square where the lizard began.
+pub fn move_selection(direction: Direction) {
+  start = @level.silhouette.start
+  select(
+    @selected?.toward(direction)
+      else start.squares().first_where(square => start.at(square) is not none)
+      else return
+  )
+}
+
+pub fn deselect() { @selected = none }
 
 task play {
   run while @mode == :playing
@@ -75,6 +103,7 @@ pub fn open_level(index: Int) {
   @level_index = index
   @stack = Stack(@level.allowance, @level.given)
   @history.clear()
+  deselect()
   show_end_of(0)
 }
 
@@ -82,7 +111,18 @@ pub fn open_level(index: Int) {
 pub fn add_card() {
   color = @level.allowance.colors.first_where(color => @cards.all(card => card.color != color))
   card = Card { color: color else :green, picture: [:anything; 8], action: :divide([none; 8]) }
-  change_stack(stack => stack.insert(stack.entries.size, card))
+  insert_card(@cards.size, card)
+}
+
+// The card goes above the one that the cell obeys now, or the cell would never reach it.
+pub fn add_card_for(square: Square) {
+  card = portrait(@frame.dish, square) else return
+  insert_card(first_match(@cards, @frame.dish, square) else @cards.size, card)
+}
+
+fn insert_card(place: Size, card: Card) {
+  change_stack(stack => stack.insert(place, card))
+  Window.scroll_into_view("card-{place}")
 }
 
 pub fn rewrite_card(id: Int, card: Card) { change_stack(stack => stack.rewrite(id, card)) }

@@ -1,4 +1,5 @@
 import test_tabs { BrowserTab, css, open_tab }
+import ./rules/levels { levels }
 
 pub fn open_game() -> BrowserTab {
   tab = open_tab("/")
@@ -13,4 +14,23 @@ pub fn finish_hatchling(tab: BrowserTab) {
   tab.click("Add a card")
   tab.click("Card 3: left daughter")
   tab.click("A pink daughter")
+}
+
+// Where the middle of a square is on the canvas. This measures from the center, unlike Layout.
+pub fn pixel_of(tab: BrowserTab, level: Int, column: F64, row: F64) -> (F64, F64) {
+  box = tab.bounding_box(css("canvas"))
+  dish = levels[level].silhouette.start
+  (columns, rows) = (F64(dish.rows[0].size), F64(dish.rows.size))
+  side = min(box.width / (columns + 0.3), box.height / (rows + 0.3))
+  (
+    box.width / 2.0 + (column - (columns - 1.0) / 2.0) * side,
+    box.height / 2.0 + (row - (rows - 1.0) / 2.0) * side,
+  )
+}
+
+pub fn click_square(tab: BrowserTab, level: Int, column: Int, row: Int) {
+  (x, y) = pixel_of(tab, level, F64(column), F64(row))
+  tab.point_at(css("canvas"), x, y)
+  tab.pointer_down()
+  tab.pointer_up()
 }

@@ -34,6 +34,27 @@ pub fn draw_mark(pen: Pen, square: Square, mark: Mark) {
   pen.restore()
 }
 
+// Frames a square, and runs a thread from it back through its ancestors.
+pub fn draw_selection(pen: Pen, square: Square, ancestry: [Square]) {
+  pen.save()
+  pen.line_join = :round
+  pen.begin_path()
+  for ancestor in ancestry { pen.line_to(ancestor.x, ancestor.y) }
+  pen.stroke_style = "#10261f"
+  pen.line_width = 0.11
+  pen.stroke()
+  pen.stroke_style = chalk
+  pen.line_width = 0.05
+  pen.stroke()
+  for ancestor in ancestry {
+    fill_disc(pen, F64(ancestor.x), F64(ancestor.y), 0.06, chalk)
+  }
+
+  pen.translate(square.x, square.y)
+  outline(pen, 0.51)
+  pen.restore()
+}
+
 fn outline(pen: Pen, reach: F64) {
   pen.begin_path()
   pen.round_rect(-reach, -reach, reach * 2.0, reach * 2.0, 0.14)

@@ -2,7 +2,7 @@
 import browser
 import ../rules/marks { Mark }
 import ../rules/trial { Frame }
-import ./overlay { draw_mark }
+import ./overlay { draw_mark, draw_selection }
 import ./scissors { draw_scissors }
 import ../rules/dish { Square }
 import ../rules/silhouette { Silhouette }
@@ -12,7 +12,13 @@ import ./lizard { draw_lizard }
 import ./shapes { Pen }
 
 // What the canvas is asked to show. `doomed` has the squares that are about to be cut.
-pub data Sight { frame: Frame, marks: List<(Square, Mark)>, doomed: List<Square> }
+pub data Sight {
+  frame: Frame,
+  marks: List<(Square, Mark)>,
+  doomed: List<Square>,
+  selected: Square?,
+  ancestry: List<Square>,
+}
 
 // What the picture remembers from one frame of animation to the next. Times are in seconds.
 pub type Scene {
@@ -58,6 +64,7 @@ pub fn Scene.draw(self, pen: Pen, layout: Layout, sight: Sight) {
   draw_lizard(pen, @flesh, @features, @time)
   @draw_severed(pen)
   for (square, mark) in sight.marks { draw_mark(pen, square, mark) }
+  if sight.selected is some(square) { draw_selection(pen, square, sight.ancestry) }
   draw_scissors(pen, sight.frame.dish, @doomed, @time - @time_doomed)
   pen.restore()
 }

@@ -64,3 +64,15 @@ pub fn first_match(cards: [Card], dish: Dish, square: Square) -> Size? {
   if dish.at(square) is none { return none }
   cards.find_where(card => card.matches(dish, square))
 }
+
+// A card whose picture is exactly what a cell sees, and which has no daughters yet.
+pub fn portrait(dish: Dish, square: Square) -> Card? {
+  var picture = [Wanted.empty; 8]
+  for direction in Direction.all {
+    if dish.at(square.toward(direction)) is some(color) {
+      picture[Int(direction)] = :colored(color)
+    }
+  }
+
+  Card { color: try dish.at(square), picture, action: :divide([none; 8]) }
+}

@@ -11,15 +11,34 @@ live next_cut = if game.mode != :idle and game.frame.outcome == :whole {
   none
 }
 
-live sight = Sight { frame: game.frame, marks: game.marks, doomed: @next_cut?.squares else [] }
+live sight = Sight {
+  frame: game.frame,
+  marks: game.marks,
+  selected: game.selected,
+  ancestry: game.events.map(event => event.square),
+  doomed: @next_cut?.squares else [],
+}
 
 pub view DishCanvas() {
   <canvas
     key={game.level.id}
-    role="img"
-    aria-label="The dish"
+    role="application"
+    aria-label="The dish. Use the arrow keys to inspect its squares."
+    tabindex="0"
+    on.click={click(event)}
+    on.keydown.left.prevent={game.move_selection(:left)}
+    on.keydown.right.prevent={game.move_selection(:right)}
+    on.keydown.up.prevent={game.move_selection(:up)}
+    on.keydown.down.prevent={game.move_selection(:down)}
+    on.keydown.escape={game.deselect()}
     on.mount={await animate(element)}
   ></canvas>
+}
+
+fn click(event: PointerEvent) {
+  square =
+    Layout(game.frame.dish, event.width, event.height).square_at(event.x, event.y) else return
+  if game.frame.dish.has(square) { game.select(square) } else { game.deselect() }
 }
 
 fn animate(canvas: HTMLCanvasElement) {

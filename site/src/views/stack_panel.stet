@@ -73,7 +73,10 @@ view Priority() {
 view Row(entry: Entry) {
   position = game.stack.position_of(entry.id) else return
 
-  <div class="rule" id="card-{position}">
+  is_blamed = game.events.any(event => event.cause.card() == position)
+
+  <div class="rule" class.blamed={is_blamed} id="card-{position}">
+    if is_blamed { <span class="blame">"Led to this square"</span> }
     <b class="rank">{position + 1}</b>
     <CardEditor
       card={entry.card}

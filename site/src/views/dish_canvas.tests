@@ -1,0 +1,37 @@
+import test_tabs { BrowserTab, css, wait }
+import ../helpers { finish_hatchling, open_game, pixel_of }
+
+with test_tabs
+
+// Reads the hatchling's dish back from the canvas, a little to the right of each nucleus.
+fn drawn_rows(tab: BrowserTab, offset: F64 = 0.165) -> List<Text> {
+  wait(1s)
+  [1, 2, 3].map(
+    row => List
+      .filled_by(8, column => {
+        (x, y) = pixel_of(tab, 0, F64(column) + offset, F64(row))
+        color = tab.color_at(css("canvas"), x, y)
+        match (color.r, color.g, color.b) {
+          (0x8f, 0xdc, 0x5a) => "G"
+          (0xff, 0xd0, 0x4d) => "Y"
+          (0x62, 0xbd, 0xff) => "B"
+          (0xf7, 0x9a, 0xe0) => "P"
+          (0x35, 0x54, 0x4c) => "_"
+          (0xff, 0x7a, 0x66) => "!"
+          else => "."
+        }
+      })
+      .join("")
+  )
+}
+
+test "the canvas shows each cell's color, the silhouette and what's missing from it" {
+  tab = open_game()
+  tab.set_reduced_motion(true)
+  expect drawn_rows(tab) == ["...B.B..", ".__YGPB.", "...B.B.."]
+  expect drawn_rows(tab, offset: 0.0) == ["........", ".!!.....", "........"]
+  finish_hatchling(tab)
+  expect drawn_rows(tab) == ["...B.B..", ".BPYGPB.", "...B.B.."]
+  tab.type("Timeline", "7")
+  expect drawn_rows(tab) == ["...B.B..", ".BPYGPB.", "...B._.."]
+}

@@ -1,0 +1,76 @@
+// Tells the story of the square that was clicked.
+import icons { Icon }
+import ../game
+import ../rules/dish { Square }
+import ../rules/lineage { Event, outlook }
+import ../rules/marks { mark_at }
+import ./tiles { Swatch }
+
+pub view Inspector() {
+  <section class="inspector" aria-label="Inspector" tabindex="-1">
+    if game.selected is some(square) {
+      <Report square={square}/>
+    } else {
+      <p class="invitation muted">
+        <Icon name={icons.microscope}/>
+        "Click any square, right or wrong, to see the cards that produced it."
+      </p>
+    }
+  </section>
+}
+
+view Report(square: Square) {
+  color = game.frame.dish.at(square)
+
+  <header>
+    <div class="summary" aria-live="polite">
+      if color is some(shown) { <Swatch shows={:colored(shown)}/> }
+      <h3>{title(square)}</h3>
+      <p class="outlook muted">{outlook(game.cards, game.frame.dish, square)}</p>
+    </div>
+    if color is not none {
+      <button class="small" disabled={game.stack.is_full()} on.click={game.add_card_for(square)}>
+        "Make a card from it"
+      </button>
+    }
+    <button class="ghost icon small" aria-label="Close the inspector" on.click={game.deselect()}>
+      <Icon name={icons.x}/>
+    </button>
+  </header>
+  if game.events.is_empty() {
+    <p class="muted">"Nothing has been born here."</p>
+  } else {
+    <ol class="events" aria-label="Its history and its ancestors', latest first">
+      for happening in game.events {
+        <Happening happening={happening} is_own={happening.square == square}/>
+      }
+    </ol>
+  }
+}
+
+view Happening(happening: Event, is_own: Bool) {
+  frame = game.frames.get(happening.position) else return
+
+  <li>
+    <button class="plain" on.click={game.seek(happening.position)}>
+      <small>
+        if is_own { "Here" } else { "Ancestor" }
+        if frame.stage > 0 { " · cut {frame.stage}" }
+        " · generation {frame.generation}"
+      </small>
+      <span>{happening.cause.words()}</span>
+    </button>
+  </li>
+}
+
+fn title(square: Square) -> Text {
+  mark = mark_at(game.cards, game.level.silhouette, game.frame, square)
+  match (mark, game.frame.dish.at(square)) {
+    (some(:missing), _) => "A cell is missing here"
+    (some(:extra), _) => "This cell is outside the shape"
+    (some(:restless), _) => "This square won't hold still"
+    (some(:contested), _) => "Births are competing here"
+    (none, some(color)) => "A {color.name} cell"
+    (none, none) => "An empty square"
+  }
+}

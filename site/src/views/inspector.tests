@@ -1,0 +1,64 @@
+import test_tabs { css, wait }
+import ../helpers { click_square, finish_hatchling, open_game, verdict }
+
+with test_tabs
+
+test "clicking a wrong cell shows the cards that produced it, and no others" {
+  tab = open_game()
+  tab.click("Add a card")
+  tab.click("Card 3: upper left daughter")
+  tab.click("A blue daughter")
+  click_square(tab, 0, 2, 1)
+  expect tab.is_visible("This cell is outside the shape")
+  expect tab.texts(css(".events span"))
+    == ["Born blue by card 3", "Born yellow by card 1", "The first cell"]
+  expect tab.texts(css(".events small"))
+    == ["Here · generation 2", "Ancestor · generation 1", "Ancestor · generation 0"]
+  expect tab.texts(css(".blamed .rank")) == ["1", "3"]
+  tab.click(css(".events li:nth-child(2) button"))
+  expect tab.is_visible("Generation 1") and tab.is_visible("Next: born blue by card 3.")
+  tab.click("Close the inspector")
+  expect tab.count(css(".blamed")) == 0
+}
+
+test "the chameleon's stump tells which card spoiled it" {
+  tab = open_game()
+  tab.click("Chameleon")
+  tab.press_in("Timeline", "end")
+  click_square(tab, 2, 3, 3)
+  expect tab.is_visible("A cell is missing here")
+    and tab.texts(css(".events span"))[0] == "Snipped off"
+  click_square(tab, 2, 4, 2)
+  expect tab.texts(css(".events span"))[0] == "Turned pink by card 1"
+  tab.click("Hatchling")
+  expect tab.count(css(".events")) == 0
+}
+
+test "a card that's made from a cell has its neighbors, and goes above the card that it obeyed" {
+  tab = open_game()
+  click_square(tab, 0, 5, 2)
+  expect tab.is_visible("It now obeys card 2.")
+  tab.click("Make a card from it")
+  expect ["left", "top", "upper right"].flat_map(side => tab.texts("Card 2: {side} neighbor"))
+    == ["A green cell", "A blue cell", "Empty"]
+  expect tab.is_visible("It now obeys card 2.") and tab.texts("Card 3: color") == ["A pink cell"]
+}
+
+test "the arrow keys walk from the first cell, and stop at the rim" {
+  tab = open_game()
+  tab.press_in(css("canvas"), "left")
+  expect tab.texts(css(".inspector h3")) == ["A green cell"]
+  for _ in 0..6 { tab.press("left") }
+  expect tab.texts(css(".inspector h3")) == ["An empty square"]
+  tab.press("right")
+  expect tab.is_visible("A cell is missing here") and tab.is_visible("Nothing has been born here.")
+}
+
+test "clicking a cell pauses a test that's running" {
+  tab = open_game()
+  finish_hatchling(tab)
+  tab.click("Run the test")
+  click_square(tab, 0, 4, 2)
+  wait(2s)
+  expect verdict(tab) == "One living cell." and tab.is_visible("Resume")
+}
