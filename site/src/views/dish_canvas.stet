@@ -3,19 +3,21 @@ import ../canvas/layout { Layout }
 import ../canvas/scene { Scene, Sight }
 import ../canvas/shapes { Pen }
 import ../game
+import ../inspection
+import ../playback
 
 // The scissors stay away from a body that's only being previewed.
-live next_cut = if game.mode != :idle and game.frame.outcome == :whole {
-  game.cuts.get(game.frame.stage)
+live next_cut = if playback.mode != :idle and playback.frame.outcome == :whole {
+  playback.cuts.get(playback.frame.stage)
 } else {
   none
 }
 
 live sight = Sight {
-  frame: game.frame,
-  marks: game.marks,
-  selected: game.selected,
-  ancestry: game.events.map(event => event.square),
+  frame: playback.frame,
+  marks: playback.marks,
+  selected: inspection.selected,
+  ancestry: inspection.events.map(event => event.square),
   doomed: @next_cut?.squares else [],
 }
 
@@ -26,19 +28,19 @@ pub view DishCanvas() {
     aria-label="The dish. Use the arrow keys to inspect its squares."
     tabindex="0"
     on.click={click(event)}
-    on.keydown.left.prevent={game.move_selection(:left)}
-    on.keydown.right.prevent={game.move_selection(:right)}
-    on.keydown.up.prevent={game.move_selection(:up)}
-    on.keydown.down.prevent={game.move_selection(:down)}
-    on.keydown.escape={game.deselect()}
+    on.keydown.left.prevent={inspection.move_selection(:left)}
+    on.keydown.right.prevent={inspection.move_selection(:right)}
+    on.keydown.up.prevent={inspection.move_selection(:up)}
+    on.keydown.down.prevent={inspection.move_selection(:down)}
+    on.keydown.escape={inspection.deselect()}
     on.mount={await animate(element)}
   ></canvas>
 }
 
 fn click(event: PointerEvent) {
   square =
-    Layout(game.frame.dish, event.width, event.height).square_at(event.x, event.y) else return
-  if game.frame.dish.has(square) { game.select(square) } else { game.deselect() }
+    Layout(playback.frame.dish, event.width, event.height).square_at(event.x, event.y) else return
+  if playback.frame.dish.has(square) { inspection.select(square) } else { inspection.deselect() }
 }
 
 fn animate(canvas: HTMLCanvasElement) {
@@ -68,5 +70,5 @@ fn wipe(canvas: HTMLCanvasElement, pen: Pen) -> Layout {
   if canvas.height != pixels_down { canvas.height = pixels_down }
   pen.set_transform(density, 0, 0, density, 0, 0)
   pen.clear_rect(0, 0, width, height)
-  Layout(game.frame.dish, width, height)
+  Layout(playback.frame.dish, width, height)
 }

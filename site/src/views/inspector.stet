@@ -1,6 +1,8 @@
 // Tells the story of the square that was clicked.
 import icons { Icon }
 import ../game
+import ../inspection
+import ../playback
 import ../rules/dish { Square }
 import ../rules/lineage { Event, outlook }
 import ../rules/marks { mark_at }
@@ -8,7 +10,7 @@ import ./tiles { Swatch }
 
 pub view Inspector() {
   <section class="inspector" aria-label="Inspector" tabindex="-1">
-    if game.selected is some(square) {
+    if inspection.selected is some(square) {
       <Report square={square}/>
     } else {
       <p class="invitation muted">
@@ -20,28 +22,32 @@ pub view Inspector() {
 }
 
 view Report(square: Square) {
-  color = game.frame.dish.at(square)
+  color = playback.frame.dish.at(square)
 
   <header>
     <div class="summary" aria-live="polite">
       if color is some(shown) { <Swatch shows={:colored(shown)}/> }
       <h3>{title(square)}</h3>
-      <p class="outlook muted">{outlook(game.cards, game.frame.dish, square)}</p>
+      <p class="outlook muted">{outlook(game.cards, playback.frame.dish, square)}</p>
     </div>
     if color is not none {
       <button class="small" disabled={game.stack.is_full()} on.click={game.add_card_for(square)}>
         "Make a card from it"
       </button>
     }
-    <button class="ghost icon small" aria-label="Close the inspector" on.click={game.deselect()}>
+    <button
+      class="ghost icon small"
+      aria-label="Close the inspector"
+      on.click={inspection.deselect()}
+    >
       <Icon name={icons.x}/>
     </button>
   </header>
-  if game.events.is_empty() {
+  if inspection.events.is_empty() {
     <p class="muted">"Nothing has been born here."</p>
   } else {
     <ol class="events" aria-label="Its history and its ancestors', latest first">
-      for happening in game.events {
+      for happening in inspection.events {
         <Happening happening={happening} is_own={happening.square == square}/>
       }
     </ol>
@@ -49,10 +55,10 @@ view Report(square: Square) {
 }
 
 view Happening(happening: Event, is_own: Bool) {
-  frame = game.frames.get(happening.position) else return
+  frame = playback.frames.get(happening.position) else return
 
   <li>
-    <button class="plain" on.click={game.seek(happening.position)}>
+    <button class="plain" on.click={playback.seek(happening.position)}>
       <small>
         if is_own { "Here" } else { "Ancestor" }
         if frame.stage > 0 { " · cut {frame.stage}" }
@@ -64,8 +70,8 @@ view Happening(happening: Event, is_own: Bool) {
 }
 
 fn title(square: Square) -> Text {
-  mark = mark_at(game.cards, game.level.silhouette, game.frame, square)
-  match (mark, game.frame.dish.at(square)) {
+  mark = mark_at(game.cards, game.level.silhouette, playback.frame, square)
+  match (mark, playback.frame.dish.at(square)) {
     (some(:missing), _) => "A cell is missing here"
     (some(:extra), _) => "This cell is outside the shape"
     (some(:restless), _) => "This square won't hold still"

@@ -2,6 +2,7 @@
 import icons { Icon }
 import extra/sortable { Sortable }
 import ../game
+import ../inspection
 import ../rules/stack { Entry }
 import ./card_editor { CardEditor }
 import ./tiles { Swatch }
@@ -73,7 +74,7 @@ view Priority() {
 view Row(entry: Entry) {
   position = game.stack.position_of(entry.id) else return
 
-  is_blamed = game.events.any(event => event.cause.card() == position)
+  is_blamed = inspection.events.any(event => event.cause.card() == position)
 
   <div class="rule" class.blamed={is_blamed} id="card-{position}">
     if is_blamed { <span class="blame">"Led to this square"</span> }

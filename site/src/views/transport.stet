@@ -1,12 +1,13 @@
 // The stages of the test, and the controls that play it.
 import icons { Icon }
 import ../game
+import ../playback
 import ../rules/verdict { verdict }
 
 pub view Stages() {
   <ol class="stages" aria-label="Stages of the test">
     <Stage index={0} name="Grow"/>
-    for i, cut in game.cuts key i {
+    for i, cut in playback.cuts key i {
       <Stage index={i + 1} name="Heal the {cut.name}"/>
     }
   </ol>
@@ -14,9 +15,9 @@ pub view Stages() {
 
 // A stage keeps its result to itself until the trial has got that far.
 view Stage(index: Int, name: Str) {
-  is_current = game.frame.stage == index
-  is_passed = index < game.frame.stage or (is_current and game.frame.outcome == :whole)
-  is_failed = is_current and game.has_failed
+  is_current = playback.frame.stage == index
+  is_passed = index < playback.frame.stage or (is_current and playback.frame.outcome == :whole)
+  is_failed = is_current and playback.has_failed
 
   <li class.passed={is_passed} class.failed={is_failed} class.current={is_current}>
     <Icon
@@ -37,13 +38,13 @@ view Stage(index: Int, name: Str) {
 }
 
 pub view Transport() {
-  <p class="verdict" class.failed={game.has_failed} role="status">
-    {verdict(game.frame, game.level.silhouette, game.cuts)}
+  <p class="verdict" class.failed={playback.has_failed} role="status">
+    {verdict(playback.frame, game.level.silhouette, playback.cuts)}
   </p>
   <div class="transport">
-    <button class="primary run" on.click={game.play_or_pause()}>
-      <Icon name={if game.mode == :playing { icons.pause } else { icons.play }}/>
-      match game.mode {
+    <button class="primary run" on.click={playback.play_or_pause()}>
+      <Icon name={if playback.mode == :playing { icons.pause } else { icons.play }}/>
+      match playback.mode {
         :idle => "Run the test"
         :playing => "Pause"
         :paused => "Resume"
@@ -52,8 +53,8 @@ pub view Transport() {
     <button
       class="ghost icon"
       aria-label="Step back"
-      disabled={game.position == 0}
-      on.click={game.seek(game.position - 1)}
+      disabled={playback.position == 0}
+      on.click={playback.seek(playback.position - 1)}
     >
       <Icon name={icons.chevron_left}/>
     </button>
@@ -61,18 +62,18 @@ pub view Transport() {
       type="range"
       aria-label="Timeline"
       min="0"
-      max={game.last_position}
-      value={game.position}
-      on.input={game.seek(value)}
+      max={playback.last_position}
+      value={playback.position}
+      on.input={playback.seek(value)}
     />
     <button
       class="ghost icon"
       aria-label="Step forward"
-      disabled={game.position == game.last_position}
-      on.click={game.seek(game.position + 1)}
+      disabled={playback.position == playback.last_position}
+      on.click={playback.seek(playback.position + 1)}
     >
       <Icon name={icons.chevron_right}/>
     </button>
-    <span class="generation muted">"Generation {game.frame.generation}"</span>
+    <span class="generation muted">"Generation {playback.frame.generation}"</span>
   </div>
 }

@@ -1,0 +1,31 @@
+// The square that the player is looking into.
+import ./game
+import ./playback
+import ./rules/dish { Direction, Square }
+import ./rules/lineage { Event, lineage }
+
+pub var selected: Square? = none
+
+pub live events: List<Event> = if @selected is some(square) {
+  lineage(game.cards, playback.frames[..playback.position + 1], square)
+} else {
+  []
+}
+
+pub fn select(square: Square) {
+  if not playback.frame.dish.has(square) { return }
+  @selected = square
+  playback.pause()
+}
+
+// The first press of an arrow key goes to the square where the lizard began.
+pub fn move_selection(direction: Direction) {
+  start = game.level.silhouette.start
+  select(
+    @selected?.toward(direction)
+      else start.squares().first_where(square => start.at(square) is not none)
+      else return
+  )
+}
+
+pub fn deselect() { @selected = none }
