@@ -56,6 +56,8 @@ html, body { background: var(--night) }
 }
 .levels [aria-selected=true] { background: var(--panel); box-shadow: inset 0 0 0 1px var(--line) }
 .levels .thumbnail { width: 3.2rem; height: 1.6rem; fill: #5d7f74 }
+.levels :has(> .medal) .thumbnail { fill: var(--green) }
+.medal { position: absolute; top: 0.2rem; left: calc(50% + 1.6rem); color: var(--yellow); font-size: 0.95rem }
 
 .puzzle {
   display: grid;
@@ -70,7 +72,8 @@ html, body { background: var(--night) }
 .story p { max-width: 52rem; color: #bfd3cb }
 
 .bench { grid-area: bench; overflow: hidden; border: 1px solid var(--line); border-radius: 16px; background: var(--well) }
-.bench canvas { display: block; width: 100%; height: clamp(15rem, 100dvh - 27rem, 36rem) }
+.dish { border-radius: 12px; outline-offset: -4px }
+.bench canvas { display: block; cursor: pointer; width: 100%; height: clamp(15rem, 100dvh - 27rem, 36rem) }
 
 @media (max-width: 58rem) {
   .game { padding-inline: 0.6rem }

@@ -1,5 +1,7 @@
 // The level that's open, and the cards that the player has written for it.
+import storage
 import extra/undo
+import ./rules/progress { Progress }
 import ./inspection
 import ./playback
 import ./rules/card { Card, first_match, portrait }
@@ -7,19 +9,44 @@ import ./rules/dish { Square }
 import ./rules/levels { levels }
 import ./rules/stack { Stack }
 
-pub var level_index = 0
+live saved = storage.slot("progress", Progress {}, on.outside_change: follow_other_tab())
+pub live progress = @saved.value
+
+pub var level_index: Int = levels.find_where(level => level.id == @progress.open_level) else 0
 pub live level = levels[@level_index]
 
-pub var stack = Stack(levels[0].allowance, levels[0].given)
+pub var stack = Stack(@level.allowance, @progress.cards_for(@level))
 pub var history = undo.History<Stack>.new()
 pub live cards = @stack.cards()
+
+task record_win {
+  run while playback.is_won
+  restart on @cards
+
+  (id, used) = (@level.id, @cards.size)
+  @saved.change(it => it.record_win(id, used))
+}
 
 pub fn open_level(index: Int) {
   if index == @level_index { return }
   @level_index = index
-  @stack = Stack(@level.allowance, @level.given)
+  @saved.change(it => it.open_level = levels[index].id)
+  load_stack()
+}
+
+fn follow_other_tab() {
+  if @progress.cards_for(@level) != @cards { load_stack() }
+}
+
+fn load_stack() {
+  @stack = Stack(@level.allowance, @progress.cards_for(@level))
   @history.clear()
   inspection.deselect()
+  playback.show_end_of(0)
+}
+
+pub fn replace_cards(others: [Card]) {
+  change_stack(stack => stack = Stack(stack.allowance, others))
   playback.show_end_of(0)
 }
 
@@ -66,4 +93,6 @@ fn change_stack(change: pure fn(edit Stack)) {
 fn use_stack(changed: Stack) {
   playback.show_end_of(playback.frame.stage)
   @stack = changed
+  id = @level.id
+  @saved.change(it => it.stacks[id] = changed.cards())
 }

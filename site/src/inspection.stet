@@ -29,3 +29,10 @@ pub fn move_selection(direction: Direction) {
 }
 
 pub fn deselect() { @selected = none }
+
+// A win is announced where the inspector is, so the inspector makes way for it.
+task make_way {
+  run while playback.is_won
+
+  deselect()
+}

@@ -25,6 +25,7 @@ pub live position: Int = match @playhead {
 
 pub live frame = @frames[@position]
 pub live has_failed = @frame.outcome is some(outcome) and outcome != :whole
+pub live is_won = @trial.is_passed and @position == @last_position
 pub live marks = marks_on(game.cards, game.level.silhouette, @frame)
 
 task play {

@@ -1,4 +1,5 @@
 // A card tells the cells of one color what to do when their neighbors match its picture.
+import json { Json }
 import ./dish { Color, Direction, Dish, Square }
 
 // What a picture asks of one neighbor.
@@ -12,6 +13,10 @@ pub type Action = divide(Daughters) | become(Color) | die
 
 // A mirrored card also applies upside down, with its picture and its daughters flipped together.
 pub data Card { color: Color, picture: Picture, action: Action, is_mirrored: Bool = false }
+
+Wanted is Json
+Action is Json
+Card is Json
 
 fn Wanted.accepts(self, neighbor: Color?) -> Bool {
   match self {

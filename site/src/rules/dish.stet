@@ -1,4 +1,5 @@
 // The dish is the grid that the cells live in.
+import json { Json }
 
 // The order of these rows settles a tie between two births that come from the same card.
 pub table Color | letter: u8 {
@@ -7,6 +8,8 @@ pub table Color | letter: u8 {
   blue          | 'B'
   pink          | 'P'
 }
+
+Color is Json
 
 pub fn Color.from_letter(letter: u8) -> Color? {
   Color.all.first_where(color => color.letter == letter)

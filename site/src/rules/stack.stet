@@ -15,7 +15,7 @@ pub type Stack {
   claim every entry in @entries { @allowance.permits(entry.card) }
 
 // Leaves out any card that isn't allowed.
-pub fn Stack.new(allowance: Allowance, cards: [Card]) -> Stack {
+pub fn Stack.new(take allowance: Allowance, cards: [Card]) -> Stack {
   var stack = Stack { entries: [], allowance, next_id: 0 }
   for card in cards { stack.insert(stack.entries.size, card) }
   stack

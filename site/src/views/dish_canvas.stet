@@ -22,19 +22,24 @@ live sight = Sight {
 }
 
 pub view DishCanvas() {
-  <canvas
-    key={game.level.id}
+  <div
+    class="dish"
     role="application"
     aria-label="The dish. Use the arrow keys to inspect its squares."
     tabindex="0"
-    on.click={click(event)}
     on.keydown.left.prevent={inspection.move_selection(:left)}
     on.keydown.right.prevent={inspection.move_selection(:right)}
     on.keydown.up.prevent={inspection.move_selection(:up)}
     on.keydown.down.prevent={inspection.move_selection(:down)}
     on.keydown.escape={inspection.deselect()}
-    on.mount={await animate(element)}
-  ></canvas>
+  >
+    <canvas
+      key={game.level.id}
+      role="presentation"
+      on.click={click(event)}
+      on.mount={await animate(element)}
+    ></canvas>
+  </div>
 }
 
 fn click(event: PointerEvent) {

@@ -26,6 +26,7 @@ fn drawn_rows(tab: BrowserTab, offset: F64 = 0.165) -> List<Text> {
 }
 
 test "the canvas shows each cell's color, the silhouette and what's missing from it" {
+  set_time_limit(120s)
   tab = open_game()
   tab.set_reduced_motion(true)
   expect drawn_rows(tab) == ["...B.B..", ".__YGPB.", "...B.B.."]

@@ -6,12 +6,15 @@ import ../playback
 import ../rules/dish { Square }
 import ../rules/lineage { Event, outlook }
 import ../rules/marks { mark_at }
+import ./triumph { Triumph }
 import ./tiles { Swatch }
 
 pub view Inspector() {
   <section class="inspector" aria-label="Inspector" tabindex="-1">
     if inspection.selected is some(square) {
       <Report square={square}/>
+    } else if playback.is_won {
+      <Triumph/>
     } else {
       <p class="invitation muted">
         <Icon name={icons.microscope}/>

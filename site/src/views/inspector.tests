@@ -46,7 +46,7 @@ test "a card that's made from a cell has its neighbors, and goes above the card 
 
 test "the arrow keys walk from the first cell, and stop at the rim" {
   tab = open_game()
-  tab.press_in(css("canvas"), "left")
+  tab.press_in(css(".dish"), "left")
   expect tab.texts(css(".inspector h3")) == ["A green cell"]
   for _ in 0..6 { tab.press("left") }
   expect tab.texts(css(".inspector h3")) == ["An empty square"]

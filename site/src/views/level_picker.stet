@@ -15,8 +15,14 @@ pub view LevelPicker() {
     on.select={game.open_level(value)}
   >
     view label(index) {
+      medal = game.progress.medal(levels[index])
       <Thumbnail silhouette={levels[index].silhouette}/>
       <span>{levels[index].name}</span>
+      if medal != :unsolved {
+        <span class="medal" role="img" aria-label={medal.name}>
+          if medal == :starred { "★" } else { "✓" }
+        </span>
+      }
     }
   </tabs.Tabs>
 }

@@ -28,6 +28,14 @@ pub view StackPanel() {
       >
         <Icon name={icons.redo_2}/>
       </button>
+      <button
+        class="ghost icon"
+        aria-label="Start over"
+        disabled={game.cards == game.level.given}
+        on.click={game.replace_cards(game.level.given)}
+      >
+        <Icon name={icons.eraser}/>
+      </button>
     </header>
     <Priority/>
     <div class="cards" id="cards" tabindex="-1">

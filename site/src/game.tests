@@ -1,0 +1,68 @@
+import test_tabs { css, wait }
+import ./helpers { finish_hatchling, open_game, verdict }
+
+with test_tabs
+
+test "a level is won only when the last wound has been seen to heal" {
+  tab = open_game()
+  finish_hatchling(tab)
+  tab.type("Timeline", "7")
+  expect not tab.is_visible("It regrows!") and tab.count(css(".medal")) == 0
+  tab.click("Resume")
+  wait(2s)
+  expect tab.is_visible("It regrows!") and tab.texts(css(".medal")) == ["★"]
+  tab.click("Next: Slow worm")
+  expect not tab.is_visible("It regrows!") and tab.texts(css(".medal")) == ["★"]
+}
+
+test "a wound that doesn't heal wins nothing" {
+  tab = open_game()
+  tab.click("Chameleon")
+  tab.click("Remove card 1")
+  tab.press_in("Timeline", "end")
+  expect verdict(tab).starts_with("The front leg didn't heal") and tab.count(css(".medal")) == 0
+}
+
+test "a star takes a short stack, and a longer one doesn't lose it" {
+  tab = open_game()
+  finish_hatchling(tab)
+  tab.click("Add a card")
+  tab.press_in("Timeline", "end")
+  expect tab.is_visible("Every wound healed, with 4 cards. Do it with 3 for a star.")
+  expect tab.texts(css(".medal")) == ["✓"]
+  tab.click("Undo")
+  tab.click("Redo")
+  expect tab.texts(css(".medal")) == ["★"]
+}
+
+test "each level's cards, and the open level, outlast a reload" {
+  tab = open_game()
+  finish_hatchling(tab)
+  tab.click("Skink")
+  tab.click("Add a card")
+  tab.click("Mirror card 1")
+  tab.reload()
+  expect tab.attribute("Mirror card 1", "aria-pressed") == "true"
+  tab.click("Hatchling")
+  expect tab.texts("Card 3: left daughter") == ["A pink daughter"]
+  tab.click("Start over")
+  expect tab.texts(css(".count")) == ["2 of 4"]
+  tab.click("Undo")
+  expect tab.texts(css(".count")) == ["3 of 4"]
+}
+
+test "two tabs build on each other's cards, and neither can undo the other's" {
+  (one, other) = (open_game(), open_game())
+  one.click("Add a card")
+  wait(1s)
+  other.click("Add a card")
+  wait(1s)
+  expect one.texts(css(".count")) == ["4 of 4"] and one.is_disabled("Undo")
+}
+
+test "a save that's damaged, or names an unknown level, gives a fresh start" {
+  tab = open_game()
+  tab.store(:local, "progress", each("[oops", `{"open_level":"basilisk"}`))
+  tab.reload()
+  expect tab.texts(css(".story h2")) == ["Hatchling"] and tab.texts(css(".count")) == ["2 of 4"]
+}

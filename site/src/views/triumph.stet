@@ -1,0 +1,30 @@
+// What's shown once every wound has healed.
+import icons { Icon }
+import ../game
+import ../rules/levels { levels }
+
+pub view Triumph() {
+  (used, par) = (game.cards.size, game.level.par())
+
+  <div class="triumph">
+    <div role="status">
+      <h3>"It regrows!"</h3>
+      <p>
+        "Every wound healed, with {used} cards. "
+        if used > par {
+          "Do it with {par} for a star."
+        } else if used == par {
+          "That earns a star."
+        } else {
+          "That earns a star, and beats the best stack that we know."
+        }
+      </p>
+    </div>
+    if levels.get(game.level_index + 1) is some(next) {
+      <button class="primary" on.click={game.open_level(game.level_index + 1)}>
+        "Next: {next.name}"
+        <Icon name={icons.arrow_right}/>
+      </button>
+    }
+  </div>
+}
