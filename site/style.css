@@ -67,9 +67,10 @@ html, body { background: var(--night) }
   padding: 0;
 }
 
-.story { grid-area: story; margin: 0 }
-.story h2 { font: bold 1.5rem var(--font-heading) }
-.story p { max-width: 52rem; color: #bfd3cb }
+.story { grid-area: story; display: flex; flex-wrap: wrap; align-items: baseline; gap: 0.1rem 0.75rem }
+.story .par { margin-right: auto; font-size: 0.85rem }
+.story h2 { margin: 0; font: bold 1.5rem var(--font-heading) }
+.story p { flex-basis: 100%; margin: 0; color: #bfd3cb }
 
 .bench { grid-area: bench; overflow: hidden; border: 1px solid var(--line); border-radius: 16px; background: var(--well) }
 .dish { border-radius: 12px; outline-offset: -4px }

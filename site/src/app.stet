@@ -1,4 +1,7 @@
+import widgets/shortcuts
 import widgets/tabs
+import widgets/tooltips
+import ./views/help { Hint, HowToPlay }
 import ./views/inspector { Inspector }
 import ./views/transport { Stages, Transport }
 import ./views/stack_panel { StackPanel }
@@ -6,18 +9,37 @@ import ./game
 import ./views/dish_canvas { DishCanvas }
 import ./views/level_picker { LevelPicker }
 
+type Shortcut = undo | redo
+
+const commands = [
+  shortcuts.Command { id: Shortcut.undo, label: "Undo", keys: "mod+z" },
+  shortcuts.Command { id: Shortcut.redo, label: "Redo", keys: "mod+shift+z" },
+]
+
+var listener = shortcuts.Listener()
+
+fn press(event: KeyEvent) {
+  match @listener.press(event, commands) else return {
+    :undo => game.undo_change()
+    :redo => game.redo_change()
+  }
+}
+
 view Page() {
-  <div class="game dark">
+  <div class="game dark" on.keydown={press(event)}>
     <header class="masthead">
       <h1>"The Lizard " <em>"That Regrows"</em></h1>
       <LevelPicker/>
+      <HowToPlay/>
     </header>
     <main>
       <tabs.Panel id="levels" class="puzzle">
-        <hgroup class="story">
+        <div class="story">
           <h2>{game.level.name}</h2>
+          <span class="par muted">"★ for {game.level.par()} cards"</span>
+          <Hint/>
           <p>{game.level.story}</p>
-        </hgroup>
+        </div>
         <section class="bench" aria-label="Bench">
           <Stages/>
           <DishCanvas/>
@@ -27,5 +49,6 @@ view Page() {
         <StackPanel/>
       </tabs.Panel>
     </main>
+    <tooltips.Tooltips/>
   </div>
 }

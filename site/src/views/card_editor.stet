@@ -55,6 +55,7 @@ pub view CardEditor(card: Card, number: Int, allowance: Allowance, on.rewrite: C
         <button
           class="small mirror"
           aria-label="Mirror card {number}"
+          data-tip="Also apply this card upside down"
           aria-pressed={card.is_mirrored}
           on.click={on.rewrite(Card { ..card, is_mirrored: not card.is_mirrored })}
         >

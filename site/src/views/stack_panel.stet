@@ -15,6 +15,7 @@ pub view StackPanel() {
       <button
         class="ghost icon"
         aria-label="Undo"
+        data-tip="Undo"
         disabled={not game.history.can_undo()}
         on.click={game.undo_change()}
       >
@@ -23,6 +24,7 @@ pub view StackPanel() {
       <button
         class="ghost icon"
         aria-label="Redo"
+        data-tip="Redo"
         disabled={not game.history.can_redo()}
         on.click={game.redo_change()}
       >
@@ -31,6 +33,7 @@ pub view StackPanel() {
       <button
         class="ghost icon"
         aria-label="Start over"
+        data-tip="Start over"
         disabled={game.cards == game.level.given}
         on.click={game.replace_cards(game.level.given)}
       >

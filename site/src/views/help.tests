@@ -1,0 +1,39 @@
+import test_tabs { css }
+import ../helpers { open_game }
+import ../rules/levels { levels }
+
+with test_tabs
+
+test "each level's solution wins a star, and needs its last card" {
+  set_time_limit(120s)
+  tab = open_game()
+  for level in levels {
+    tab.click(level.name)
+    for (offer, wins) in [("All but its last card", false), ("The whole solution", true)] {
+      tab.click("Hint")
+      tab.click(offer)
+      tab.press_in("Timeline", "end")
+      expect tab.is_visible("It regrows!") == wins
+    }
+  }
+
+  expect tab.texts(css(".medal")).join("") == "★★★★★★★★★"
+}
+
+test "the keys for Undo and Redo swap between a player's cards and a solution" {
+  tab = open_game()
+  tab.click("Hint")
+  tab.click("The whole solution")
+  tab.press("ctrl+z")
+  expect tab.texts(css(".count")) == ["2 of 4"]
+  tab.press("ctrl+shift+z")
+  expect tab.texts(css(".count")) == ["3 of 4"]
+}
+
+test "the rules open and close" {
+  tab = open_game()
+  tab.click("How to play")
+  expect tab.is_visible("Each generation")
+  tab.press("escape")
+  expect not tab.is_visible("Each generation")
+}
