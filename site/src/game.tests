@@ -28,7 +28,7 @@ test "a star takes a short stack, and a longer one doesn't lose it" {
   finish_hatchling(tab)
   tab.click("Add a card")
   tab.press_in("Timeline", "end")
-  expect tab.is_visible("Every wound healed, with 4 cards. Do it with 3 for a star.")
+  expect tab.is_visible("It passed the test with 4 cards. Do it with 3 for a star.")
   expect tab.texts(css(".medal")) == ["✓"]
   tab.click("Undo")
   tab.click("Redo")

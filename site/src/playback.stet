@@ -1,11 +1,21 @@
 // The trial of the current cards, and which moment of it is on show.
 import ./game
+import ./rules/dish { Square }
+import ./rules/snip { snip_at }
 import ./rules/marks { marks_on }
-import ./rules/trial { Frame, Trial }
+import ./rules/trial { Cut, Frame, Trial }
 
-pub live cuts = game.level.cuts()
-live trial = Trial(game.cards, game.level.silhouette, @cuts)
-pub live frames = @trial.frames()
+// Only the level's own cuts decide a win. The player may then add one more, just to see.
+live trial = Trial(game.cards, game.level.silhouette, game.level.cuts())
+live trial_frames = @trial.frames()
+var own_cut: Cut? = none
+pub live cuts = if @own_cut is some(cut) { game.level.cuts() + [cut] } else { game.level.cuts() }
+
+pub live frames = if @own_cut is none {
+  @trial_frames
+} else {
+  Trial(game.cards, game.level.silhouette, @cuts).frames()
+}
 
 // The test starts from the first cell when it's idle, and from where it is when it's paused.
 pub type Mode = idle | playing | paused
@@ -25,11 +35,15 @@ pub live position: Int = match @playhead {
 
 pub live frame = @frames[@position]
 pub live has_failed = @frame.outcome is some(outcome) and outcome != :whole
-pub live is_won = @trial.is_passed and @position == @last_position
+pub live is_won = @trial.is_passed and @position >= @trial_frames.size - 1
 pub live marks = marks_on(game.cards, game.level.silhouette, @frame)
+
+var wants_scissors = false
+pub live has_scissors = @wants_scissors and @is_won
 
 task play {
   run while @mode == :playing
+  restart on @own_cut
 
   while @position < @last_position {
     await sleep(time_on(@frame))
@@ -47,7 +61,11 @@ fn time_on(frame: Frame) -> Duration {
 }
 
 pub fn play_or_pause() {
-  if @mode == :idle { @playhead = :at(0) }
+  if @mode == :idle {
+    forget_own_cut()
+    @playhead = :at(0)
+  }
+
   @mode = if @mode == :playing { :paused } else { :playing }
 }
 
@@ -61,6 +79,22 @@ pub fn seek(index: Int) {
 }
 
 pub fn show_end_of(stage: Int) {
+  forget_own_cut()
   @playhead = :end_of(stage)
   @mode = :idle
+}
+
+pub fn toggle_scissors() { @wants_scissors = not @wants_scissors }
+
+// Each snip starts from the body that passed the trial, whatever the last one did to it.
+pub fn snip(square: Square) {
+  if not @has_scissors { return }
+  @own_cut = snip_at(game.level.silhouette, square) else return
+  @playhead = :at(@trial_frames.size)
+  @mode = :playing
+}
+
+fn forget_own_cut() {
+  @own_cut = none
+  @wants_scissors = false
 }

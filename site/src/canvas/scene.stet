@@ -11,11 +11,13 @@ import ./layout { Layout }
 import ./lizard { draw_lizard }
 import ./shapes { Pen }
 
-// What the canvas is asked to show. `doomed` has the squares that are about to be cut.
+// What the canvas is asked to show. `doomed` has the squares that are about to be cut, and
+// `wound` has those that just were.
 pub data Sight {
   frame: Frame,
   marks: List<(Square, Mark)>,
   doomed: List<Square>,
+  wound: List<Square>,
   selected: Square?,
   ancestry: List<Square>,
 }
@@ -38,12 +40,13 @@ pub fn Scene.new(silhouette: Silhouette) -> Scene {
 
 pub fn Scene.advance(edit self, sight: Sight, elapsed: F64) {
   @time += elapsed
-  if sight.doomed != @doomed {
-    if sight.frame.is_fresh_wound() {
-      @severed = @flesh.split_off(@doomed)
-      @time_severed = @time
-    }
+  piece = @flesh.split_off(sight.wound)
+  if not piece.blobs.is_empty() {
+    @severed = piece
+    @time_severed = @time
+  }
 
+  if sight.doomed != @doomed {
     @doomed = sight.doomed
     @time_doomed = @time
   }

@@ -5,6 +5,7 @@ import ../canvas/shapes { Pen }
 import ../game
 import ../inspection
 import ../playback
+import ../rules/dish
 
 // The scissors stay away from a body that's only being previewed.
 live next_cut = if playback.mode != :idle and playback.frame.outcome == :whole {
@@ -19,11 +20,17 @@ live sight = Sight {
   selected: inspection.selected,
   ancestry: inspection.events.map(event => event.square),
   doomed: @next_cut?.squares else [],
+  wound: if playback.frame.is_fresh_wound() {
+    playback.cuts[playback.frame.stage - 1].squares
+  } else {
+    []
+  },
 }
 
 pub view DishCanvas() {
   <div
     class="dish"
+    class.cutting={playback.has_scissors}
     role="application"
     aria-label="The dish. Use the arrow keys to inspect its squares."
     tabindex="0"
@@ -31,6 +38,7 @@ pub view DishCanvas() {
     on.keydown.right.prevent={inspection.move_selection(:right)}
     on.keydown.up.prevent={inspection.move_selection(:up)}
     on.keydown.down.prevent={inspection.move_selection(:down)}
+    on.keydown.enter={if playback.has_scissors { snip(inspection.selected else return) }}
     on.keydown.escape={inspection.deselect()}
   >
     <canvas
@@ -45,7 +53,13 @@ pub view DishCanvas() {
 fn click(event: PointerEvent) {
   square =
     Layout(playback.frame.dish, event.width, event.height).square_at(event.x, event.y) else return
+  if playback.has_scissors { return snip(square) }
   if playback.frame.dish.has(square) { inspection.select(square) } else { inspection.deselect() }
+}
+
+fn snip(square: dish.Square) {
+  playback.snip(square)
+  inspection.deselect()
 }
 
 fn animate(canvas: HTMLCanvasElement) {

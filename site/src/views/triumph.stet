@@ -1,6 +1,7 @@
 // What's shown once every wound has healed.
 import icons { Icon }
 import ../game
+import ../playback
 import ../rules/levels { levels }
 
 pub view Triumph() {
@@ -10,8 +11,10 @@ pub view Triumph() {
     <div role="status">
       <h3>"It regrows!"</h3>
       <p>
-        "Every wound healed, with {used} cards. "
-        if used > par {
+        if not playback.has_scissors { "It passed the test with {used} cards. " }
+        if playback.has_scissors {
+          "Click anywhere on the lizard to cut it there. This is just for fun."
+        } else if used > par {
           "Do it with {par} for a star."
         } else if used == par {
           "That earns a star."
@@ -20,6 +23,10 @@ pub view Triumph() {
         }
       </p>
     </div>
+    <button on.click={playback.toggle_scissors()}>
+      <Icon name={icons.scissors}/>
+      if playback.has_scissors { "Put the scissors down" } else { "Take the scissors" }
+    </button>
     if levels.get(game.level_index + 1) is some(next) {
       <button class="primary" on.click={game.open_level(game.level_index + 1)}>
         "Next: {next.name}"

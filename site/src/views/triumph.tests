@@ -1,0 +1,38 @@
+import test_tabs { BrowserTab, css, wait }
+import ../helpers { click_square, finish_hatchling, open_game, verdict }
+
+with test_tabs
+
+fn holding_scissors() -> BrowserTab {
+  tab = open_game()
+  finish_hatchling(tab)
+  tab.press_in("Timeline", "end")
+  tab.click("Take the scissors")
+  tab
+}
+
+test "a winner can snip again and again, and a wound that's too deep costs nothing" {
+  tab = holding_scissors()
+  click_square(tab, 0, 4, 2)
+  wait(3s)
+  expect verdict(tab).starts_with("The chosen piece didn't heal")
+  expect tab.texts(css(".medal")) == ["★"]
+  click_square(tab, 0, 2, 2)
+  wait(3s)
+  expect verdict(tab) == "The chosen piece grew back, cell for cell."
+}
+
+test "the keyboard can snip too" {
+  tab = holding_scissors()
+  for _ in 0..3 { tab.press_in(css(".dish"), "left") }
+  tab.press("enter")
+  expect verdict(tab) == "Snip! It has lost its chosen piece."
+}
+
+test "clicks inspect again once the scissors are down, the cards change or the test restarts" {
+  tab = holding_scissors()
+  tab.click(each("Put the scissors down", "Add a card", "Run the test"))
+  click_square(tab, 0, 2, 2)
+  expect tab.texts(css(".inspector h3")).size == 1 and tab.count(css(".stages li")) == 3
+  expect tab.is_visible("Close the inspector")
+}
