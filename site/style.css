@@ -82,6 +82,13 @@ html, body { background: var(--night) }
   .masthead { flex-wrap: wrap; justify-content: space-between }
   .masthead h1 em { display: inline }
   .levels { flex-basis: 100%; order: 1 }
-  .puzzle { grid-template: "story" "bench" "inspector" "stack" / minmax(0, 1fr) }
-  .bench canvas { height: min(56vw, 22rem) }
+  .puzzle { display: flex; flex-direction: column; align-items: stretch; gap: 0.5rem }
+  .bench { display: contents }
+  .bench canvas { height: min(56vw, 22rem, 70dvh) }
+}
+
+/* On a phone the cards are below the dish, so the dish stays at the top while they scroll. */
+@media (max-width: 58rem) and (min-height: 36rem) {
+  html { scroll-padding-top: min(58vw, 23rem) }
+  .dish { position: sticky; top: 0; z-index: 2; background: var(--well); box-shadow: 0 0 0 1px var(--line) }
 }

@@ -100,3 +100,13 @@ test "moving a card above another changes which is obeyed" {
   tab.press("space")
   expect verdict(tab) == "It stopped growing with 3 cells missing."
 }
+
+test "on a phone the page fits, and the dish stays in view beside the last card" {
+  tab = open_game()
+  tab.resize(360, 740)
+  tab.click("Chameleon")
+  tab.click("Add a card")
+  expect not tab.overflows_horizontally(css("html"))
+  dish = tab.bounding_box(css("canvas"))
+  expect dish.y == 0.0 and dish.height < tab.bounding_box("Card 8: color").y < 740.0
+}

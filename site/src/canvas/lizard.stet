@@ -1,7 +1,7 @@
 // Draws cells as a lizard, with one skin round them all. A unit is one square.
 import browser
 import math { pi, tau }
-import ../rules/dish { Color, Square }
+import ../rules/dish { Color, Direction, Square }
 import ./flesh { Feature, Flesh, joined_to }
 import ./shapes { Disc, Pen, fill_disc, trace_capsule }
 
@@ -46,10 +46,13 @@ fn skeleton(discs: Map<Square, Disc>, features: Map<Square, Feature>) -> List<(D
   var limbs = List<(Disc, Disc)>()
   for square, disc in discs {
     limbs.push((disc, disc))
-    for other in joined_to(square, neighbor => discs.has(neighbor)) {
-      if (other.x, other.y) > (square.x, square.y) {
-        limbs.push(joint(disc, discs.get(other) else continue))
-      }
+    joined = joined_to(square, neighbor => discs.has(neighbor))
+    for direction in [Direction.up_right, :right, :down_right, :down] {
+      other = discs.get(square.toward(direction)) else continue
+
+      // Skin also spans the corners between thick parts, which rounds off a head or a haunch.
+      is_thick = min(disc.radius, other.radius) > 0.34
+      if is_thick or joined.has(square.toward(direction)) { limbs.push(joint(disc, other)) }
     }
 
     feature = features.get(square) else continue

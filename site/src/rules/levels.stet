@@ -19,7 +19,7 @@ const hatchling = Level {
   id: "hatchling",
   name: "Hatchling",
   story: "Two cards have grown most of a lizard from the green cell, but its tail is a stump. "
-    + "Add a card that tells the yellow cell to divide.",
+    + "Add a card for the yellow cell, and click a square in its Then picture to give it a daughter.",
   hint: "Pink cells already know how to put a blue cell beside them. What if yellow made a "
     + "pink daughter on its left?",
   silhouette: Silhouette("""

@@ -5,7 +5,7 @@ import ../canvas/shapes { Pen }
 import ../game
 import ../inspection
 import ../playback
-import ../rules/dish
+import ../rules/dish { Square }
 
 // The scissors stay away from a body that's only being previewed.
 live next_cut = if playback.mode != :idle and playback.frame.outcome == :whole {
@@ -57,7 +57,7 @@ fn click(event: PointerEvent) {
   if playback.frame.dish.has(square) { inspection.select(square) } else { inspection.deselect() }
 }
 
-fn snip(square: dish.Square) {
+fn snip(square: Square) {
   playback.snip(square)
   inspection.deselect()
 }

@@ -34,7 +34,7 @@ view Rules() {
   <p>
     <b>"When"</b> " shows a cell among its eight neighbors. Click a square to ask for a color "
     <Swatch shows={:colored(:yellow)}/> ", any cell " <Swatch shows={:alive}/>
-    " or an empty square " <Swatch shows={:empty}/> ". A ? accepts anything. "
+    " or an empty square " <Swatch shows={:empty}/> ". A question mark accepts anything. "
     <b>"Then"</b> " shows what the cell does. It divides into the squares that you fill, changes "
     "color, or dies. A mirrored card also works upside down."
   </p>
