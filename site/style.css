@@ -75,7 +75,7 @@ html, body { background: var(--night) }
 .bench { grid-area: bench; overflow: hidden; border: 1px solid var(--line); border-radius: 16px; background: var(--well) }
 .dish { border-radius: 12px; outline-offset: -4px }
 .dish.cutting canvas { cursor: crosshair }
-.bench canvas { display: block; cursor: pointer; width: 100%; height: clamp(15rem, 100dvh - 27rem, 36rem) }
+.bench canvas { display: block; cursor: pointer; width: 100%; height: clamp(15rem, 100dvh - 25.5rem, 36rem) }
 
 @media (max-width: 58rem) {
   .game { padding-inline: 0.6rem }

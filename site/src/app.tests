@@ -1,5 +1,8 @@
+import json
 import test_tabs { becomes_true, css, wait }
-import ./helpers { finish_hatchling, open_game, verdict }
+import ./rules/notation { read_card }
+import ./rules/progress { Progress }
+import ./helpers { click_square, finish_hatchling, open_game, verdict }
 
 with test_tabs
 
@@ -16,7 +19,7 @@ test "a card can be added, edited, removed and brought back" {
   expect tab.texts("Card 3: color") == ["A yellow cell"]
   tab.click("Card 3: top neighbor")
   tab.click("Empty")
-  tab.type("Card 3: action", "Change color")
+  tab.type("Card 3: action", "Recolor")
   expect tab.texts("Card 3: new color") == ["A green cell"]
   tab.click("Remove card 1")
   expect tab.texts(css(".count")) == ["2 of 4"] and tab.texts("Card 2: top neighbor") == ["Empty"]
@@ -109,4 +112,35 @@ test "on a phone the page fits, and the dish stays in view beside the last card"
   expect not tab.overflows_horizontally(css("html"))
   dish = tab.bounding_box(css("canvas"))
   expect dish.y == 0.0 and dish.height < tab.bounding_box("Card 8: color").y < 740.0
+}
+
+test "a stack that floods the largest dish and never settles can be played and inspected" {
+  set_time_limit(120s)
+  restless = [
+    "???/?G?/??? become Y",
+    "???/*Y*/*?? become B mirrored",
+    "???/?Y?/??? divide .G./G.Y/..G",
+    "???/?B?/??? die",
+  ].map(read_card)
+  var progress = Progress { open_level: "komodo" }
+  progress.stacks["komodo"] = List.filled(10, read_card("???/?Y?/??P die mirrored")) + restless
+  tab = open_game()
+  tab.store(:local, "progress", json.encode(progress))
+  tab.reload()
+  tab.set_frame_rate(4)
+  tab.click("Run the test")
+  wait(13s)
+  expect verdict(tab) == "It's still changing after 60 generations."
+  click_square(tab, 8, 3, 3)
+  expect tab.texts(css(".events span")).last() == "The first cell"
+  tab.click("Remove card 1")
+  expect tab.texts(css(".events span")).last() == "The first cell"
+}
+
+test "random clicking breaks nothing" {
+  set_time_limit(120s)
+  tab = open_game()
+  tab.click(each("Hatchling", "Chameleon"))
+  tab.click("Run the test")
+  tab.run_random_steps(60)
 }

@@ -2,7 +2,7 @@
 import browser
 import math { pi, tau }
 import ../rules/dish { Color, Direction, Square }
-import ./flesh { Feature, Flesh, joined_to }
+import ./flesh { Blob, Feature, Flesh, joined_to }
 import ./shapes { Disc, Pen, fill_disc, trace_capsule }
 
 const skin = "#2f7560"
@@ -29,12 +29,25 @@ pub fn draw_lizard(pen: Pen, flesh: Flesh, features: Map<Square, Feature>, secon
   }
 }
 
-// A slow wave runs down the body, and moves its thin parts the most.
+// The faint outline of the finished lizard, which the living one grows into.
+pub fn draw_ghost(pen: Pen, features: Map<Square, Feature>, seconds: F64) {
+  var grown = Flesh {}
+  for square, _ in features {
+    grown.blobs[square] = Blob { color: :green, x: F64(square.x), y: F64(square.y), size: 1.0 }
+  }
+
+  limbs = skeleton(pose(grown, features, seconds), features)
+  draw_skin(pen, limbs, 0.025, "#5d8677")
+  draw_skin(pen, limbs, 0.0, "#35544c")
+}
+
+// A slow wave runs down the body, and moves its thin parts the most. It builds up from nothing,
+// so a picture whose clock never starts has each cell in the center of its square.
 fn pose(flesh: Flesh, features: Map<Square, Feature>, seconds: F64) -> Map<Square, Disc> {
   var discs = Map<Square, Disc>()
   for square, blob in flesh.blobs {
     radius = (features.get(square) else Feature {}).radius
-    sway = (seconds * 2.0 + blob.x * 0.9).sin() * (0.65 - radius) * 0.14
+    sway = (seconds * 2.0 + blob.x * 0.9).sin() * (0.65 - radius) * 0.14 * min(seconds, 1.0)
     discs[square] = Disc { x: blob.x, y: blob.y + sway, radius: radius * blob.size }
   }
 

@@ -8,7 +8,7 @@ import ../rules/dish { Square }
 import ../rules/silhouette { Silhouette }
 import ./flesh { Feature, Flesh, features }
 import ./layout { Layout }
-import ./lizard { draw_lizard }
+import ./lizard { draw_ghost, draw_lizard }
 import ./shapes { Pen }
 
 // What the canvas is asked to show. `doomed` has the squares that are about to be cut, and
@@ -64,6 +64,7 @@ pub fn Scene.draw(self, pen: Pen, layout: Layout, sight: Sight) {
   pen.translate(0.5, 0.5)  // A square's coordinates are now those of its center.
   pen.line_cap = :round
   draw_dish(pen, @silhouette)
+  draw_ghost(pen, @features, @time)
   draw_lizard(pen, @flesh, @features, @time)
   @draw_severed(pen)
   for (square, mark) in sight.marks { draw_mark(pen, square, mark) }
@@ -90,7 +91,7 @@ fn Scene.draw_severed(self, pen: Pen) {
 
 fn draw_dish(pen: Pen, silhouette: Silhouette) {
   for square in silhouette.start.squares() {
-    pen.fill_style = if silhouette.parts.has(square) { "#35544c" } else { "#122622" }
+    pen.fill_style = if silhouette.parts.has(square) { "#29463e" } else { "#122622" }
     pen.begin_path()
     pen.round_rect(F64(square.x) - 0.475, F64(square.y) - 0.475, 0.95, 0.95, 0.16)
     pen.fill()

@@ -11,6 +11,15 @@ spec fn outranks(one: Birth, other: Birth) -> Bool {
   one.card < other.card or (one.card == other.card and Int(one.color) < Int(other.color))
 }
 
+// The parent is a neighbor, and its first matching card sends a daughter of this color here.
+spec fn is_attempted(cards: [Card], dish: Dish, square: Square, birth: Birth) -> Bool {
+  first_match(cards, dish, birth.parent) == birth.card and any direction: Direction {
+    birth.parent == square.away_from(direction) and any is_flipped: Bool {
+      cards[birth.card].daughter(dish, birth.parent, direction, is_flipped) == birth.color
+    }
+  }
+}
+
 fn birth_from(
   cards: [Card],
   dish: Dish,
@@ -24,14 +33,22 @@ fn birth_from(
 
 // Every birth that the neighbors of a square attempt in it.
 pub fn births_in(cards: [Card], dish: Dish, square: Square) -> List<Birth> {
-  claim every birth in result {
-    first_match(cards, dish, birth.parent) == birth.card
-      and (birth.parent.x - square.x).abs() <= 1
-      and (birth.parent.y - square.y).abs() <= 1
+  claim every birth in result { is_attempted(cards, dish, square, birth) }
+  claim every birth: Birth {
+    if is_attempted(cards, dish, square, birth) { result.has(birth) }
   }
 
   var births = List<Birth>()
-  for direction in Direction.all {
+  for done, direction in Direction.all {
+    invariant every earlier in 0..done {
+      way = Direction.all[earlier]
+      every is_flipped: Bool {
+        if birth_from(cards, dish, square.away_from(way), way, is_flipped) is some(birth) {
+          births.has(birth)
+        }
+      }
+    }
+
     parent = square.away_from(direction)
     if birth_from(cards, dish, parent, direction, false) is some(birth) { births.push(birth) }
     if birth_from(cards, dish, parent, direction, true) is some(birth) { births.push(birth) }

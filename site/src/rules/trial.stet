@@ -63,6 +63,8 @@ pub fn Trial.new(cards: [Card], silhouette: Silhouette, cuts: [Cut]) -> Trial {
     == (result.stages.size == cuts.size + 1
       and every stage in result.stages { is_whole(cards, silhouette, stage.last()) })
   claim result.stages.size <= cuts.size + 1
+  claim result.is_passed
+    or not is_whole(cards, silhouette, result.stages[result.stages.size - 1].last())
   claim result.stages[0].generations[0] == silhouette.start
   claim every i in 1..result.stages.size {
     result.stages[i].generations[0] == wounded(result.stages[i - 1].last(), cuts[i - 1])

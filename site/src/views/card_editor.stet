@@ -7,7 +7,7 @@ import ./tiles { Choice, Neighborhood, Swatch, Tile, color_choices }
 
 table Verb | label: Str {
   divide   | "Divide"
-  become   | "Change color"
+  become   | "Recolor"
   die      | "Die"
 }
 

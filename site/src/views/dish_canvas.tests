@@ -4,11 +4,13 @@ import ../helpers { finish_hatchling, open_game, pixel_of }
 with test_tabs
 
 // Reads the hatchling's dish back from the canvas, a little to the right of each nucleus.
-fn drawn_rows(tab: BrowserTab, offset: F64 = 0.165) -> List<Text> {
+fn drawn_rows(tab: BrowserTab, at_centers: Bool = false) -> List<Text> {
   wait(1s)
   [1, 2, 3].map(
     row => List
       .filled_by(8, column => {
+        is_slim = row != 2 or column == 1
+        offset = if at_centers { 0.0 } else if is_slim { 0.11 } else { 0.2 }
         (x, y) = pixel_of(tab, 0, F64(column) + offset, F64(row))
         color = tab.color_at(css("canvas"), x, y)
         match (color.r, color.g, color.b) {
@@ -30,7 +32,7 @@ test "the canvas shows each cell's color, the silhouette and what's missing from
   tab = open_game()
   tab.set_reduced_motion(true)
   expect drawn_rows(tab) == ["...B.B..", ".__YGPB.", "...B.B.."]
-  expect drawn_rows(tab, offset: 0.0) == ["........", ".!!.....", "........"]
+  expect drawn_rows(tab, at_centers: true) == ["........", ".!!.....", "........"]
   finish_hatchling(tab)
   expect drawn_rows(tab) == ["...B.B..", ".BPYGPB.", "...B.B.."]
   tab.type("Timeline", "7")

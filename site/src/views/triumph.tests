@@ -15,7 +15,7 @@ test "a winner can snip again and again, and a wound that's too deep costs nothi
   tab = holding_scissors()
   click_square(tab, 0, 4, 2)
   wait(3s)
-  expect verdict(tab).starts_with("The chosen piece didn't heal")
+  expect verdict(tab) == "The chosen piece didn't heal: 5 cells missing."
   expect tab.texts(css(".medal")) == ["★"]
   click_square(tab, 0, 2, 2)
   wait(3s)
