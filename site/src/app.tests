@@ -144,3 +144,18 @@ test "random clicking breaks nothing" {
   tab.click("Run the test")
   tab.run_random_steps(60)
 }
+
+test "a level shows its target for a star, and the priority of its colors" {
+  tab = open_game()
+  tab.click("Skink")
+  expect tab.is_visible("★ for 4 cards") and tab.count(css(".priority > span")) == 3
+  for i, color in ["green", "yellow", "blue"] {
+    expect tab.attribute(css(".priority > span:nth-child({i + 1})"), "aria-label") == color
+  }
+}
+
+test "a card can be dragged to another place" {
+  tab = open_game()
+  tab.drag("Move pink card", "Move green card")
+  expect tab.texts("Card 1: color") == ["A pink cell"]
+}

@@ -45,3 +45,8 @@ test "the dragon is as large as its story says, and its last cut takes every lim
 test "no two levels are saved under the same id" {
   expect Set.of(levels.map(level => level.id)).size == levels.size
 }
+
+test "the skink loses its tail, then an upper hind leg, then a lower front leg" {
+  expect skink.cuts().map(cut => cut.squares.map(square => "{square.x},{square.y}").join(" "))
+    == ["1,3 2,3", "2,1 3,2", "5,4 6,5"]
+}

@@ -1,5 +1,5 @@
 import test_tabs { BrowserTab, css, wait }
-import ../helpers { finish_hatchling, open_game, pixel_of }
+import ../helpers { click_square, finish_hatchling, open_game, pixel_of }
 
 with test_tabs
 
@@ -37,4 +37,15 @@ test "the canvas shows each cell's color, the silhouette and what's missing from
   expect drawn_rows(tab) == ["...B.B..", ".BPYGPB.", "...B.B.."]
   tab.type("Timeline", "7")
   expect drawn_rows(tab) == ["...B.B..", ".BPYGPB.", "...B._.."]
+}
+
+test "a thread runs from a clicked foot to its parent, and not to the cell that it touches" {
+  tab = open_game()
+  click_square(tab, 0, 5, 1)
+  wait(1s)
+  for (column, is_on_thread) in [(4.3, true), (5.0, false)] {
+    (x, y) = pixel_of(tab, 0, column, 1.7)
+    color = tab.color_at(css("canvas"), x, y)
+    expect ((color.r, color.g, color.b) == (0xff, 0xfb, 0xe8)) == is_on_thread
+  }
 }
