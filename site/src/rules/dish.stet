@@ -78,8 +78,6 @@ pub fn Dish.squares(self) -> List<Square> {
 
   var squares = List<Square>()
   for y, row in @rows {
-    invariant every square: Square { squares.has(square) == (@has(square) and square.y < y) }
-
     for x in 0..row.size {
       invariant every square: Square {
         squares.has(square) == (@has(square) and (square.y, square.x) < (y, x))
