@@ -1,6 +1,6 @@
 // A card tells the cells of one color what to do when their neighbors match its picture.
 import json { Json }
-import ./dish { Color, Direction, Dish, Square }
+import ./dish { Color, Direction, Dish, Square, are_neighbors }
 
 // What a picture asks of one neighbor.
 pub type Wanted = anything | empty | alive | colored(Color)
@@ -18,6 +18,50 @@ Wanted is Json
 Action is Json
 Card is Json
 
+// These specs say what a card means by coordinates alone. They leave Direction out on purpose, so
+// that a slip in its table can't change them too.
+
+// Which entry of a card lies over a neighbor. A card is three squares by three, in reading order,
+// and has no entry for the middle.
+spec fn entry_over(cell: Square, neighbor: Square, is_flipped: Bool) -> Int {
+  column = 1 + neighbor.x - cell.x
+  row = if is_flipped { 1 + cell.y - neighbor.y } else { 1 + neighbor.y - cell.y }
+  place = 3 * row + column
+  if place < 4 { place } else { place - 1 }
+}
+
+spec fn is_as_wanted(wanted: Wanted, content: Color?) -> Bool {
+  match content {
+    none => wanted is :anything | :empty
+    some(color) => wanted is :anything | :alive or wanted == :colored(color)
+  }
+}
+
+// The card may be held this way up, and then it shows the cell and all of its neighbors.
+pub spec fn depicts(card: Card, dish: Dish, cell: Square, is_flipped: Bool) -> Bool {
+  (card.is_mirrored or not is_flipped) and dish.at(cell) == card.color and every neighbor: Square {
+    if are_neighbors(cell, neighbor) {
+      is_as_wanted(card.picture[entry_over(cell, neighbor, is_flipped)], dish.at(neighbor))
+    }
+  }
+}
+
+// The daughter that a card puts in a square, when it's held over the parent this way up.
+pub spec fn daughter_in(
+  card: Card,
+  dish: Dish,
+  parent: Square,
+  square: Square,
+  is_flipped: Bool,
+) -> Color? {
+  :divide(daughters) = card.action else return none
+  if not are_neighbors(parent, square) or not depicts(card, dish, parent, is_flipped) {
+    return none
+  }
+
+  daughters[entry_over(parent, square, is_flipped)]
+}
+
 fn Wanted.accepts(self, neighbor: Color?) -> Bool {
   match self {
     :anything => true
@@ -33,6 +77,8 @@ fn entry(direction: Direction, is_flipped: Bool) -> Int {
 }
 
 fn Card.fits(self, dish: Dish, square: Square, is_flipped: Bool) -> Bool {
+  claim result == depicts(self, dish, square, is_flipped)
+
   if dish.at(square) != @color or (is_flipped and not @is_mirrored) { return false }
   Direction.all.all(direction => {
     @picture[entry(direction, is_flipped)].accepts(dish.at(square.toward(direction)))
@@ -40,6 +86,7 @@ fn Card.fits(self, dish: Dish, square: Square, is_flipped: Bool) -> Bool {
 }
 
 pub fn Card.matches(self, dish: Dish, square: Square) -> Bool {
+  claim result == (depicts(self, dish, square, false) or depicts(self, dish, square, true))
   claim if result { dish.at(square) == @color }
 
   @fits(dish, square, false) or @fits(dish, square, true)
@@ -53,8 +100,31 @@ pub fn Card.daughter(
   direction: Direction,
   is_flipped: Bool,
 ) -> Color? {
+  claim every square: Square {
+    if square.x == parent.x + direction.dx and square.y == parent.y + direction.dy {
+      result == daughter_in(self, dish, parent, square, is_flipped)
+    }
+  }
+
   :divide(daughters) = @action else return none
   if @fits(dish, parent, is_flipped) { daughters[entry(direction, is_flipped)] } else { none }
+}
+
+// Whatever a picture means, a cell can't tell where it is, or see past its neighbors. And a
+// mirrored card can't tell a lizard's left side from its right.
+pub proof fn same_view_same_match(card: Card, dish: Dish, cell: Square, other: Dish, twin: Square) {
+  require dish.has(cell) and other.has(twin) and dish.at(cell) == other.at(twin)
+  claim if every way: Direction { dish.at(cell.toward(way)) == other.at(twin.toward(way)) } {
+    card.matches(dish, cell) == card.matches(other, twin)
+  }
+
+  spec is_reflection = every way: Direction {
+    dish.at(cell.toward(way)) == other.at(twin.toward(way.flipped()))
+  }
+
+  claim if card.is_mirrored and is_reflection {
+    card.matches(dish, cell) == card.matches(other, twin)
+  }
 }
 
 // The position in the stack of the one card that a cell obeys.
@@ -72,6 +142,9 @@ pub fn first_match(cards: [Card], dish: Dish, square: Square) -> Size? {
 
 // A card whose picture is exactly what a cell sees, and which has no daughters yet.
 pub fn portrait(dish: Dish, square: Square) -> Card? {
+  claim (result is none) == (dish.at(square) is none)
+  claim if result is some(card) { depicts(card, dish, square, false) }
+
   var picture = [Wanted.empty; 8]
   for direction in Direction.all {
     if dish.at(square.toward(direction)) is some(color) {

@@ -44,6 +44,10 @@ pub fn Direction.flipped(self) -> Direction {
 
 pub data Square { x: Int, y: Int }
 
+pub spec fn are_neighbors(one: Square, other: Square) -> Bool {
+  one != other and -1 <= other.x - one.x <= 1 and -1 <= other.y - one.y <= 1
+}
+
 pub fn Square.toward(self, direction: Direction) -> Square {
   Square { x: @x + direction.dx, y: @y + direction.dy }
 }
@@ -60,6 +64,8 @@ pub fn Dish.has(self, square: Square) -> Bool {
 
 // Everything beyond the rim counts as empty.
 pub fn Dish.at(self, square: Square) -> Color? {
+  claim result == (@rows.get(square.y)?.get(square.x) else none)
+
   if @has(square) { @rows[square.y][square.x] } else { none }
 }
 

@@ -1,6 +1,6 @@
 // One generation of growth. Everything here reads the old dish and nothing can edit it, so no cell
 // ever sees what another did in the same generation.
-import ./card { Card, first_match }
+import ./card { Card, daughter_in, first_match }
 import ./dish { Color, Direction, Dish, Square }
 
 // A neighbor's attempt to put a daughter in a square. `card` is a position in the stack.
@@ -13,10 +13,8 @@ spec fn outranks(one: Birth, other: Birth) -> Bool {
 
 // The parent is a neighbor, and its first matching card sends a daughter of this color here.
 spec fn is_attempted(cards: [Card], dish: Dish, square: Square, birth: Birth) -> Bool {
-  first_match(cards, dish, birth.parent) == birth.card and any direction: Direction {
-    birth.parent == square.away_from(direction) and any is_flipped: Bool {
-      cards[birth.card].daughter(dish, birth.parent, direction, is_flipped) == birth.color
-    }
+  first_match(cards, dish, birth.parent) == birth.card and any is_flipped: Bool {
+    daughter_in(cards[birth.card], dish, birth.parent, square, is_flipped) == birth.color
   }
 }
 
