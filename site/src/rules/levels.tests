@@ -1,6 +1,7 @@
 import ./card { Card }
 import ./dish { Direction }
-import ./trial { Outcome, Trial }
+import ./stage { Outcome }
+import ./trial { Trial }
 
 fn outcomes(level: Level, cards: [Card]) -> List<Outcome> {
   Trial(cards, level.silhouette, level.cuts()).stages.map(stage => stage.outcome)

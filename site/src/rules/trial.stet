@@ -1,51 +1,10 @@
 // A trial grows a body from one cell, and then makes each cut in turn and lets it heal.
 import ./card { Card }
 import ./dish { Dish, Square }
-import ./growth { next_generation }
 import ./silhouette { Silhouette }
-
-// A stage that has neither settled nor repeated itself by this generation is given up.
-pub const patience = 60
+import ./stage { Outcome, Stage, is_whole, run_stage }
 
 pub data Cut { name: Text, squares: List<Square> }
-
-pub type Outcome = whole | misshapen | looping | out_of_time
-
-// The first growth, or the healing of one cut.
-pub data Stage { generations: List<Dish>, outcome: Outcome } where generations.size > 0
-
-pub fn Stage.last(self) -> read Dish { @generations[@generations.size - 1] }
-
-// The silhouette is matched cell for cell, and another generation would change nothing at all.
-spec fn is_whole(cards: [Card], silhouette: Silhouette, dish: Dish) -> Bool {
-  next_generation(cards, dish) == dish and every square: Square {
-    silhouette.parts.has(square) == (dish.at(square) is not none)
-  }
-}
-
-fn run_stage(cards: [Card], silhouette: Silhouette, start: Dish) -> Stage {
-  claim (result.outcome == :whole) == is_whole(cards, silhouette, result.last())
-  claim result.generations[0] == start
-  claim every i in 1..result.generations.size {
-    result.generations[i] == next_generation(cards, result.generations[i - 1])
-  }
-
-  claim if result.outcome == :out_of_time { result.generations.size > 60 }
-
-  var generations: List<Dish> = [start]
-  loop {
-    dish = copy generations[generations.size - 1]
-    next = next_generation(cards, dish)
-    if next == dish {
-      outcome: Outcome = if silhouette.is_filled_by(dish) { :whole } else { :misshapen }
-      return Stage { generations, outcome }
-    }
-
-    if generations.has(next) { return Stage { generations, outcome: :looping } }
-    if generations.size > patience { return Stage { generations, outcome: :out_of_time } }
-    generations.push(next)
-  }
-}
 
 fn wounded(dish: Dish, cut: Cut) -> Dish {
   claim every square: Square {

@@ -48,10 +48,3 @@ test "the right shape doesn't count if it falls apart later" {
   cards = ["???/YG?/??? become P", grow_tail, "???/?Y?/??? become B", "???/?B?/??? die"]
   expect outcomes(tail_trial(cards)) == [:misshapen]
 }
-
-test "a stage may take sixty generations, and no more" {
-  cards = [read_card("???/?G?/??? divide .../G../...")]
-  within = run_stage(cards, Silhouette("O"), dish_of(".".repeat(60) + "G"))
-  beyond = run_stage(cards, Silhouette("O"), dish_of(".".repeat(61) + "G"))
-  expect (within.outcome, beyond.outcome) == (:misshapen, :out_of_time)
-}

@@ -1,6 +1,7 @@
 // What the page says about a moment of a trial.
 import ./silhouette { Silhouette }
-import ./trial { Cut, Frame, patience }
+import ./stage { patience }
+import ./trial { Cut, Frame }
 
 pub fn verdict(frame: Frame, silhouette: Silhouette, cuts: [Cut]) -> Text {
   wound = cuts.get(frame.stage - 1)?.name

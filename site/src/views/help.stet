@@ -2,7 +2,7 @@
 import icons { Icon }
 import widgets/dialog
 import ../game
-import ../rules/trial { patience }
+import ../rules/stage { patience }
 import ./tiles { Swatch }
 
 pub view HowToPlay() {
