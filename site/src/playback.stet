@@ -1,21 +1,27 @@
 // The trial of the current cards, and which moment of it is on show.
 import ./game
 import ./rules/dish { Square }
+import ./rules/film { Film, Frame }
 import ./rules/snip { snip_at }
 import ./rules/marks { marks_on }
-import ./rules/trial { Cut, Frame, Trial }
+import ./rules/trial { Cut, Trial }
 
 // Only the level's own cuts decide a win. The player may then add one more, just to see.
-live trial = Trial(game.cards, game.level.silhouette, game.level.cuts())
-live trial_frames = @trial.frames()
+live level_film = Film(Trial(game.cards, game.level.silhouette, game.level.cuts()))
 var own_cut: Cut? = none
 pub live cuts = if @own_cut is some(cut) { game.level.cuts() + [cut] } else { game.level.cuts() }
 
-pub live frames = if @own_cut is none {
-  @trial_frames
+pub live film = if @own_cut is none {
+  @level_film
 } else {
-  Trial(game.cards, game.level.silhouette, @cuts).frames()
+  Film(Trial(game.cards, game.level.silhouette, @cuts))
 }
+
+// The proofs stop at the page's vars, so this is checked after every event of every page test.
+tested claim @film.trial.cards == game.cards
+  and @film.trial.silhouette == game.level.silhouette
+  and @film.trial.cuts == @cuts
+  and @film.frames[..@level_film.frames.size] == @level_film.frames
 
 // The test starts from the first cell when it's idle, and from where it is when it's paused.
 pub type Mode = idle | playing | paused
@@ -26,16 +32,16 @@ type Playhead = at(Int) | end_of(stage: Int)
 
 var playhead = Playhead.end_of(0)
 pub var mode = Mode.idle
-pub live last_position: Int = @frames.size - 1
+pub live last_position: Int = @film.frames.size - 1
 
 pub live position: Int = match @playhead {
   :at(index) => min(index, @last_position)
-  :end_of(stage) => @frames.count(frame => frame.stage <= stage) - 1
+  :end_of(stage) => @film.end_of(stage)
 }
 
-pub live frame = @frames[@position]
+pub live frame = @film.frames[@position]
 pub live has_failed = @frame.outcome is some(outcome) and outcome != :whole
-pub live is_won = @trial.is_passed and @position >= @trial_frames.size - 1
+pub live is_won = @level_film.is_won_at(@position)
 pub live marks = marks_on(game.cards, game.level.silhouette, @frame)
 
 var wants_scissors = false
@@ -90,7 +96,7 @@ pub fn toggle_scissors() { @wants_scissors = not @wants_scissors }
 pub fn snip(square: Square) {
   if not @has_scissors { return }
   @own_cut = snip_at(game.level.silhouette, square) else return
-  @playhead = :at(@trial_frames.size)
+  @playhead = :at(@level_film.frames.size)
   @mode = :playing
 }
 

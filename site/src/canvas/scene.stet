@@ -1,7 +1,7 @@
 // Draws the whole canvas: the dish, the silhouette, the lizard and the marks on it.
 import browser
 import ../rules/marks { Mark }
-import ../rules/trial { Frame }
+import ../rules/film { Frame }
 import ./overlay { draw_mark, draw_selection }
 import ./scissors { draw_scissors }
 import ../rules/dish { Square }

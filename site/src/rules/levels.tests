@@ -1,5 +1,6 @@
 import ./card { Card }
 import ./dish { Direction }
+import ./film { Film }
 import ./stage { Outcome }
 import ./trial { Trial }
 
@@ -16,7 +17,7 @@ test "every level can be solved with what it allows" {
 
 test "no solution leans on the rim of the dish" {
   level = levels[each(0..levels.size)]
-  for frame in Trial(level.solution, level.silhouette, level.cuts()).frames() {
+  for frame in Film(Trial(level.solution, level.silhouette, level.cuts())).frames {
     for square in frame.dish.squares() {
       is_inside = Direction.all.all(direction => frame.dish.has(square.toward(direction)))
       expect is_inside or frame.dish.at(square) is none
@@ -28,7 +29,7 @@ test "every level starts unsolved from one cell, and each cut takes something" {
   level = levels[each(0..levels.size)]
   start = level.silhouette.start
   expect start.squares().count(square => start.at(square) is not none) == 1
-  expect not Trial(level.given, level.silhouette, level.cuts()).is_passed
+  expect not Trial(level.given, level.silhouette, level.cuts()).is_passed()
   expect level.given.all(card => level.allowance.permits(card))
   expect level.cuts().all(cut => not cut.squares.is_empty())
 }

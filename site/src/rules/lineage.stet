@@ -1,8 +1,8 @@
 // Traces a square back to the first cell, to show which cards made it what it is.
 import ./card { Card, first_match }
 import ./dish { Color, Direction, Dish, Square }
+import ./film { Frame }
 import ./growth { Birth, births_in, fate, winner }
-import ./trial { Frame }
 
 // Cards are given by their positions in the stack.
 pub type Cause =

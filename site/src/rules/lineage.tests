@@ -1,4 +1,5 @@
 import random
+import ./film { Film }
 import ./helpers { dish_of, random_cards }
 import ./notation { read_card }
 import ./silhouette { Silhouette }
@@ -6,7 +7,7 @@ import ./trial { Cut, Trial }
 
 fn story(written: [Str], cuts: [Cut], x: Int) -> List<Text> {
   cards = written.map(read_card)
-  frames = Trial(cards, Silhouette("utO"), cuts).frames()
+  frames = Film(Trial(cards, Silhouette("utO"), cuts)).frames
   lineage(cards, frames, Square { x, y: 1 }).map(event => "{event.position}: {event.cause.words()}")
 }
 
@@ -49,7 +50,7 @@ test "the outlook names the winner and the loser of a contest" {
 test "every living cell leads back to the first one" (seed: u32) {
   var rng = random.new(seed)
   cards = random_cards(edit rng)
-  frames = Trial(cards, Silhouette("tO"), []).frames()
+  frames = Film(Trial(cards, Silhouette("tO"), [])).frames
   dish = frames[frames.size - 1].dish
   for square in dish.squares() {
     expect dish.at(square) is none

@@ -1,9 +1,9 @@
 // The squares that the dish draws attention to.
 import ./card { Card }
 import ./dish { Dish, Square }
+import ./film { Frame }
 import ./growth { births_in, fate }
 import ./silhouette { Silhouette }
-import ./trial { Frame }
 
 // A square is restless if it's still changing when its stage is over.
 pub type Mark = extra | missing | restless | contested

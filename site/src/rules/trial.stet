@@ -2,11 +2,12 @@
 import ./card { Card }
 import ./dish { Dish, Square }
 import ./silhouette { Silhouette }
-import ./stage { Outcome, Stage, is_whole, run_stage }
+import ./stage { Stage, is_stage, is_whole, run_stage }
 
 pub data Cut { name: Text, squares: List<Square> }
 
-fn wounded(dish: Dish, cut: Cut) -> Dish {
+pub fn wounded(dish: Dish, cut: Cut) -> Dish {
+  claim every square: Square { result.has(square) == dish.has(square) }
   claim every square: Square {
     result.at(square) == if cut.squares.has(square) { none } else { dish.at(square) }
   }
@@ -14,46 +15,40 @@ fn wounded(dish: Dish, cut: Cut) -> Dish {
   dish.refilled(square => if cut.squares.has(square) { none } else { dish.at(square) })
 }
 
-// There's a stage for the growth and one for each cut, as far as the first that fails.
-pub data Trial { stages: List<Stage>, is_passed: Bool } where stages.size > 0
+// There's a stage for the growth and one for each cut, as far as the first that fails. A trial
+// keeps what it was run on, so nobody can take it for the trial of other cards or of another
+// lizard.
+pub type Trial {
+  pub readonly cards: List<Card>,
+  pub readonly silhouette: Silhouette,
+  pub readonly cuts: List<Cut>,
+  pub readonly stages: List<Stage>,
+}
+  claim 1 <= @stages.size <= @cuts.size + 1
+  claim is_stage(@cards, @silhouette, @silhouette.start, @stages[0])
+  claim every i in 1..@stages.size {
+    @stages[i - 1].outcome == :whole
+      and is_stage(@cards, @silhouette, wounded(@stages[i - 1].last(), @cuts[i - 1]), @stages[i])
+  }
+  claim @stages.size == @cuts.size + 1 or @stages[@stages.size - 1].outcome != :whole
 
 pub fn Trial.new(cards: [Card], silhouette: Silhouette, cuts: [Cut]) -> Trial {
-  claim result.is_passed
-    == (result.stages.size == cuts.size + 1
-      and every stage in result.stages { is_whole(cards, silhouette, stage.last()) })
-  claim result.stages.size <= cuts.size + 1
-  claim result.is_passed
-    or not is_whole(cards, silhouette, result.stages[result.stages.size - 1].last())
-  claim result.stages[0].generations[0] == silhouette.start
-  claim every i in 1..result.stages.size {
-    result.stages[i].generations[0] == wounded(result.stages[i - 1].last(), cuts[i - 1])
-  }
+  claim result.cards == cards and result.silhouette == silhouette and result.cuts == cuts
 
   var stages: List<Stage> = [run_stage(cards, silhouette, silhouette.start)]
   for i, cut in cuts {
-    if stages[i].outcome != :whole { return Trial { stages, is_passed: false } }
+    if stages[i].outcome != :whole { break }
     stages.push(run_stage(cards, silhouette, wounded(stages[i].last(), cut)))
   }
 
-  is_passed = stages[cuts.size].outcome == :whole
-  Trial { stages, is_passed }
+  Trial { cards, silhouette, cuts, stages }
 }
 
-// One moment of a trial. Generations are counted from the start of their stage.
-pub data Frame { dish: Dish, stage: Int, generation: Int, outcome: Outcome? }
+pub fn Trial.is_passed(self) -> Bool {
+  claim result
+    == (@stages.size == @cuts.size + 1
+      and every stage in @stages { is_whole(@cards, @silhouette, stage.last()) })
+  claim result or not is_whole(@cards, @silhouette, @stages[@stages.size - 1].last())
 
-// The whole trial as a film. Only the last frame of each stage has its outcome.
-pub fn Trial.frames(self) -> List<Frame> {
-  var frames = List<Frame>()
-  for index, stage in @stages {
-    for generation, dish in stage.generations {
-      is_last = generation == stage.generations.size - 1
-      outcome = if is_last { some(stage.outcome) } else { none }
-      frames.push(Frame { dish, stage: index, generation, outcome })
-    }
-  }
-
-  frames
+  @stages[@stages.size - 1].outcome == :whole
 }
-
-pub fn Frame.is_fresh_wound(self) -> Bool { @stage > 0 and @generation == 0 }

@@ -1,5 +1,7 @@
+import ./film { Film }
 import ./helpers { dish_of }
 import ./notation { read_card }
+import ./stage { Outcome }
 
 const grow_tail = "???/?G?/??? divide .../Y../..."
 
@@ -12,10 +14,10 @@ fn outcomes(trial: Trial) -> List<Outcome> { trial.stages.map(stage => stage.out
 
 test "a tail that grows back after every cut passes" {
   trial = tail_trial([grow_tail])
-  expect trial.is_passed
-  expect trial.frames().map(frame => (frame.stage, frame.generation))
+  expect trial.is_passed()
+  expect Film(trial).frames.map(frame => (frame.stage, frame.generation))
     == [(0, 0), (0, 1), (1, 0), (1, 1), (2, 0), (2, 1)]
-  expect trial.frames()[2].dish == dish_of("..../..G./....")
+  expect Film(trial).frames[2].dish == dish_of("..../..G./....")
 }
 
 test "a body of the wrong shape is never cut" {
@@ -25,7 +27,7 @@ test "a body of the wrong shape is never cut" {
 
 test "a body can grow and still fail to heal" {
   trial = tail_trial(["???/YG?/??? become B", grow_tail])
-  expect outcomes(trial) == [:whole, :misshapen] and not trial.is_passed
+  expect outcomes(trial) == [:whole, :misshapen] and not trial.is_passed()
 }
 
 test "each cut is made in the body that the last one left" {
@@ -36,7 +38,7 @@ test "each cut is made in the body that the last one left" {
     "???/?B?/??? divide .../P../...",
   ]
   expect outcomes(tail_trial(heals_once)) == [:whole, :whole, :misshapen]
-  expect not tail_trial(heals_once).is_passed
+  expect not tail_trial(heals_once).is_passed()
 }
 
 test "the right shape doesn't count while its colors flicker" {

@@ -1,7 +1,8 @@
 // What the page says about a moment of a trial.
+import ./film { Frame }
 import ./silhouette { Silhouette }
 import ./stage { patience }
-import ./trial { Cut, Frame }
+import ./trial { Cut }
 
 pub fn verdict(frame: Frame, silhouette: Silhouette, cuts: [Cut]) -> Text {
   wound = cuts.get(frame.stage - 1)?.name

@@ -1,9 +1,10 @@
+import ./film { Film }
 import ./notation { read_card }
 import ./trial { Trial }
 
 fn last_words(cards: [Str]) -> Text {
   silhouette = Silhouette("utO")
-  frames = Trial(cards.map(read_card), silhouette, []).frames()
+  frames = Film(Trial(cards.map(read_card), silhouette, [])).frames
   verdict(frames[frames.size - 1], silhouette, [])
 }
 

@@ -58,7 +58,7 @@ view Report(square: Square) {
 }
 
 view Happening(happening: Event, is_own: Bool) {
-  frame = playback.frames.get(happening.position) else return
+  frame = playback.film.frames.get(happening.position) else return
 
   <li>
     <button class="plain" on.click={playback.seek(happening.position)}>
