@@ -7,7 +7,7 @@ import ./rules/lineage { Event, lineage }
 pub var selected: Square? = none
 
 pub live events: List<Event> = if @selected is some(square) {
-  lineage(game.cards, playback.film.frames[..playback.position + 1], square)
+  lineage(playback.film, playback.position, square)
 } else {
   []
 }

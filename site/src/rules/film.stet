@@ -1,7 +1,8 @@
 // A film lays a trial out a moment at a time, for the page to show.
 import ./dish { Dish }
+import ./growth { next_generation }
 import ./stage { Outcome, Stage, is_whole }
-import ./trial { Trial }
+import ./trial { Trial, wounded }
 
 // One moment of a trial. Generations are counted from the start of their stage.
 pub data Frame { dish: Dish, stage: Int, generation: Int, outcome: Outcome? }
@@ -58,6 +59,19 @@ pub fn Film.new(take trial: Trial) -> Film {
   }
 
   Film { trial, frames }
+}
+
+// Nothing happens between two frames but one generation of the trial's cards, or its next cut.
+pub proof fn one_step_apart(film: Film, position: Size) {
+  require 1 <= position < film.frames.size
+
+  spec frame = film.frames[position]
+  spec before = film.frames[position - 1].dish
+  claim if frame.generation == 0 {
+    film.trial.cuts.get(frame.stage - 1) is some(cut) and frame.dish == wounded(before, cut)
+  } else {
+    frame.dish == next_generation(film.trial.cards, before)
+  }
 }
 
 // The position of a stage's last frame, or of the film's if the trial never got that far.

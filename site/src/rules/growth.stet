@@ -31,6 +31,8 @@ fn birth_from(
 
 // Every birth that the neighbors of a square attempt in it.
 pub fn births_in(cards: [Card], dish: Dish, square: Square) -> List<Birth> {
+  require dish.has(square)
+  claim never panics
   claim every birth in result { is_attempted(cards, dish, square, birth) }
   claim every birth: Birth {
     if is_attempted(cards, dish, square, birth) { result.has(birth) }
@@ -66,6 +68,8 @@ pub fn winner(births: [Birth]) -> Birth? {
 
 // What a square will hold in the next generation.
 pub fn fate(cards: [Card], dish: Dish, square: Square) -> Color? {
+  require dish.has(square)
+  claim never panics
   claim if dish.at(square) is none { result == winner(births_in(cards, dish, square))?.color }
   claim if first_match(cards, dish, square) is some(first) {
     result == match cards[first].action {
@@ -94,6 +98,8 @@ pub fn fate(cards: [Card], dish: Dish, square: Square) -> Color? {
 }
 
 pub fn next_generation(cards: [Card], dish: Dish) -> Dish {
+  claim never panics
+  claim terminates
   claim every square: Square { result.has(square) == dish.has(square) }
   claim every square: Square {
     if dish.has(square) { result.at(square) == fate(cards, dish, square) }

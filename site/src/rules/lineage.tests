@@ -6,9 +6,9 @@ import ./silhouette { Silhouette }
 import ./trial { Cut, Trial }
 
 fn story(written: [Str], cuts: [Cut], x: Int) -> List<Text> {
-  cards = written.map(read_card)
-  frames = Film(Trial(cards, Silhouette("utO"), cuts)).frames
-  lineage(cards, frames, Square { x, y: 1 }).map(event => "{event.position}: {event.cause.words()}")
+  film = Film(Trial(written.map(read_card), Silhouette("utO"), cuts))
+  lineage(film, film.frames.size - 1, Square { x, y: 1 })
+    .map(event => "{event.position}: {event.cause.words()}")
 }
 
 const ripening = [
@@ -50,10 +50,11 @@ test "the outlook names the winner and the loser of a contest" {
 test "every living cell leads back to the first one" (seed: u32) {
   var rng = random.new(seed)
   cards = random_cards(edit rng)
-  frames = Film(Trial(cards, Silhouette("tO"), [])).frames
-  dish = frames[frames.size - 1].dish
+  film = Film(Trial(cards, Silhouette("tO"), []))
+  latest = film.frames.size - 1
+  dish = film.frames[latest].dish
   for square in dish.squares() {
     expect dish.at(square) is none
-      or lineage(cards, frames, square).last()?.cause == Cause.first_cell
+      or lineage(film, latest, square).last()?.cause == Cause.first_cell
   }
 }

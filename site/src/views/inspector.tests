@@ -62,3 +62,44 @@ test "clicking a cell pauses a test that's running" {
   wait(2s)
   expect verdict(tab) == "One living cell." and tab.is_visible("Resume")
 }
+
+test "a trace runs back through a cut and a regrowth, and blames each card on the way" {
+  tab = open_game()
+  tab.click("Chameleon")
+  tab.press_in("Timeline", "end")
+  click_square(tab, 2, 1, 1)
+  expect tab.texts(css(".events span")) == [
+    "Snipped off",
+    "Born pink by card 4",
+    "Born yellow by card 7",
+    "Born blue by card 5",
+    "Born green by card 3",
+    "Born yellow by card 2",
+    "Born yellow by card 6",
+    "The first cell",
+  ]
+  expect tab.texts(css(".events small"))[..3]
+    == ["Here · cut 2 · generation 0", "Here · cut 1 · generation 1", "Ancestor · generation 5"]
+  expect tab.texts(css(".blamed .rank")) == ["2", "3", "4", "5", "6", "7"]
+  click_square(tab, 2, 4, 2)
+  expect tab.texts(css(".blamed .rank")) == ["1", "2", "6"]
+}
+
+test "the card that killed a cell is blamed for the gap" {
+  tab = open_game()
+  tab.type("Card 2: action", "Die")
+  tab.type("Timeline", "2")
+  click_square(tab, 0, 5, 2)
+  expect tab.texts(css(".events span"))
+    == ["Killed by card 2", "Born pink by card 1", "The first cell"]
+  expect tab.texts(css(".blamed .rank")) == ["1", "2"]
+}
+
+test "a square of a large dish isn't looked up in a smaller one" {
+  tab = open_game()
+  tab.click("Komodo dragon")
+  click_square(tab, 8, 14, 4)
+  expect tab.texts(css(".inspector h3")) == ["A cell is missing here"]
+  tab.click("Hatchling")
+  expect tab.count(css(".inspector h3")) == 0 and tab.count(css(".invitation")) == 1
+}
