@@ -122,7 +122,8 @@ test "a stack that floods the largest dish and never settles can be played and i
     "???/?Y?/??? divide .G./G.Y/..G",
     "???/?B?/??? die",
   ].map(read_card)
-  var progress = Progress { open_level: "komodo" }
+  var progress = Progress()
+  progress.open_level = "komodo"
   progress.stacks["komodo"] = List.filled(10, read_card("???/?Y?/??P die mirrored")) + restless
   tab = open_game()
   tab.store(:local, "progress", json.encode(progress))

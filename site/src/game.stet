@@ -9,7 +9,7 @@ import ./rules/dish { Square }
 import ./rules/levels { levels }
 import ./rules/stack { Stack }
 
-live saved = storage.slot("progress", Progress {}, on.outside_change: follow_other_tab())
+live saved = storage.slot("progress", Progress(), on.outside_change: follow_other_tab())
 pub live progress = @saved.value
 
 pub var level_index: Int = levels.find_where(level => level.id == @progress.open_level) else 0
@@ -19,12 +19,14 @@ pub var stack = Stack(@level.allowance, @progress.cards_for(@level))
 pub var history = undo.History<Stack>.new()
 pub live cards = @stack.cards()
 
+tested claim @stack.allowance == @level.allowance
+
 task record_win {
   run while playback.is_won
   restart on @cards
 
-  (id, used) = (@level.id, @cards.size)
-  @saved.change(it => it.record_win(id, used))
+  (solved, trial) = (@level, playback.level_film.trial)
+  @saved.change(it => it.record_win(solved, trial))
 }
 
 pub fn open_level(index: Int) {

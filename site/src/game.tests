@@ -1,4 +1,4 @@
-import test_tabs { css, wait }
+import test_tabs { BrowserTab, css, wait }
 import ./helpers { finish_hatchling, open_game, verdict }
 
 with test_tabs
@@ -65,4 +65,35 @@ test "a save that's damaged, or names an unknown level, gives a fresh start" {
   tab.store(:local, "progress", each("[oops", `{"open_level":"basilisk"}`))
   tab.reload()
   expect tab.texts(css(".story h2")) == ["Hatchling"] and tab.texts(css(".count")) == ["2 of 4"]
+}
+
+fn saved_records(tab: BrowserTab) -> Text {
+  (tab.stored(:local, "progress") else "").cut_text(`"fewest_cards":`).1 else ""
+}
+
+test "breaking a stack that has won, or leaving for another lizard, sets no record" {
+  tab = open_game()
+  finish_hatchling(tab)
+  tab.click("Add a card")
+  tab.press_in("Timeline", "end")
+  expect saved_records(tab) == `{"hatchling":4}}`
+  tab.click(each("Remove card 3", "Start over", "Slow worm"))
+  wait(1s)
+  expect saved_records(tab) == `{"hatchling":4}}` and tab.texts(css(".medal")) == ["✓"]
+}
+
+test "two tabs that play different lizards at once each keep the other's medal" {
+  set_time_limit(120s)
+  (one, other) = (open_game(), open_game())
+  finish_hatchling(one)
+  other.click("Skink")
+  other.click("Hint")
+  other.click("The whole solution")
+  one.click("Run the test")
+  other.click("Run the test")
+  wait(15s)
+  for tab in [one, other] {
+    expect saved_records(tab) == `{"hatchling":3,"skink":4}}`
+      and tab.texts(css(".medal")) == ["★", "★"]
+  }
 }

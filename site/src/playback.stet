@@ -7,7 +7,7 @@ import ./rules/marks { marks_on }
 import ./rules/trial { Cut, Trial }
 
 // Only the level's own cuts decide a win. The player may then add one more, just to see.
-live level_film = Film(Trial(game.cards, game.level.silhouette, game.level.cuts()))
+pub live level_film = Film(Trial(game.cards, game.level.silhouette, game.level.cuts()))
 var own_cut: Cut? = none
 pub live cuts = if @own_cut is some(cut) { game.level.cuts() + [cut] } else { game.level.cuts() }
 

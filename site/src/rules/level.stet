@@ -1,13 +1,27 @@
 // What a puzzle is made of.
 import ./card { Card }
-import ./dish { Color }
+import ./dish { Color, Square }
 import ./silhouette { Part, Silhouette }
-import ./trial { Cut }
+import ./stage { is_whole }
+import ./trial { Cut, Trial }
 
 // What a player may use on a level.
 pub data Allowance { cards: Size, colors: List<Color>, has_mirror: Bool = true }
 
+spec fn is_on_card(color: Color, card: Card) -> Bool {
+  card.color == color
+    or card.picture.has(:colored(color))
+    or card.action == :become(color)
+    or (card.action is :divide(daughters) and daughters.has(some(color)))
+}
+
 pub fn Allowance.permits(self, card: Card) -> Bool {
+  spec has_colors = every color: Color {
+    if is_on_card(color, card) { @colors.has(color) }
+  }
+
+  claim result == (has_colors and if card.is_mirrored { @has_mirror })
+
   is_action_permitted = match card.action {
     :divide(daughters) => daughters.all(daughter => @colors.has(daughter else return true))
     :become(color) => @colors.has(color)
@@ -59,8 +73,40 @@ pub data Level {
 pub fn Level.par(self) -> Int { @solution.size }
 
 pub fn Level.cuts(self) -> List<Cut> {
+  claim result.size == @injuries.size
+  claim every i in 0..result.size {
+    every square: Square {
+      result[i].squares.has(square)
+        == (@silhouette.parts.get(square) is some(part) and takes(@injuries[i], part))
+    }
+  }
+
+  // The game only ever cuts off a tail or legs.
+  claim every cut in result {
+    every square in cut.squares {
+      @silhouette.parts.get(square) is some(part) and part is not :head | :trunk
+    }
+  }
+
   @injuries.map(injury => Cut {
     name: injury.label,
     squares: @silhouette.parts.filter((_, part) => takes(injury, part)).keys(),
   })
+}
+
+// The trial was of this lizard and all of its cuts, with cards that it allows, and it passed.
+pub fn Level.is_solved_by(self, trial: Trial) -> Bool {
+  spec is_fair = trial.silhouette == @silhouette
+    and trial.cuts == @cuts()
+    and trial.cards.size <= @allowance.cards
+    and every card in trial.cards { @allowance.permits(card) }
+  spec is_healed = trial.stages.size == @injuries.size + 1
+    and every stage in trial.stages { is_whole(trial.cards, @silhouette, stage.last()) }
+  claim result == (is_fair and is_healed)
+
+  trial.is_passed()
+    and trial.silhouette == @silhouette
+    and trial.cuts == @cuts()
+    and trial.cards.size <= @allowance.cards
+    and trial.cards.all(card => @allowance.permits(card))
 }

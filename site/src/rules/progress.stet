@@ -2,12 +2,26 @@
 import json { Json }
 import ./card { Card }
 import ./level { Level }
+import ./trial { Trial }
 
-// Both maps are keyed by a level's id.
-pub data Progress is Json {
-  open_level: Text = "",
-  stacks: Map<Text, List<Card>> = Map(),
+// Both maps are keyed by a level's id. The records are private, so that other files can only
+// set one through `record_win`.
+pub type Progress {
+  pub open_level: Text = "",
+  pub stacks: Map<Text, List<Card>> = Map(),
   fewest_cards: Map<Text, Int> = Map(),
+}
+  // Nothing ever spoils an earlier win.
+  claim every method {
+    every id, before in old @fewest_cards { @fewest_cards.get(id) is some(now) and now <= before }
+  }
+
+pub Progress is Json
+
+pub fn Progress.new() -> Progress {
+  claim result.fewest_cards.is_empty()
+
+  Progress {}
 }
 
 pub type Medal = unsolved | solved | starred
@@ -16,18 +30,30 @@ pub fn Progress.cards_for(self, level: Level) -> List<Card> {
   @stacks.get(level.id) else level.given
 }
 
-pub fn Progress.record_win(edit self, id: Str, cards: Int) {
-  claim @fewest_cards.get(id) is some(fewest) and fewest <= cards
-
-  // No win ever spoils an earlier one.
-  claim every other, before in old @fewest_cards {
-    @fewest_cards.get(other) is some(now) and now <= before
+// Any trial but one that solves this level is ignored.
+pub fn Progress.record_win(edit self, level: Level, trial: Trial) {
+  claim if level.is_solved_by(trial) {
+    @fewest_cards.get(level.id) is some(fewest) and fewest <= trial.cards.size
   }
 
-  @fewest_cards[id] = min(cards, @fewest_cards.get(id) else cards)
+  // No record is unearned, or goes to another level, or is for fewer cards than were used.
+  claim every id, fewest in @fewest_cards {
+    (old @fewest_cards).get(id) == fewest
+      or (id == level.id and level.is_solved_by(trial) and fewest == trial.cards.size)
+  }
+
+  claim identical(@stacks, old @stacks) and @open_level == old @open_level
+
+  if not level.is_solved_by(trial) { return }
+  used: Int = trial.cards.size
+  @fewest_cards[level.id] = min(used, @fewest_cards.get(level.id) else used)
 }
 
 pub fn Progress.medal(self, level: Level) -> Medal {
+  claim (result == :unsolved) == not @fewest_cards.has(level.id)
+  claim (result == :starred)
+    == (@fewest_cards.get(level.id) is some(used) and used <= level.solution.size)
+
   fewest = @fewest_cards.get(level.id) else return :unsolved
   if fewest <= level.par() { :starred } else { :solved }
 }

@@ -1,0 +1,50 @@
+import ./levels { levels }
+import ./notation { read_card }
+import ./silhouette { Silhouette }
+
+fn trial_of(level: Level, cards: [Card]) -> Trial { Trial(cards, level.silhouette, level.cuts()) }
+
+fn medal_for(level: Level, trial: Trial) -> Medal {
+  var progress = Progress()
+  progress.record_win(level, trial)
+  progress.medal(level)
+}
+
+// A second copy of a card is never obeyed, so this still solves the level.
+fn padded_solution(level: Level, size: Int) -> List<Card> {
+  level.solution + List.filled(size - level.solution.size, level.solution[0])
+}
+
+test "a solution earns a star on its own level, and nothing on any other" {
+  solved = levels[each(0..levels.size)]
+  trial = trial_of(solved, solved.solution)
+  for level in levels {
+    expect medal_for(level, trial)
+      == if level.id == solved.id { Medal.starred } else { Medal.unsolved }
+  }
+}
+
+test "spare cards cost the star, and one more than is allowed costs the medal" {
+  level = levels[each(0..levels.size)]
+  sizes = [level.par() + 1, level.allowance.cards, level.allowance.cards + 1]
+  expect sizes.map(size => medal_for(level, trial_of(level, padded_solution(level, size))))
+    == [Medal.solved, Medal.solved, Medal.unsolved]
+}
+
+test "a trial that passed with fewer cuts, another shape or a forbidden card earns nothing" {
+  level = levels[0]
+  trial = each(
+    Trial(level.solution, level.silhouette, level.cuts()[..1]),
+    Trial([], Silhouette("O"), level.cuts()),
+    trial_of(level, level.solution + [read_card("???/?G?/??? die mirrored")]),
+  )
+  expect trial.is_passed() and medal_for(level, trial) == :unsolved
+}
+
+test "medals are read from a save, and written back the same" {
+  saved = `{"open_level":"egg","stacks":{},"fewest_cards":{"hatchling":3,"slow_worm":5}}`
+  progress = json.decode<Progress>(saved)
+  expect levels[..3].map(level => progress.medal(level))
+    == [Medal.starred, Medal.solved, Medal.unsolved]
+  expect json.encode(progress) == saved
+}
