@@ -1,8 +1,22 @@
+import json
 import test_tabs { BrowserTab, css, open_tab }
 import ./rules/levels { levels }
+import ./rules/notation { read_card }
+import ./rules/progress { Progress }
 
 pub fn open_game() -> BrowserTab {
   tab = open_tab("/")
+  tab.set_frame_rate(4)
+  tab
+}
+
+// Opens the game as a player left it, with these cards on the first level.
+pub fn open_hatchling_with(cards: [Str]) -> BrowserTab {
+  var progress = Progress()
+  progress.stacks["hatchling"] = cards.map(read_card)
+  tab = open_game()
+  tab.store(:local, "progress", json.encode(progress))
+  tab.reload()
   tab.set_frame_rate(4)
   tab
 }

@@ -1,5 +1,5 @@
 import test_tabs { BrowserTab, css, wait }
-import ../helpers { click_square, finish_hatchling, open_game, pixel_of }
+import ../helpers { click_square, finish_hatchling, open_game, open_hatchling_with, pixel_of }
 
 with test_tabs
 
@@ -48,4 +48,92 @@ test "a thread runs from a clicked foot to its parent, and not to the cell that 
     color = tab.color_at(css("canvas"), x, y)
     expect ((color.r, color.g, color.b) == (0xff, 0xfb, 0xe8)) == is_on_thread
   }
+}
+
+const coral = (0xff, 0x7a, 0x66)
+const chalk = (0xff, 0xfb, 0xe8)
+
+// Tells the marks apart by their shapes, as a player does. `x` is a badge on a solid outline, `!` a
+// dot in a dashed one, `~` a dotted outline, and `*` a star.
+fn drawn_mark(paint_at: fn(F64, F64) -> (Int, Int, Int)) -> Text {
+  top_edge = [-0.05, -0.03, -0.01, 0.01].count(x => paint_at(x, -0.455) == coral)
+  has_badge = paint_at(0.3, -0.18) == coral
+  middle = paint_at(0.0, 0.0)
+  var signs = ""
+  if top_edge == 4 and has_badge { signs.add("x") }
+  if middle == coral and 0 < [-0.03, 0.09].count(x => paint_at(x, -0.42) == coral) < 2 {
+    signs.add("!")
+  }
+
+  if 0 < top_edge < 4 { signs.add("~") }
+  if middle == chalk and paint_at(0.14, 0.0) == chalk { signs.add("*") }
+  if signs.is_empty() { "." } else { signs }
+}
+
+// Reads the marks back from every square of the hatchling's dish.
+fn drawn_marks(tab: BrowserTab) -> List<Text> {
+  tab.resize(1920, 1200)  // At this size even a dot covers whole pixels, wherever it falls.
+  wait(1s)
+  (left, top) = pixel_of(tab, 0, 0.0, 0.0)
+  side = pixel_of(tab, 0, 1.0, 0.0).0 - left
+  var rows = List<Text>.filled(5, "")
+  for row, edit signs in rows {
+    for column in 0..8 {
+      signs.add(drawn_mark((dx, dy) => {
+        (x, y) = (left + (F64(column) + dx) * side, top + (F64(row) + dy) * side)
+        color = tab.color_at(css("canvas"), x, y)
+        (color.r, color.g, color.b)
+      }))
+    }
+  }
+
+  rows
+}
+
+// These put a cell between the legs, fight over a hind leg, and keep killing the pink cell.
+const unruly = [
+  "???/?G?/??? divide .B./Y.P/...",
+  "???/?P?/??? die",
+  "???/?Y?/??? divide .B./.../...",
+  "???/?B?/?G? divide .../Y../...",
+]
+
+test "extra, missing and restless squares each have their own mark" {
+  set_time_limit(120s)
+  tab = open_hatchling_with(unruly)
+  tab.set_reduced_motion(each(false, true))
+  expect drawn_marks(tab) == ["........", "....x!..", ".!!..~!.", "...!.!..", "........"]
+  click_square(tab, 0, 5, 2)
+  expect tab.texts(css(".inspector h3")) == ["This square won't hold still"]
+}
+
+test "competing births are starred until one of them has won" {
+  set_time_limit(120s)
+  tab = open_hatchling_with(unruly)
+  tab.type("Timeline", "2")
+  expect drawn_marks(tab) == ["........", "........", "........", "........", "........"]
+  tab.click("Step back")
+  expect drawn_marks(tab) == ["........", "...*....", "........", "........", "........"]
+  click_square(tab, 0, 3, 1)
+  expect tab.texts(css(".inspector h3")) == ["Births are competing here"]
+  expect tab.is_visible("Next: born blue by card 3, beating card 4's yellow.")
+}
+
+test "an empty square beside the body is marked if a cell keeps coming back to it" {
+  set_time_limit(120s)
+  tab = open_hatchling_with(["???/?G?/??? divide .P./Y../...", "???/?P?/??? die"])
+  expect drawn_marks(tab) == ["........", "...!~!..", ".!!..!!.", "...!.!..", "........"]
+}
+
+test "a whole body has no marks, and a wound that heals wrong has them" {
+  set_time_limit(120s)
+  tab = open_hatchling_with([
+    "???/?G?/B?_ divide .../.../.B.",
+    "???/?G?/??? divide B.B/Y.P/B.B",
+    "???/?P?/??? divide .../B.B/...",
+    "???/?Y?/??? divide .../P../...",
+  ])
+  expect drawn_marks(tab) == ["........", "........", "........", "........", "........"]
+  tab.press_in("Timeline", "end")
+  expect drawn_marks(tab) == ["........", "........", "........", "....x!..", "........"]
 }
