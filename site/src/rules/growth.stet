@@ -6,9 +6,19 @@ import ./dish { Color, Direction, Dish, Square }
 // A neighbor's attempt to put a daughter in a square. `card` is a position in the stack.
 pub data Birth { parent: Square, card: Size, color: Color }
 
+// This is written out, so that reordering the table of colors can't change who wins.
+spec fn rank(color: Color) -> Int {
+  match color {
+    :green => 1
+    :yellow => 2
+    :blue => 3
+    :pink => 4
+  }
+}
+
 // The priority that the page shows: the higher card wins, and within one card the earlier color.
 spec fn outranks(one: Birth, other: Birth) -> Bool {
-  one.card < other.card or (one.card == other.card and Int(one.color) < Int(other.color))
+  one.card < other.card or (one.card == other.card and rank(one.color) < rank(other.color))
 }
 
 // The parent is a neighbor, and its first matching card sends a daughter of this color here.

@@ -1,5 +1,5 @@
 import ./card { Card }
-import ./dish { Direction }
+import ./dish { Color, Direction }
 import ./film { Film }
 import ./stage { Outcome }
 import ./trial { Trial }
@@ -51,4 +51,9 @@ test "no two levels are saved under the same id" {
 test "the skink loses its tail, then an upper hind leg, then a lower front leg" {
   expect skink.cuts().map(cut => cut.squares.map(square => "{square.x},{square.y}").join(" "))
     == ["1,3 2,3", "2,1 3,2", "5,4 6,5"]
+}
+
+test "each level lists its colors in order of priority, since the page shows that list" {
+  colors = levels[each(0..levels.size)].allowance.colors
+  expect colors == [Color.green, :yellow, :blue, :pink].filter(color => colors.has(color))
 }
