@@ -38,12 +38,6 @@ pub fn Film.new(take trial: Trial) -> Film {
 
   var frames = List<Frame>()
   for index, stage in trial.stages {
-    invariant if frames.last() is some(last) {
-      moment_after(last) == (index, 0)
-    } else {
-      index == 0
-    }
-
     for generation, dish in stage.generations {
       invariant if frames.last() is some(last) {
         moment_after(last)

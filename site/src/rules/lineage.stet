@@ -133,12 +133,12 @@ pub fn lineage(film: Film, latest: Size, square: Square) -> List<Event> {
   frames = film.frames
   var events = List<Event>(), here = square
   for position in reverse 1..latest + 1 {
-    invariant every event in events { did_happen(film, event) }
     invariant if events.first() is some(event) { is_latest(film, event, square, latest) }
     invariant every i in 1..events.size {
       is_latest(film, events[i], source(events[i - 1]), events[i - 1].position - 1)
     }
 
+    // The line that's being followed is alive in `here`, and has been still since the last event.
     invariant if events.last() is some(event) {
       here == source(event)
         and position <= event.position <= latest

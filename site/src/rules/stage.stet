@@ -81,15 +81,12 @@ pub proof fn never_gives_up_on_healing(
   claim stage.outcome is not :looping | :misshapen
   claim if healed_at <= 60 { stage.outcome == :whole }
 
+  // The future agrees with the stage as far as that goes, and after a repeat it only goes round.
   spec seen = stage.generations
   if healed_at < seen.size {
     runs_agree(cards, start, seen, future, healed_at)
   } else if stage.outcome != :out_of_time {
     nothing_new_comes(cards, start, seen, future, healed_at)
-  }
-
-  prove every i in 0..seen.size - 1 { seen[i] != future[healed_at] } by {
-    prove seen[i + 1] == next_generation(cards, seen[i])
   }
 }
 
@@ -106,10 +103,5 @@ proof fn nothing_new_comes(cards: [Card], start: Dish, seen: [Dish], future: [Di
   require is_run(cards, start, future) and at < future.size
   claim seen.has(future[at])
 
-  if at > 0 {
-    nothing_new_comes(cards, start, seen, future, at - 1)
-    if seen.find(future[at - 1]) is some(i) {
-      prove if i + 1 < seen.size { seen[i + 1] == future[at] }
-    }
-  }
+  if at > 0 { nothing_new_comes(cards, start, seen, future, at - 1) }
 }
