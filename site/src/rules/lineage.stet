@@ -2,7 +2,7 @@
 import ./card { Card, first_match }
 import ./dish { Color, Direction, Dish, Square }
 import ./film { Film, one_step_apart }
-import ./growth { Birth, births_in, fate, next_generation, winner }
+import ./growth { Birth, births_in, fate, winner }
 
 // Cards are given by their positions in the stack.
 pub type Cause =
