@@ -43,33 +43,69 @@ Where the brief is silent, we chose these:
 
 ## What's proved
 
-These hold for every stack and every dish. The claims are in site/src/rules, and are about calls
-that return, so they don't rule out a panic.
+These hold for every stack and every dish. The claims are in site/src/rules, in the files named
+here. Working out a generation and tracing a square are proved never to panic. The other claims are
+about calls that return.
 
-- Each square of a new generation is worked out from the old dish alone.
-- A living cell does what its first matching card says. Only a matching card that recolors or kills
-  can change it, and no cell appears without a living neighbor.
-- The births that compete for a square are exactly those that its neighbors' first matching cards
-  send there. If there are any, one of them wins, and none outranks it.
-- A stage is called whole exactly when its last generation fills the silhouette, has no other cells
-  and would not change. A trial passes exactly when the growth and the healing of every cut end so.
-  A cut removes its own squares and no others.
-- The card that's named for a single birth, change of color or death is the one that was obeyed.
-- A stack never has more cards than its level allows, and moving a card loses none.
-- A later win never spoils the record of a shorter stack.
+- **Pictures** (card.stet). A card matches exactly when the cell has its color and each of the eight
+  neighbors is what the picture asks for there, or would be with a mirrored card upside down. Its
+  daughters go where they're drawn, for each way up that it matches.
+- **Generations** (growth.stet). Each square of a new generation is worked out from the old dish
+  alone. A living cell does what its first matching card says. Only a matching card that recolors or
+  kills can change it, and no cell appears without a living neighbor.
+- **Births** (growth.stet). The births that compete for a square are exactly those that its
+  neighbors' first matching cards send there. If there are any, one wins, in the order of rule 3.
+- **Stages** (stage.stet). A stage stops as soon as its next generation is one that it has shown, or
+  else at generation 60. If its last generation would not change, it's *whole* when that fills the
+  silhouette and has no other cells, and otherwise *misshapen*. It's *looping* exactly when an
+  earlier generation would come next, and *out of time* in the one case that's left. A body that
+  would be whole by generation 60 is always called whole, and one that's called looping or misshapen
+  would never be whole, however long it ran.
+- **Trials** (trial.stet). Each cut is made in the whole body that the last stage left, and removes
+  its own squares and no others. A trial goes on until a stage fails, and passes exactly when the
+  growth and the healing of every cut end whole.
+- **Frames** (film.stet). A trial's frames are all the generations of its stages, once each and in
+  order, with each outcome on its stage's last frame. The win comes with the frame that shows the
+  last wound healed, and no sooner.
+- **Traces** (lineage.stet). Every event in a square's trace happened in the frame that it names, by
+  the card or the cut that it names, and a birth lists just the rivals of other colors that it beat.
+  No change is left out, from the cell's birth on, or from each ancestor's birth to its daughter's.
+  The trace ends at a cell of the starting dish, whatever cuts lie between. It's empty only if
+  nothing has lived in that square.
+- **Marks** (marks.stet). When a stage ends, just these squares get a mark: cells outside the shape,
+  gaps in it, and other squares that would change. So on a dish that holds the silhouette, a body has
+  no marks exactly when it's whole. Until then, the marked squares are just the empty ones where
+  births of different colors compete.
+- **Medals** (progress.stet). A level's record is set only by a passed trial of its silhouette and
+  all its cuts, with cards that it allows, and only to the number of those cards. Every such trial
+  that's handed in counts, and none spoils the record of a shorter stack. A level has a medal exactly
+  when it has a record, and a star exactly when that's no longer than our solution.
+- **Levels and stacks** (level.stet, stack.stet). A stack never has more cards than it's allowed, or
+  a color or a mirror that it isn't, and moving a card loses none. Each of a level's cuts takes all of
+  the parts that are listed for its injury and nothing else, and never the head or the trunk.
+
+## Where the proofs stop
+
+- **At the page's vars.** That the frames on show are a trial of the cards on show and the open
+  level, and that the stack has that level's allowance, are two `tested claim`s. They're checked
+  after each event in the page tests. That the page hands in a trial once it's won is only tested.
+- **At checks that run on every call.** `record_win` compares the trial with the level, and ignores
+  one that doesn't solve it. Asking for the fate or the mark of a square off the dish, or for a trace
+  from a frame that the film doesn't have, panics. It's only tested that the page never asks.
+- **At the save.** Records are read back from the browser on trust, so editing them gives a medal.
 
 ## What's only tested
 
-- Whether a picture matches, and where a card's daughters go, mirrored or not. The proofs above take
-  those as given. They're checked by examples, and against a separate model on generated stacks.
-- Which colors and mirrors a level permits. It's proved that a stack holds only cards that pass
-  that check.
-- Following single changes back to the first cell, the marks on wrong squares, and which squares
-  each cut takes.
+- Reading the levels' drawings and cards, which parts each injury takes, that each level starts from
+  just one cell, and that it shows its colors in their order of priority.
 - That each level can be solved within its limits, without touching the rim. The stars' targets
   came from a search, and aren't known to be the least possible.
-- All of the page: editing, playback, medals, saving, two tabs, a phone's layout, and the cells and
-  missing squares that the canvas shows. The animations and the other marks were only looked at.
+- That a stack takes the cards that it's allowed, and puts each where it was asked to.
+- The words for a verdict, a trace and a square's outlook, which cards are highlighted for a trace,
+  and which squares a player's own cut takes.
+- All of the page: editing, where the editor draws each tile, playback, medals, saving, two tabs and
+  a phone's layout. The cells, the thread of a trace and all four marks are read back from the
+  canvas's pixels, on the first level. The animations and the scissors were only looked at.
 
 ## The code
 
