@@ -97,3 +97,15 @@ test "two tabs that play different lizards at once each keep the other's medal" 
       and tab.texts(css(".medal")) == ["★", "★"]
   }
 }
+
+test "a tab that missed another's new card doesn't save over it" {
+  tab = open_game()
+  finish_hatchling(tab)
+  theirs = tab.stored(:local, "progress")
+  tab.click("Remove card 3")
+  tab.store(:local, "progress", theirs, is_heard: false)
+  tab.type("Card 1: action", "Die")
+  expect tab.texts(css(".count")) == ["3 of 4"]
+  tab.reload()
+  expect tab.texts(css(".count")) == ["3 of 4"]
+}
