@@ -21,6 +21,9 @@ pub live cards = @stack.cards()
 
 tested claim @stack.allowance == @level.allowance
 
+// The cards on show are the ones that the player will find at their next visit.
+tested claim @cards == @progress.cards_for(@level)
+
 task record_win {
   run while playback.is_won
   restart on @cards

@@ -1,5 +1,5 @@
 import test_tabs { BrowserTab, css, wait }
-import ./helpers { finish_hatchling, open_game, verdict }
+import ./helpers { finish_hatchling, open_game, open_hatchling_with, verdict }
 
 with test_tabs
 
@@ -108,4 +108,29 @@ test "a tab that missed another's new card doesn't save over it" {
   expect tab.texts(css(".count")) == ["3 of 4"]
   tab.reload()
   expect tab.texts(css(".count")) == ["3 of 4"]
+}
+
+test "whatever a tab does first after missing a save, the newer cards stay" {
+  set_time_limit(120s)
+  tab = open_game()
+  finish_hatchling(tab)
+  theirs = tab.stored(:local, "progress")
+  tab.click("Remove card 3")
+  tab.click("Remove card 2")
+  tab.click("Remove card 1")
+  tab.click("Undo")
+  tab.store(:local, "progress", theirs, is_heard: false)
+  tab.click(each("Add a card", "Remove card 1", "Undo", "Redo", "Start over", "Skink"))
+  tab.reload()
+  tab.click("Hatchling")
+  expect tab.texts(css(".count")) == ["3 of 4"]
+  expect tab.texts("Card 3: left daughter") == ["A pink daughter"]
+}
+
+test "a saved card that the level doesn't allow is left out, and the rest can still be edited" {
+  tab = open_hatchling_with(["???/?G?/??? die mirrored", "???/?Y?/??? die"])
+  expect tab.texts(css(".count")) == ["1 of 4"]
+  tab.click("Add a card")
+  tab.reload()
+  expect tab.texts(css(".count")) == ["2 of 4"]
 }
