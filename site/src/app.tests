@@ -1,5 +1,6 @@
 import json
 import test_tabs { becomes_true, css, wait }
+import ./rules/levels { levels }
 import ./rules/notation { read_card }
 import ./rules/progress { Progress }
 import ./helpers { click_square, finish_hatchling, open_game, verdict }
@@ -124,7 +125,8 @@ test "a stack that floods the largest dish and never settles can be played and i
   ].map(read_card)
   var progress = Progress()
   progress.open_level = "komodo"
-  progress.stacks["komodo"] = List.filled(10, read_card("???/?Y?/??P die mirrored")) + restless
+  idle = List.filled(10, read_card("???/?Y?/??P die mirrored"))
+  progress.set_cards(levels[8], [], idle + restless)
   tab = open_game()
   tab.store(:local, "progress", json.encode(progress))
   tab.reload()

@@ -95,9 +95,10 @@ fn change_stack(change: pure fn(edit Stack)) {
   if changed != @stack { use_stack(changed) }
 }
 
+// If another tab got there first, the save keeps that tab's cards, and this one follows it.
 fn use_stack(changed: Stack) {
+  (edited, seen) = (@level, @cards)
   playback.show_end_of(playback.frame.stage)
   @stack = changed
-  id = @level.id
-  @saved.change(it => it.stacks[id] = changed.cards())
+  @saved.change(it => it.set_cards(edited, seen, changed.cards()))
 }

@@ -13,7 +13,7 @@ pub fn open_game() -> BrowserTab {
 // Opens the game as a player left it, with these cards on the first level.
 pub fn open_hatchling_with(cards: [Str]) -> BrowserTab {
   var progress = Progress()
-  progress.stacks["hatchling"] = cards.map(read_card)
+  progress.set_cards(levels[0], levels[0].given, cards.map(read_card))
   tab = open_game()
   tab.store(:local, "progress", json.encode(progress))
   tab.reload()

@@ -2,13 +2,14 @@
 import json { Json }
 import ./card { Card }
 import ./level { Level }
+import ./stack { Stack }
 import ./trial { Trial }
 
-// Both maps are keyed by a level's id. The records are private, so that other files can only
-// set one through `record_win`.
+// Both maps are keyed by a level's id. They're private, so that other files can only change them
+// through the methods here.
 pub type Progress {
   pub open_level: Text = "",
-  pub stacks: Map<Text, List<Card>> = Map(),
+  stacks: Map<Text, List<Card>> = Map(),
   fewest_cards: Map<Text, Int> = Map(),
 }
   // Nothing ever spoils an earlier win.
@@ -26,8 +27,25 @@ pub fn Progress.new() -> Progress {
 
 pub type Medal = unsolved | solved | starred
 
+// A save may come from another version of the game, so this leaves out what the level doesn't
+// allow.
 pub fn Progress.cards_for(self, level: Level) -> List<Card> {
-  @stacks.get(level.id) else level.given
+  Stack(level.allowance, @stacks.get(level.id) else level.given).cards()
+}
+
+// `seen` is the stack that the player was looking at when they made the change.
+pub fn Progress.set_cards(edit self, level: Level, seen: [Card], cards: [Card]) {
+  // Nobody saves over cards that they haven't seen, or over another level's.
+  claim if old @cards_for(level) == seen {
+    @stacks.get(level.id) is some(now) and now == cards
+  } else {
+    identical(self, old self)
+  }
+
+  claim every id: Text { id == level.id or @stacks.get(id) == (old @stacks).get(id) }
+  claim identical(self, Progress { ..old self, stacks: @stacks })
+
+  if @cards_for(level) == seen { @stacks[level.id] = cards }
 }
 
 // Any trial but one that solves this level is ignored.
