@@ -134,3 +134,12 @@ test "a saved card that the level doesn't allow is left out, and the rest can st
   tab.reload()
   expect tab.texts(css(".count")) == ["2 of 4"]
 }
+
+test "a menu closes when another tab removes its card" {
+  (one, other) = (open_game(), open_game())
+  one.click("Card 1: top neighbor")
+  expect one.is_visible("Any cell")
+  other.click("Remove card 1")
+  wait(1s)
+  expect one.texts("Card 1: color") == ["A pink cell"] and not one.is_visible("Any cell")
+}
