@@ -1,5 +1,5 @@
 import test_tabs { BrowserTab, css, wait }
-import ./helpers { finish_hatchling, open_game, open_hatchling_with, verdict }
+import ./helpers { finish_hatchling, open_game, open_hatchling_with, save_hatchling, verdict }
 
 with test_tabs
 
@@ -142,4 +142,28 @@ test "a menu closes when another tab removes its card" {
   other.click("Remove card 1")
   wait(1s)
   expect one.texts("Card 1: color") == ["A pink cell"] and not one.is_visible("Any cell")
+}
+
+test "however another tab rearranges the cards, an edit that began on one changes no other" {
+  set_time_limit(120s)
+  tab = open_hatchling_with(["???/?Y?/??? die", "???/?G?/??? die", "???/?P?/??? die"])
+  is_dragging = each(true, false)
+  if is_dragging {
+    tab.press_in("Move yellow card", "space")
+    tab.press("down")
+  } else {
+    tab.click("Card 1: top neighbor")
+  }
+
+  order = each("G P", "G Y P", "G P Y")
+  theirs = order.words().list().map(letter => "???/?{letter}?/??? die")
+  save_hatchling(tab, theirs.map(card => card[..]))
+  wait(250ms)
+  if is_dragging { tab.press("space") } else if tab.is_visible("Any cell") { tab.click("Any cell") }
+  shown = List.filled_by(theirs.size, i => {
+    (tab.texts("Card {i + 1}: color") + tab.texts("Card {i + 1}: top neighbor")).join(": ")
+  })
+
+  expect shown.filter(card => not card.starts_with("A yellow"))
+    == ["A green cell: Doesn't matter", "A pink cell: Doesn't matter"]
 }

@@ -10,12 +10,17 @@ pub fn open_game() -> BrowserTab {
   tab
 }
 
-// Opens the game as a player left it, with these cards on the first level.
-pub fn open_hatchling_with(cards: [Str]) -> BrowserTab {
+// The page hears this as another tab's save.
+pub fn save_hatchling(tab: BrowserTab, cards: [Str]) {
   var progress = Progress()
   progress.set_cards(levels[0], levels[0].given, cards.map(read_card))
-  tab = open_game()
   tab.store(:local, "progress", json.encode(progress))
+}
+
+// Opens the game as a player left it, with these cards on the first level.
+pub fn open_hatchling_with(cards: [Str]) -> BrowserTab {
+  tab = open_game()
+  save_hatchling(tab, cards)
   tab.reload()
   tab.set_frame_rate(4)
   tab
