@@ -36,22 +36,24 @@ pub fn open_level(index: Int) {
   if index == @level_index { return }
   @level_index = index
   @saved.change(it => it.open_level = levels[index].id)
-  load_stack()
+  @stack = Stack(@level.allowance, @progress.cards_for(@level))
+  start_afresh()
 }
 
 fn follow_other_tab() {
-  if @progress.cards_for(@level) != @cards { load_stack() }
+  if @progress.cards_for(@level) == @cards { return }
+  @stack.replace(@progress.cards_for(@level))
+  start_afresh()
 }
 
-fn load_stack() {
-  @stack = Stack(@level.allowance, @progress.cards_for(@level))
+fn start_afresh() {
   @history.clear()
   inspection.deselect()
   playback.show_end_of(0)
 }
 
 pub fn replace_cards(others: [Card]) {
-  change_stack(stack => stack = Stack(stack.allowance, others))
+  change_stack(stack => stack.replace(others))
   playback.show_end_of(0)
 }
 

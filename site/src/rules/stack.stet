@@ -13,12 +13,24 @@ pub type Stack {
 }
   claim @entries.size <= @allowance.cards
   claim every entry in @entries { @allowance.permits(entry.card) }
+  claim every entry in @entries { entry.id < @next_id }
 
-// Leaves out any card that isn't allowed.
 pub fn Stack.new(take allowance: Allowance, cards: [Card]) -> Stack {
   var stack = Stack { entries: [], allowance, next_id: 0 }
-  for card in cards { stack.insert(stack.entries.size, card) }
+  stack.replace(cards)
   stack
+}
+
+// Leaves out any card that isn't allowed.
+pub fn Stack.replace(edit self, cards: [Card]) {
+  // A menu or a drag holds its card by the id, so no id passes to another card.
+  claim every entry in @entries {
+    every earlier in old @entries { entry.id != earlier.id or (old @entries).has(entry) }
+  }
+
+  if cards == @cards() { return }
+  @entries.clear()
+  for card in cards { @insert(@entries.size, card) }
 }
 
 pub fn Stack.cards(self) -> List<Card> { @entries.map(entry => entry.card) }
