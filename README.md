@@ -81,8 +81,10 @@ about calls that return.
   that's handed in counts, and none spoils the record of a shorter stack. A level has a medal exactly
   when it has a record, and a star exactly when that's no longer than our solution.
 - **Levels and stacks** (level.stet, stack.stet). A stack never has more cards than it's allowed, or
-  a color or a mirror that it isn't, and moving a card loses none. Each of a level's cuts takes all of
-  the parts that are listed for its injury and nothing else, and never the head or the trunk.
+  a color or a mirror that it isn't. It takes any cards that are allowed, in order. Adding, rewriting,
+  removing or moving a card does just that, and leaves the others as they were. Each of a level's
+  cuts takes all of the parts that are listed for its injury and nothing else, and never the head or
+  the trunk.
 
 ## Where the proofs stop
 
@@ -100,7 +102,6 @@ about calls that return.
   just one cell, and that it shows its colors in their order of priority.
 - That each level can be solved within its limits, without touching the rim. The stars' targets
   came from a search, and aren't known to be the least possible.
-- That a stack takes the cards that it's allowed, and puts each where it was asked to.
 - The words for a verdict, a trace and a square's outlook, which cards are highlighted for a trace,
   and which squares a player's own cut takes.
 - All of the page: editing, where the editor draws each tile, playback, medals, saving, two tabs and
