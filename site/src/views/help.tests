@@ -1,6 +1,8 @@
+import json
 import test_tabs { css }
-import ../helpers { open_game }
+import ../helpers { open_game, open_hatchling_with }
 import ../rules/levels { levels }
+import ../rules/notation { read_card }
 
 with test_tabs
 
@@ -36,4 +38,15 @@ test "the rules open and close" {
   expect tab.is_visible("Each generation")
   tab.press("escape")
   expect not tab.is_visible("Each generation")
+}
+
+test "a player who looks at the solution and goes on to the next lizard keeps their own cards" {
+  own = "???/?G?/??? become P"
+  tab = open_hatchling_with([own])
+  tab.click("Hint")
+  tab.click("The whole solution")
+  tab.click("Slow worm")
+  tab.click("Hatchling")
+  is_saved = (tab.stored(:local, "progress") else "").contains(json.encode(read_card(own)))
+  expect is_saved or tab.is_enabled("Undo")
 }
