@@ -1,6 +1,7 @@
 import json
-import test_tabs { css }
+import test_tabs { css, wait }
 import ../helpers { open_game, open_hatchling_with }
+import ../rules/card { Card }
 import ../rules/levels { levels }
 import ../rules/notation { read_card }
 
@@ -49,4 +50,33 @@ test "a player who looks at the solution and goes on to the next lizard keeps th
   tab.click("Hatchling")
   is_saved = (tab.stored(:local, "progress") else "").contains(json.encode(read_card(own)))
   expect is_saved or tab.is_enabled("Undo")
+}
+
+test "every stack that a player has swapped away is still saved once Undo has forgotten it" {
+  set_time_limit(120s)
+  level = levels[0]
+  tab = open_game()
+  swaps: List<List<Text>> = [
+    ["Hint", "All but its last card"],
+    ["Hint", "The whole solution"],
+    ["Start over"],
+  ]
+  for i, clicks in swaps {
+    tab.type("Card {i + 1}: action", "Die")
+    for button in clicks { tab.click(button) }
+  }
+
+  match each("another lizard", "a reload", "another tab") {
+    "another lizard" => tab.click("Skink")
+    "a reload" => tab.reload()
+    else => open_game().click("Add a card")
+  }
+
+  wait(250ms)
+  expect tab.is_disabled("Undo")
+  for i, dealt in [level.given[..], level.solution[..2], level.solution[..]] {
+    var own: List<Card> = copy dealt
+    own[i].action = :die
+    expect (tab.stored(:local, "progress") else "").contains(json.encode(own))
+  }
 }
