@@ -15,7 +15,9 @@ It's written in Stet, whose pages are experimental. It has been tried only in Ch
 
 - **Add a card,** and click its squares. *When* is a cell among its eight neighbors. *Then* is what
   it does: divide, change color or die. The dish shows at once what the cards lead to.
-- **Drag a card** by its handle to change the order. Ctrl+Z undoes any change to the cards.
+- **Drag a card** by its handle to change the order. Ctrl+Z undoes any change to the cards, until
+  you leave the level or another tab edits it.
+- **Start over, or take a solution from the hint.** Your stack is kept under *Earlier stacks*.
 - **Run the test** to watch the growth and the cuts, or step through them on the timeline.
 - **Click any square,** or use the arrow keys on the dish, to see the cards that produced it, all
   the way back to the first cell. *Make a card from it* starts a card from what that cell sees.
@@ -80,6 +82,9 @@ about calls that return.
   all its cuts, with cards that it allows, and only to the number of those cards. Every such trial
   that's handed in counts, and none spoils the record of a shorter stack. A level has a medal exactly
   when it has a record, and a star exactly when that's no longer than our solution.
+- **Saved cards** (progress.stet). A level's cards are saved exactly when it still has the ones that
+  the page says were on show, and that changes nothing else in the save. A stack that's set aside is
+  kept for good, unless it's the one that the level starts with.
 - **Levels and stacks** (level.stet, stack.stet). A stack never has more cards than it's allowed, or
   a color or a mirror that it isn't. It takes any cards that are allowed, in order. Adding, rewriting,
   removing or moving a card does just that, and leaves the others as they were. Each of a level's
@@ -89,8 +94,9 @@ about calls that return.
 ## Where the proofs stop
 
 - **At the page's vars.** That the frames on show are a trial of the cards on show and the open
-  level, and that the stack has that level's allowance, are two `tested claim`s. They're checked
-  after each event in the page tests. That the page hands in a trial once it's won is only tested.
+  level, that the stack has that level's allowance, and that its cards are the saved ones, are three
+  `tested claim`s. They're checked after each event in the page tests. That the page hands in a trial
+  once it's won, and sets aside a stack that it swaps, is only tested.
 - **At checks that run on every call.** `record_win` compares the trial with the level, and ignores
   one that doesn't solve it. Asking for the fate or the mark of a square off the dish, or for a trace
   from a frame that the film doesn't have, panics. It's only tested that the page never asks.

@@ -53,7 +53,7 @@ fn start_afresh() {
 }
 
 pub fn replace_cards(others: [Card]) {
-  change_stack(stack => stack.replace(others))
+  change_stack(stack => stack.replace(others), is_swap: true)
   playback.show_end_of(0)
 }
 
@@ -91,16 +91,19 @@ pub fn redo_change() {
   if @history.redo(edit later) { use_stack(later) }
 }
 
-fn change_stack(change: pure fn(edit Stack)) {
+fn change_stack(change: pure fn(edit Stack), is_swap: Bool = false) {
   var changed = copy @stack
   @history.change(edit changed, change)
-  if changed != @stack { use_stack(changed) }
+  if changed != @stack { use_stack(changed, is_swap) }
 }
 
 // If another tab got there first, the save keeps that tab's cards, and this one follows it.
-fn use_stack(changed: Stack) {
+fn use_stack(changed: Stack, is_swap: Bool = false) {
   (edited, seen) = (@level, @cards)
   playback.show_end_of(playback.frame.stage)
   @stack = changed
-  @saved.change(it => it.set_cards(edited, seen, changed.cards()))
+  @saved.change(it => {
+    if is_swap { it.set_aside(edited, seen) }
+    it.set_cards(edited, seen, changed.cards())
+  })
 }

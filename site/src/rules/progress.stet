@@ -5,13 +5,20 @@ import ./level { Level }
 import ./stack { Stack }
 import ./trial { Trial }
 
-// Both maps are keyed by a level's id. They're private, so that other files can only change them
+// The maps are keyed by a level's id. They're private, so that other files can only change them
 // through the methods here.
 pub type Progress {
   pub open_level: Text = "",
   stacks: Map<Text, List<Card>> = Map(),
+  earlier_stacks: Map<Text, List<List<Card>>> = Map(),
   fewest_cards: Map<Text, Int> = Map(),
 }
+  // A stack that has been set aside is never lost.
+  claim every method {
+    every id, before in old @earlier_stacks {
+      @earlier_stacks.get(id) is some(now) and every cards in before { now.has(cards) }
+    }
+  }
   // Nothing ever spoils an earlier win.
   claim every method {
     every id, before in old @fewest_cards { @fewest_cards.get(id) is some(now) and now <= before }
@@ -46,6 +53,21 @@ pub fn Progress.set_cards(edit self, level: Level, seen: [Card], cards: [Card]) 
   claim identical(self, Progress { ..old self, stacks: @stacks })
 
   if @cards_for(level) == seen { @stacks[level.id] = cards }
+}
+
+// The stacks that were set aside on a level, oldest first.
+pub fn Progress.earlier_stacks_for(self, level: Level) -> List<List<Card>> {
+  @earlier_stacks.get(level.id) else []
+}
+
+// Keeps a stack that's being swapped for another. Start over brings back the level's own.
+pub fn Progress.set_aside(edit self, level: Level, cards: List<Card>) {
+  claim cards == level.given or @earlier_stacks_for(level).has(cards)
+  claim identical(self, Progress { ..old self, earlier_stacks: @earlier_stacks })
+
+  if cards == level.given { return }
+  edit earlier = @earlier_stacks.get_or_insert(level.id, [])
+  if not earlier.has(cards) { earlier.push(cards) }
 }
 
 // Any trial but one that solves this level is ignored.

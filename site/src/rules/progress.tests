@@ -41,9 +41,10 @@ test "a trial that passed with fewer cuts, another shape or a forbidden card ear
   expect trial.is_passed() and medal_for(level, trial) == :unsolved
 }
 
-test "medals are read from a save, and written back the same" {
-  saved = `{"open_level":"egg","stacks":{},"fewest_cards":{"hatchling":3,"slow_worm":5}}`
-  progress = json.decode<Progress>(saved)
+test "medals are read from a save of either version, and written back the same" {
+  saved = `{"open_level":"egg","stacks":{},"earlier_stacks":{},`
+    + `"fewest_cards":{"hatchling":3,"slow_worm":5}}`
+  progress = json.decode<Progress>(each(saved, saved.replace(`"earlier_stacks":{},`, "")))
   expect levels[..3].map(level => progress.medal(level))
     == [Medal.starred, Medal.solved, Medal.unsolved]
   expect json.encode(progress) == saved

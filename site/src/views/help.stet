@@ -68,7 +68,8 @@ pub view Hint() {
       <h2>{game.level.name}</h2>
       <p>{game.level.hint}</p>
       <p class="muted">
-        "Still stuck? You can swap your cards for a solution's. Undo brings yours back."
+        "Still stuck? You can swap your cards for a solution's. Yours will be kept under "
+        "Earlier stacks, beside Undo."
       </p>
       <footer>
         <button on.click={deal(game.level.par() - 1)}>"All but its last card"</button>

@@ -3,7 +3,6 @@ import test_tabs { css, wait }
 import ../helpers { open_game, open_hatchling_with }
 import ../rules/card { Card }
 import ../rules/levels { levels }
-import ../rules/notation { read_card }
 
 with test_tabs
 
@@ -42,14 +41,32 @@ test "the rules open and close" {
 }
 
 test "a player who looks at the solution and goes on to the next lizard keeps their own cards" {
-  own = "???/?G?/??? become P"
-  tab = open_hatchling_with([own])
+  tab = open_hatchling_with(["???/?G?/??? become P"])
   tab.click("Hint")
   tab.click("The whole solution")
   tab.click("Slow worm")
+  expect not tab.is_visible("Earlier stacks")
   tab.click("Hatchling")
-  is_saved = (tab.stored(:local, "progress") else "").contains(json.encode(read_card(own)))
-  expect is_saved or tab.is_enabled("Undo")
+  tab.click("Earlier stacks")
+  tab.click("Bring back stack 1 (1 card)")
+  expect tab.texts(css(".count")) == ["1 of 4"]
+    and tab.texts("Card 1: new color") == ["A pink cell"]
+}
+
+test "bringing a stack back keeps the one on show, and none is listed twice" {
+  tab = open_hatchling_with(["???/?G?/??? become P"])
+  tab.click("Start over")
+  tab.click("Add a card")
+  for wanted in ["1 (1 card)", "2 (3 cards)", "1 (1 card)"] {
+    tab.click("Earlier stacks")
+    tab.click("Bring back stack {wanted}")
+  }
+
+  tab.resize(320, 740)
+  expect not tab.overflows_horizontally(css("html"))
+  tab.click("Earlier stacks")
+  expect tab.texts(css("[role=menuitem]"))
+    == ["Bring back stack 1 (1 card)", "Bring back stack 2 (3 cards)"]
 }
 
 test "every stack that a player has swapped away is still saved once Undo has forgotten it" {

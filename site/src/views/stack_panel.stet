@@ -1,5 +1,6 @@
 // The stack of cards, in the order that cells read them.
 import icons { Icon }
+import widgets/menus
 import extra/sortable { Sortable }
 import ../game
 import ../inspection
@@ -12,6 +13,7 @@ pub view StackPanel() {
     <header>
       <h2>"Rule cards"</h2>
       <span class="count muted">"{game.cards.size} of {game.level.allowance.cards}"</span>
+      <EarlierStacks/>
       <button
         class="ghost icon"
         aria-label="Undo"
@@ -65,6 +67,20 @@ pub view StackPanel() {
       }
     </button>
   </section>
+}
+
+view EarlierStacks() {
+  stacks = game.progress.earlier_stacks_for(game.level)
+  if stacks.is_empty() { return }
+
+  <menus.Menu class="ghost icon" aria-label="Earlier stacks" data-tip="Earlier stacks">
+    view label() { <Icon name={icons.archive_restore}/> }
+    for i, cards in stacks key i {
+      <menus.MenuItem on.click={game.replace_cards(cards)}>
+        "Bring back stack {i + 1} ({cards.size.with_noun("card", "cards")})"
+      </menus.MenuItem>
+    }
+  </menus.Menu>
 }
 
 view Priority() {
