@@ -36,3 +36,13 @@ test "clicks inspect again once the scissors are down, the cards change or the t
   expect tab.texts(css(".inspector h3")).size == 1 and tab.count(css(".stages li")) == 3
   expect tab.is_visible("Close the inspector")
 }
+
+test "a gap that a player's own cut has left shows its cards when it's clicked" {
+  tab = holding_scissors()
+  click_square(tab, 0, 4, 2)
+  wait(3s)
+  click_square(tab, 0, 6, 2)
+  expect verdict(tab) == "The chosen piece didn't heal: 5 cells missing."
+  expect tab.texts(css(".events span"))
+    == ["Snipped off", "Born blue by card 2", "Born pink by card 1", "The first cell"]
+}
