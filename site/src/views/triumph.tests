@@ -1,5 +1,8 @@
 import test_tabs { BrowserTab, css, wait }
 import ../helpers { click_square, finish_hatchling, open_game, verdict }
+import ../rules/dish { Square }
+import ../rules/snip { snip_at }
+import ../rules/trial { Trial }
 
 with test_tabs
 
@@ -45,4 +48,27 @@ test "a gap that a player's own cut has left shows its cards when it's clicked" 
   expect verdict(tab) == "The chosen piece didn't heal: 5 cells missing."
   expect tab.texts(css(".events span"))
     == ["Snipped off", "Born blue by card 2", "Born pink by card 1", "The first cell"]
+}
+
+test "every wrong square can be traced, whether or not the player still holds the scissors" {
+  set_time_limit(120s)
+  (skink, middle) = (levels[4], Square { x: 4, y: 3 })
+  cut = snip_at(skink.silhouette, middle) else panic("the middle is in the body")
+  ending = Trial(skink.solution, skink.silhouette, skink.cuts() + [cut]).stages[4].last()
+  wrong = ending.squares().filter(square => skink.silhouette.fault_at(ending, square) is not none)
+  expect wrong.size == 12
+  tab = open_game()
+  for button in ["Skink", "Hint", "The whole solution"] { tab.click(button) }
+  tab.press_in("Timeline", "end")
+  tab.click("Take the scissors")
+  click_square(tab, 4, middle.x, middle.y)
+  tab.press_in("Timeline", "end")
+  if each(true, false) { tab.click("Put the scissors down") }
+  for square in wrong {
+    click_square(tab, 4, square.x, square.y)
+    is_gap = ending.at(square) is none
+    expect tab.texts(css(".inspector h3"))
+      == [if is_gap { "A cell is missing here" } else { "This cell is outside the shape" }]
+    expect tab.texts(css(".events span")).last() == "The first cell"
+  }
 }
