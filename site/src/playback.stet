@@ -92,10 +92,17 @@ pub fn show_end_of(stage: Int) {
 
 pub fn toggle_scissors() { @wants_scissors = not @wants_scissors }
 
+// A marked square is left for the inspector, as is any outside the shape.
+pub fn can_snip(square: Square) -> Bool {
+  @has_scissors
+    and game.level.silhouette.parts.has(square)
+    and @marks.all(((marked, _)) => marked != square)
+}
+
 // Each snip starts from the body that passed the trial, whatever the last one did to it.
 pub fn snip(square: Square) {
-  if not @has_scissors { return }
-  @own_cut = snip_at(game.level.silhouette, square) else return
+  if not can_snip(square) { return }
+  @own_cut = snip_at(game.level.silhouette, square) else panic("the square is in the shape")
   @playhead = :at(@level_film.frames.size)
   @mode = :playing
 }
