@@ -72,3 +72,9 @@ test "every wrong square can be traced, whether or not the player still holds th
     expect tab.texts(css(".events span")).last() == "The first cell"
   }
 }
+
+test "a player who aims the scissors with the arrow keys is told how to cut" {
+  tab = holding_scissors()
+  tab.press_in(css(".dish"), "left")
+  expect tab.has_text(css(".inspector"), "Enter")
+}
