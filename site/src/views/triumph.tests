@@ -78,3 +78,13 @@ test "a player who aims the scissors with the arrow keys is told how to cut" {
   tab.press_in(css(".dish"), "left")
   expect tab.has_text(css(".inspector"), "Enter")
 }
+
+test "the inspector offers a cut just where Enter would make one" {
+  tab = holding_scissors()
+  (presses, is_armed, can_cut) = each((3, true, true), (5, true, false), (3, false, false))
+  if not is_armed { tab.click("Put the scissors down") }
+  for _ in 0..presses { tab.press_in(css(".dish"), "left") }
+  expect tab.has_text(css(".inspector"), "Enter") == can_cut
+  tab.press("enter")
+  expect verdict(tab).starts_with("Snip!") == can_cut
+}
