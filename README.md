@@ -21,9 +21,9 @@ It's written in Stet, whose pages are experimental. It has been tried only in Ch
 - **Run the test** to watch the growth and the cuts, or step through them on the timeline.
 - **Click any square,** or use the arrow keys on the dish, to see the cards that produced it, all
   the way back to the first cell. *Make a card from it* starts a card from what that cell sees.
-- **Heal every wound** to win, and then take the scissors and cut wherever you like. A click on a
-  marked square still shows its cards. A stack as short as the best that we know earns a star. Cards
-  and medals are kept in the browser.
+- **Heal every wound** to win, and then take the scissors and cut wherever you like, by a click or
+  by the arrow keys and Enter. A click on a marked square still shows its cards. A stack as short as
+  the best that we know earns a star. Cards and medals are kept in the browser.
 
 ## The rules
 

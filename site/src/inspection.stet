@@ -30,6 +30,12 @@ pub fn move_selection(direction: Direction) {
 
 pub fn deselect() { @selected = none }
 
+pub fn snip(square: Square) {
+  if not playback.can_snip(square) { return }
+  playback.snip(square)
+  deselect()
+}
+
 // A win is announced where the inspector is, so the inspector makes way for it.
 task make_way {
   run while playback.is_won

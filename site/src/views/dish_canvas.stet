@@ -38,7 +38,7 @@ pub view DishCanvas() {
     on.keydown.right.prevent={inspection.move_selection(:right)}
     on.keydown.up.prevent={inspection.move_selection(:up)}
     on.keydown.down.prevent={inspection.move_selection(:down)}
-    on.keydown.enter={if inspection.selected is some(square) and playback.can_snip(square) { snip(square) }}
+    on.keydown.enter={inspection.snip(inspection.selected else return)}
     on.keydown.escape={inspection.deselect()}
   >
     <canvas
@@ -53,13 +53,8 @@ pub view DishCanvas() {
 fn click(event: PointerEvent) {
   square =
     Layout(playback.frame.dish, event.width, event.height).square_at(event.x, event.y) else return
-  if playback.can_snip(square) { return snip(square) }
+  if playback.can_snip(square) { return inspection.snip(square) }
   if playback.frame.dish.has(square) { inspection.select(square) } else { inspection.deselect() }
-}
-
-fn snip(square: Square) {
-  playback.snip(square)
-  inspection.deselect()
 }
 
 fn animate(canvas: HTMLCanvasElement) {

@@ -33,6 +33,9 @@ view Report(square: Square) {
       <h3>{title(square)}</h3>
       <p class="outlook muted">{outlook(game.cards, playback.frame.dish, square)}</p>
     </div>
+    if playback.can_snip(square) {
+      <button class="primary small" on.click={inspection.snip(square)}>"Cut here (Enter)"</button>
+    }
     if color is not none {
       <button class="small" disabled={game.stack.is_full()} on.click={game.add_card_for(square)}>
         "Make a card from it"

@@ -77,6 +77,8 @@ test "a player who aims the scissors with the arrow keys is told how to cut" {
   tab = holding_scissors()
   tab.press_in(css(".dish"), "left")
   expect tab.has_text(css(".inspector"), "Enter")
+  tab.click("Cut here (Enter)")
+  expect verdict(tab) == "The chosen piece didn't heal: 5 cells missing."
 }
 
 test "the inspector offers a cut just where Enter would make one" {
