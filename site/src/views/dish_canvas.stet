@@ -5,7 +5,6 @@ import ../canvas/shapes { Pen }
 import ../game
 import ../inspection
 import ../playback
-import ../rules/dish { Square }
 
 // The scissors stay away from a body that's only being previewed.
 live next_cut = if playback.mode != :idle and playback.frame.outcome == :whole {

@@ -137,3 +137,14 @@ test "a whole body has no marks, and a wound that heals wrong has them" {
   tab.press_in("Timeline", "end")
   expect drawn_marks(tab) == ["........", "........", "........", "....x!..", "........"]
 }
+
+test "asking for less motion while a cut tail drifts away leaves no tail behind" {
+  set_time_limit(120s)
+  tab = open_game()
+  finish_hatchling(tab)
+  wait(1s)
+  tab.type("Timeline", "4")
+  wait(300ms)
+  tab.set_reduced_motion(true)
+  expect drawn_rows(tab) == ["...B.B..", ".__YGPB.", "...B.B.."]
+}
