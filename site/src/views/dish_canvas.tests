@@ -1,4 +1,4 @@
-import test_tabs { BrowserTab, css, wait }
+import test_tabs { BrowserTab, TestColor, css, wait }
 import ../helpers { click_square, finish_hatchling, open_game, open_hatchling_with, pixel_of }
 
 with test_tabs
@@ -147,4 +147,31 @@ test "asking for less motion while a cut tail drifts away leaves no tail behind"
   wait(300ms)
   tab.set_reduced_motion(true)
   expect drawn_rows(tab) == ["...B.B..", ".__YGPB.", "...B.B.."]
+}
+
+// A line of pixels just above the spine, from the tip of the tail to the hind legs.
+fn tail_pixels(tab: BrowserTab) -> List<TestColor> {
+  wait(500ms)
+  ((from, y), (to, _)) = (pixel_of(tab, 0, 0.5, 1.85), pixel_of(tab, 0, 3.5, 1.85))
+  List.filled_by(40, i => tab.color_at(css("canvas"), from + (to - from) * F64(i) / 40.0, y))
+}
+
+test "with less motion, a frame looks the same whatever was moving before" {
+  set_time_limit(120s)
+
+  // The scissors are closing, the tail is drifting away, or a cell is budding.
+  (position, delay) = each(("3", 1s), ("4", 300ms), ("5", 250ms))
+  tab = open_game()
+  finish_hatchling(tab)
+  wait(1s)
+  tab.type("Timeline", "2")
+  tab.type("Timeline", position)
+  wait(delay)
+  tab.set_reduced_motion(true)
+  interrupted = tail_pixels(tab)
+  tab.reload()
+  tab.set_frame_rate(4)
+  tab.type("Timeline", "2")
+  tab.type("Timeline", position)
+  expect interrupted == tail_pixels(tab)
 }
