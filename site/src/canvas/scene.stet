@@ -54,8 +54,12 @@ pub fn Scene.advance(edit self, sight: Sight, elapsed: F64) {
   @flesh.approach(sight.frame.dish, 1.0 - (-elapsed * 11.0).exp())
 }
 
-// Shows the dish at once, for people who have asked for less motion.
-pub fn Scene.jump_to(edit self, sight: Sight) { @flesh.approach(sight.frame.dish, 1.0) }
+// Shows the dish at once, for people who have asked for less motion. The clock doesn't run here, so
+// anything that was kept from an animation would stay for good.
+pub fn Scene.jump_to(edit self, sight: Sight) {
+  self = Scene { silhouette: @silhouette, features: @features }
+  @flesh.approach(sight.frame.dish, 1.0)
+}
 
 pub fn Scene.draw(self, pen: Pen, layout: Layout, sight: Sight) {
   pen.save()
