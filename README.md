@@ -23,7 +23,7 @@ It's written in Stet, whose pages are experimental. It has been tried only in Ch
   the way back to the first cell. *Make a card from it* starts a card from what that cell sees.
 - **Heal every wound** to win, and then take the scissors and cut wherever you like, by a click or
   by the arrow keys and Enter. A click on a marked square still shows its cards. A stack as short as
-  the best that we know earns a star. Cards and medals are kept in the browser.
+  our solution earns a star. Cards and medals are kept in the browser.
 
 ## The rules
 
@@ -108,7 +108,7 @@ about calls that return.
 - Reading the levels' drawings and cards, which parts each injury takes, that each level starts from
   just one cell, and that it shows its colors in their order of priority.
 - That each level can be solved within its limits, without touching the rim. The stars' targets
-  came from a search, and aren't known to be the least possible.
+  came from a search, and at least two of them can be beaten.
 - The words for a verdict, a trace and a square's outlook, which cards are highlighted for a trace,
   and which squares a player's own cut takes.
 - All of the page: editing, where the editor draws each tile, playback, medals, saving, two tabs and

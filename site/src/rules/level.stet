@@ -56,8 +56,8 @@ table takes(injury: Injury, part: Part) -> Bool {
   _           | _                  => false
 }
 
-// A player's work is saved under `id`, so that mustn't change. `solution` is the shortest stack
-// that we know of.
+// A player's work is saved under `id`, so that mustn't change. A star takes a stack as short as
+// `solution`, so shortening that takes away stars that have been earned.
 pub data Level {
   key id: Text,
   name: Text,

@@ -49,3 +49,24 @@ test "medals are read from a save of either version, and written back the same" 
     == [Medal.starred, Medal.solved, Medal.unsolved]
   expect json.encode(progress) == saved
 }
+
+test "a stack that's shorter than our solution earns a star too" {
+  chameleon = [
+    "???/?B_/?_? divide .../Y../...",
+    "_??/?B?/??? divide .../.../B.Y",
+    "???/?G?/??? divide B.B/P.P/P.P",
+    "???/?Y?/?_? divide P../..B/...",
+    "???/?P?/??? divide .Y./.../...",
+  ]
+  thorny_devil = [
+    "?_?/YGB/??? divide Y.Y/G.G/G.G mirrored",
+    "???/*G?/*?? divide Y../B.G/Y.. mirrored",
+    "??*/?Y?/??* divide .../G../...",
+    "_??/?Y_/??_ divide ..B/.../B.. mirrored",
+    "???/?G?/??? divide .../Y.B/... mirrored",
+  ]
+  for (level, cards) in [(levels[2], chameleon), (levels[7], thorny_devil)] {
+    expect cards.size < level.par()
+    expect medal_for(level, trial_of(level, cards.map(read_card))) == :starred
+  }
+}

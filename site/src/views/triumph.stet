@@ -19,7 +19,7 @@ pub view Triumph() {
         } else if used == par {
           "That earns a star."
         } else {
-          "That earns a star, and beats the best stack that we know."
+          "That earns a star, and beats our own solution."
         }
       </p>
     </div>
