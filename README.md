@@ -84,8 +84,8 @@ about calls that return.
   that's handed in counts, and none spoils the record of a shorter stack. A level has a medal exactly
   when it has a record, and a star exactly when that's no longer than our solution.
 - **Saved cards** (progress.stet). A level's cards are saved exactly when it still has the ones that
-  the page says were on show, and that changes nothing else in the save. A stack that's set aside is
-  kept for good, unless it's the one that the level starts with.
+  the page says were on show, and that changes nothing else in the save. An allowed stack is given
+  back as it was saved. One that's set aside is kept for good, unless the level starts with it.
 - **Levels and stacks** (level.stet, stack.stet). A stack never has more cards than it's allowed, or
   a color or a mirror that it isn't. It takes any cards that are allowed, in order. Adding, rewriting,
   removing or moving a card does just that, and leaves the others as they were. Each of a level's

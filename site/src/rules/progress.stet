@@ -2,7 +2,7 @@
 import json { Json }
 import ./card { Card }
 import ./level { Level }
-import ./stack { Stack }
+import ./stack { Stack, is_allowed }
 import ./trial { Trial }
 
 // The maps are keyed by a level's id. They're private, so that other files can only change them
@@ -13,6 +13,8 @@ pub type Progress {
   earlier_stacks: Map<Text, List<List<Card>>> = Map(),
   fewest_cards: Map<Text, Int> = Map(),
 }
+  claim every method except [record_win] { identical(@fewest_cards, old @fewest_cards) }
+  claim every method except [set_cards] { identical(@stacks, old @stacks) }
   // A stack that has been set aside is never lost.
   claim every method {
     every id, before in old @earlier_stacks {
@@ -37,6 +39,9 @@ pub type Medal = unsolved | solved | starred
 // A save may come from another version of the game, so this leaves out what the level doesn't
 // allow.
 pub fn Progress.cards_for(self, level: Level) -> List<Card> {
+  spec kept = @stacks.get(level.id) else level.given
+  claim if is_allowed(level.allowance, kept) { result == kept }
+
   Stack(level.allowance, @stacks.get(level.id) else level.given).cards()
 }
 

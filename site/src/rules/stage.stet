@@ -12,7 +12,11 @@ pub type Outcome = whole | misshapen | looping | out_of_time
 // The first growth, or the healing of one cut.
 pub data Stage { generations: List<Dish>, outcome: Outcome } where generations.size > 0
 
-pub fn Stage.last(self) -> read Dish { @generations[@generations.size - 1] }
+pub fn Stage.last(self) -> read Dish {
+  claim @generations.last() == result
+
+  @generations[@generations.size - 1]
+}
 
 // The silhouette is matched cell for cell, and another generation would change nothing at all.
 pub spec fn is_whole(cards: [Card], silhouette: Silhouette, dish: Dish) -> Bool {
