@@ -29,8 +29,9 @@ It's written in Stet, whose pages are experimental. It has been tried only in Ch
 
 1. All cells read the same old generation.
 2. A cell obeys only its first matching card, even if that card does nothing.
-3. A daughter is born only in a square that was empty. If births compete, the higher card wins, and
-   within one card green beats yellow, then blue, then pink. That order is shown above the stack.
+3. A daughter is born only in a square that was empty. If births compete, the card nearer the top
+   wins, and within one card green beats yellow, then blue, then pink. That order is shown above the
+   stack.
 4. A body counts as grown or healed only when it matches the silhouette cell for cell, and the next
    generation is exactly the same.
 5. Each level limits the number of cards, the colors, and whether a card may be mirrored.

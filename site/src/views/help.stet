@@ -42,8 +42,8 @@ view Rules() {
   <p>
     "All cells look at the same old generation, and then act at once. Each obeys only its first "
     "matching card, even if that does nothing. Daughters are born only in squares that were empty. "
-    "Where births compete (✳), the higher card wins, and within one card green beats yellow, then "
-    "blue, then pink."
+    "Where births compete (✳), the card nearer the top wins, and within one card green beats "
+    "yellow, then blue, then pink."
   </p>
   <h3>"Healing"</h3>
   <p>

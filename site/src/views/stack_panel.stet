@@ -85,7 +85,7 @@ view EarlierStacks() {
 
 view Priority() {
   <p class="priority">
-    "A cell obeys its first matching card. If births compete, the higher card wins"
+    "A cell obeys its first matching card. If births compete, the card nearer the top wins"
     if game.level.allowance.colors.size > 1 {
       ", and then "
       for i, color in game.level.allowance.colors key color {
