@@ -11,6 +11,25 @@ It's written in Stet, whose pages are experimental. It has been tried only in Ch
     stet test           # runs the tests, which need Node 22.15 or later and Chromium
     stet release        # writes the site to site/dist
 
+## Questions for the owner
+
+1. **Should a gap show why nothing grew there?** Its trace is that of the cell that was lost. So the
+   tip of the chameleon's missing tail highlights every card but the one at fault, which shows only
+   on the stump. It could trace the neighbors too.
+2. **Should a trace name a second card that sent the same color?** It names only the winner, so
+   removing that card can leave the wrong cell where it was.
+3. **Does "stays unchanged" include the colors?** We say yes, so a perfect shape that flickers fails.
+   So does one that needs over 60 generations.
+4. **Should the stars be harder?** The hint's solution earns one, and so does an edited save. The
+   chameleon and the thorny devil can be done with five cards (progress.tests), but six earn a star.
+   Lowering a target would take away stars that have been earned.
+5. **Should a damaged save be salvaged?** One unreadable card starts all nine levels afresh, with no
+   notice. The old text stays in the browser, under `progress.unread`.
+6. **Should saves outlast a browser that's killed?** It can lose the last minute. Stet's `:unsent`
+   area wouldn't, but an older build couldn't find a save that had moved there.
+7. **Should earlier stacks be deletable?** They're all kept. A stack of nine cards takes 2 KB of the
+   browser's 5 MB.
+
 ## How to play
 
 - **Add a card,** and click its squares. *When* is a cell among its eight neighbors. *Then* is what
@@ -114,7 +133,8 @@ about calls that return.
   and which squares a player's own cut takes.
 - All of the page: editing, where the editor draws each tile, playback, medals, saving, two tabs and
   a phone's layout. The cells, the thread of a trace and all four marks are read back from the
-  canvas's pixels, on the first level. The animations and the scissors were only looked at.
+  canvas's pixels, on the first level, as is the picture after motion is turned down. The animations
+  themselves were only looked at.
 
 ## The code
 
