@@ -1,7 +1,7 @@
 // The stack of cards, in the order that cells read them.
 import icons { Icon }
-import widgets/menus
 import extra/sortable { Sortable }
+import widgets/menus
 import ../game
 import ../inspection
 import ../rules/stack { Entry }
@@ -71,6 +71,7 @@ pub view StackPanel() {
 
 view EarlierStacks() {
   stacks = game.progress.earlier_stacks_for(game.level)
+
   if stacks.is_empty() { return }
 
   <menus.Menu class="ghost icon" aria-label="Earlier stacks" data-tip="Earlier stacks">
