@@ -11,25 +11,6 @@ It's written in Stet, whose pages are experimental. It has been tried only in Ch
     stet test           # runs the tests, which need Node 22.15 or later and Chromium
     stet release        # writes the site to site/dist
 
-## Questions for the owner
-
-1. **Should a gap show why nothing grew there?** Its trace is that of the cell that was lost. So the
-   tip of the chameleon's missing tail highlights every card but the one at fault, which shows only
-   on the stump. It could trace the neighbors too.
-2. **Should a trace name a second card that sent the same color?** It names only the winner, so
-   removing that card can leave the wrong cell where it was.
-3. **Does "stays unchanged" include the colors?** We say yes, so a perfect shape that flickers fails.
-   So does one that needs over 60 generations.
-4. **Should the stars be harder?** The hint's solution earns one, and so does an edited save. The
-   chameleon and the thorny devil can be done with five cards (progress.tests), but six earn a star.
-   Lowering a target would take away stars that have been earned.
-5. **Should a damaged save be salvaged?** One unreadable card starts all nine levels afresh, with no
-   notice. The old text stays in the browser, under `progress.unread`.
-6. **Should saves outlast a browser that's killed?** It can lose the last minute. Stet's `:unsent`
-   area wouldn't, but an older build couldn't find a save that had moved there.
-7. **Should earlier stacks be deletable?** They're all kept. A stack of nine cards takes 2 KB of the
-   browser's 5 MB.
-
 ## How to play
 
 - **Add a card,** and click its squares. *When* is a cell among its eight neighbors. *Then* is what
@@ -61,8 +42,41 @@ Where the brief is silent, we chose these:
 - One card may make several daughters, each of its own color. A mirrored card also applies upside
   down.
 - Squares beyond the rim count as empty, and nothing is born there.
-- Growth and each healing get 60 generations. Each cut is made in the body that the last one left.
-- Every level is open from the start, and a solution taken from the hint earns its star too.
+- Growth and each healing get 60 generations, and a body that needs more fails. Each cut is made in
+  the body that the last one left.
+- Every level is open from the start, and a solution taken from the hint earns its star too. The
+  stars' targets stay as they are, even where a shorter stack is known.
+
+### What a square tells you
+
+A birth names every card that sent a daughter to that square in that generation: the winner, the
+rivals of other colors that it beat, and the other cards that sent its own color, once each and in
+stack order. Those last are highlighted along with the winner. The thread follows the winner's parent.
+
+A square that's marked missing also has an explanation, above its history. Its *stump* is found by
+following the trace's births back, to the first whose parent's square holds a living cell now. The
+stump is ringed on the dish, and the card of that birth is named, with the first of these that's true:
+
+1. The stump isn't that card's color. The card that gave it its color is named: the one that last
+   recolored it, or else the one that won its birth.
+2. The picture doesn't match. Each neighbor that differs is named as it lies on the dish, with what's
+   wanted and what's there. A mirrored card is judged only the ways up that would send this daughter,
+   which we take to mean that color to that square. If both would and both fail, both are given.
+3. The cell obeys a card nearer the top, which is named.
+4. Nothing stops it, and it sends that daughter in the next generation. A rival may still beat it.
+
+With no stump, each living neighbor's cards that draw a daughter of any color in the square are
+listed in stack order, with reason 2, 3 or 4. If no neighbor has such a card, their colors are named,
+and if no neighbor is alive, it says so. In the stack, the cards that an explanation names are labeled
+*Explains the gap*, in place of *Led to this square*.
+
+### Limits of the save
+
+- A damaged save isn't salvaged. One unreadable card starts all nine levels afresh, with no notice.
+  The old text stays in the browser, under `progress.unread`.
+- A browser that's killed may lose the last minute.
+- An edited save can earn a medal or a star.
+- Earlier stacks are all kept, and can't be deleted. One of nine cards takes 2 KB of the browser's 5 MB.
 
 ## What's proved
 
