@@ -4,30 +4,44 @@ import ./dish { Color, Direction, Dish, Square }
 import ./film { Film, one_step_apart }
 import ./growth { Birth, births_in, fate, winner }
 
-// Cards are given by their positions in the stack.
+// Cards are given by their positions in the stack. A birth's `seconders` are the other cards that
+// sent the same color.
 pub type Cause =
   | first_cell
-  | born(birth: Birth, beaten: List<Birth>)
+  | born(birth: Birth, beaten: List<Birth>, seconders: List<Size>)
   | turned(card: Size, color: Color)
   | died(card: Size)
   | cut_off
 
-pub fn Cause.card(self) -> Size? {
+// The cards that led to this change. A beaten rival isn't one of them.
+pub fn Cause.cards(self) -> List<Size> {
   match self {
-    :born(birth, _) => birth.card
-    :turned(card, _) | :died(card) => card
-    :first_cell | :cut_off => none
+    :born(birth, _, seconders) => [birth.card] + seconders
+    :turned(card, _) | :died(card) => [card]
+    :first_cell | :cut_off => []
+  }
+}
+
+// These are all the other cards that sent the winner's color, once each and in stack order.
+spec fn are_seconders(births: [Birth], best: Birth, seconders: [Size]) -> Bool {
+  (every i in 1..seconders.size { seconders[i - 1] < seconders[i] }) and every card: Size {
+    seconders.has(card)
+      == (card != best.card
+        and any birth in births { birth.card == card and birth.color == best.color })
   }
 }
 
 // The cards that this cause names are the ones that change the square in the next generation.
 spec fn is_cause(cards: [Card], dish: Dish, square: Square, cause: Cause) -> Bool {
   dish.has(square) and match cause {
-    :born(birth, beaten) => {
+    :born(birth, beaten, seconders) => {
       births = births_in(cards, dish, square)
-      dish.at(square) is none and winner(births) == birth and every rival: Birth {
-        beaten.has(rival) == (births.has(rival) and rival.color != birth.color)
-      }
+      dish.at(square) is none
+        and winner(births) == birth
+        and are_seconders(births, birth, seconders)
+        and every rival: Birth {
+          beaten.has(rival) == (births.has(rival) and rival.color != birth.color)
+        }
     }
     :turned(card, color) =>
       first_match(cards, dish, square) == card and cards[card].action == :become(color)
@@ -42,7 +56,7 @@ pub fn coming_change(cards: [Card], dish: Dish, square: Square) -> Cause? {
   claim (result is none) == (fate(cards, dish, square) == dish.at(square))
   claim if result is some(cause) { is_cause(cards, dish, square, cause) }
   claim match result {
-    some(:born(birth, _)) => fate(cards, dish, square) == birth.color
+    some(:born(birth, _, _)) => fate(cards, dish, square) == birth.color
       and first_match(cards, dish, birth.parent) == birth.card
     some(:turned(card, color)) =>
       fate(cards, dish, square) == color and first_match(cards, dish, square) == card
@@ -54,7 +68,8 @@ pub fn coming_change(cards: [Card], dish: Dish, square: Square) -> Cause? {
   if dish.at(square) is none {
     births = births_in(cards, dish, square)
     best = try winner(births)
-    return :born(best, births.filter(rival => rival.color != best.color))
+    beaten = births.filter(rival => rival.color != best.color)
+    return :born(best, beaten, seconders_of(best, births, cards.size))
   }
 
   obeyed = try first_match(cards, dish, square)
@@ -65,13 +80,24 @@ pub fn coming_change(cards: [Card], dish: Dish, square: Square) -> Cause? {
   }
 }
 
+fn seconders_of(best: Birth, births: [Birth], card_count: Size) -> List<Size> {
+  var seconders = List<Size>()
+  for card in 0..card_count {
+    if card != best.card and births.any(birth => birth.card == card and birth.color == best.color) {
+      seconders.push(card)
+    }
+  }
+
+  seconders
+}
+
 // `position` is the first frame that shows the change.
 pub data Event { key position: Size, square: Square, cause: Cause }
 
 // What a square holds once this has happened to it.
 spec fn left_by(cause: Cause) -> Color? {
   match cause {
-    :born(birth, _) => birth.color
+    :born(birth, _, _) => birth.color
     :turned(_, color) => color
     else => none
   }
@@ -96,7 +122,7 @@ spec fn did_happen(film: Film, event: Event) -> Bool {
 
 // Where the story was just before an event: a birth leads back to its parent.
 spec fn source(event: Event) -> Square {
-  if event.cause is :born(birth, _) { birth.parent } else { event.square }
+  if event.cause is :born(birth, _, _) { birth.parent } else { event.square }
 }
 
 // The event is in this square, and nothing else happened there from then until `position`.
@@ -153,7 +179,7 @@ pub fn lineage(film: Film, latest: Size, square: Square) -> List<Event> {
 
     if frames[position].dish.at(here) == frames[position - 1].dish.at(here) { continue }
     event = explain_change(film, position, here)
-    if event.cause is :born(birth, _) { here = birth.parent }
+    if event.cause is :born(birth, _, _) { here = birth.parent }
     events.push(event)
   }
 
@@ -180,10 +206,12 @@ fn explain_change(film: Film, position: Size, square: Square) -> Event {
 pub fn Cause.words(self) -> Text {
   match self {
     :first_cell => "The first cell"
-    :born(birth, beaten) => {
+    :born(birth, beaten, seconders) => {
       rivals = Set.of(beaten.map(rival => "card {rival.card + 1}'s {rival.color.name}"))
       contest = if beaten.is_empty() { "" } else { ", beating {rivals.keys().join(" and ")}" }
-      "Born {birth.color.name} by card {birth.card + 1}{contest}"
+      others = seconders.map(card => "card {card + 1}").join(" and ")
+      support = if seconders.is_empty() { "" } else { "; {others} sent {birth.color.name} too" }
+      "Born {birth.color.name} by card {birth.card + 1}{contest}{support}"
     }
     :turned(card, color) => "Turned {color.name} by card {card + 1}"
     :died(card) => "Killed by card {card + 1}"

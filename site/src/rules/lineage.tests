@@ -58,3 +58,18 @@ test "every living cell leads back to the first one" (seed: u32) {
       or lineage(film, latest, square).last()?.cause == Cause.first_cell
   }
 }
+
+test "a birth names each other card that sent its color once, in stack order" {
+  cards = [
+    "???/?G?/??? divide .../B.B/...",
+    "???/?Y?/??? divide B.B/.../... mirrored",
+    "???/?B?/??? divide .../.../.P.",
+    "???/?P?/??? divide .../.../Y.B",
+    "???/?P?/??? divide BBB/B.B/BBB",
+  ].map(read_card)
+  cause = coming_change(cards, dish_of("PBP/G.G/Y.Y"), Square { x: 1, y: 1 }) else panic("no birth")
+  expect cause.words()
+    == "Born blue by card 1, beating card 4's yellow and card 3's pink; "
+      + "card 2 and card 4 sent blue too"
+  expect cause.cards() == [0, 1, 3]
+}

@@ -1,5 +1,7 @@
 import test_tabs { css, wait }
-import ../helpers { click_square, finish_hatchling, open_game, verdict }
+import ../helpers {
+  click_square, finish_hatchling, open_game, open_hatchling_with, pixel_of, verdict,
+}
 
 with test_tabs
 
@@ -102,4 +104,22 @@ test "a square of a large dish isn't looked up in a smaller one" {
   expect tab.texts(css(".inspector h3")) == ["A cell is missing here"]
   tab.click("Hatchling")
   expect tab.count(css(".inspector h3")) == 0 and tab.count(css(".invitation")) == 1
+}
+
+test "two cards that sent the same color are both blamed, and the thread follows the winner" {
+  tab = open_hatchling_with([
+    "???/?G?/??? divide .../Y.P/...",
+    "???/?Y?/??? divide ..B/.../...",
+    "???/?P?/??? divide B../.../...",
+  ])
+  click_square(tab, 0, 4, 1)
+  expect tab.texts(css(".events span"))
+    == ["Born blue by card 2; card 3 sent blue too", "Born yellow by card 1", "The first cell"]
+  expect tab.texts(css(".blamed .rank")) == ["1", "2", "3"]
+  wait(1s)
+  for (column, is_on_thread) in [(3.3, true), (4.7, false)] {
+    (x, y) = pixel_of(tab, 0, column, 1.7)
+    color = tab.color_at(css("canvas"), x, y)
+    expect ((color.r, color.g, color.b) == (0xff, 0xfb, 0xe8)) == is_on_thread
+  }
 }

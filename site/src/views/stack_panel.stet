@@ -102,7 +102,7 @@ view Priority() {
 view Row(entry: Entry) {
   position = game.stack.position_of(entry.id) else return
 
-  is_blamed = inspection.events.any(event => event.cause.card() == position)
+  is_blamed = inspection.events.any(event => event.cause.cards().has(position))
 
   <div class="rule" class.blamed={is_blamed} id="card-{position}">
     if is_blamed { <span class="blame">"Led to this square"</span> }
