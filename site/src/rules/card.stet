@@ -76,7 +76,7 @@ fn entry(direction: Direction, is_flipped: Bool) -> Int {
   Int(if is_flipped { direction.flipped() } else { direction })
 }
 
-fn Card.fits(self, dish: Dish, square: Square, is_flipped: Bool) -> Bool {
+pub fn Card.fits(self, dish: Dish, square: Square, is_flipped: Bool) -> Bool {
   claim result == depicts(self, dish, square, is_flipped)
 
   if dish.at(square) != @color or (is_flipped and not @is_mirrored) { return false }
@@ -108,6 +108,26 @@ pub fn Card.daughter(
 
   :divide(daughters) = @action else return none
   if @fits(dish, parent, is_flipped) { daughters[entry(direction, is_flipped)] } else { none }
+}
+
+// The daughter that this card, held one way up, draws in a square, whether or not it matches.
+pub fn Card.drawn_in(self, parent: Square, square: Square, is_flipped: Bool) -> Color? {
+  :divide(daughters) = @action else return none
+  if is_flipped and not @is_mirrored { return none }
+  daughters[entry(try parent.direction_to(square), is_flipped)]
+}
+
+// A neighbor that isn't what a picture asks for.
+pub data Difference { neighbor: Square, wanted: Wanted, found: Color? }
+
+pub fn Card.differences(self, dish: Dish, cell: Square, is_flipped: Bool) -> List<Difference> {
+  Direction.all
+    .map(direction => Difference {
+      neighbor: cell.toward(direction),
+      wanted: @picture[entry(direction, is_flipped)],
+      found: dish.at(cell.toward(direction)),
+    })
+    .filter(difference => not difference.wanted.accepts(difference.found))
 }
 
 // Whatever a picture means, a cell can't tell where it is, or see past its neighbors. And a

@@ -56,6 +56,10 @@ pub fn Square.away_from(self, direction: Direction) -> Square {
   Square { x: @x - direction.dx, y: @y - direction.dy }
 }
 
+pub fn Square.direction_to(self, neighbor: Square) -> Direction? {
+  Direction.all.first_where(direction => @toward(direction) == neighbor)
+}
+
 pub data Dish { rows: List<List<Color?>> }
 
 pub fn Dish.has(self, square: Square) -> Bool {
