@@ -1,0 +1,74 @@
+// Why nothing has grown in an empty square.
+import ./card { Card }
+import ./dish { Color, Direction, Dish, Square }
+import ./film { Film }
+import ./lineage { Event, lineage }
+import ./reason { Chance, Reason }
+
+pub data Lead { chance: Chance, reason: Reason }
+
+// The first two have a stump, which is their chance's parent. A recolored stump isn't the color of
+// that chance's card, and `painter` is the card that gave it the color that it has.
+pub type Gap =
+  | recolored(chance: Chance, painter: Size)
+  | stump(Lead)
+  | neighbors(List<Lead>)
+  | no_card(colors: List<Color>)
+  | alone
+
+pub fn explain_gap(film: Film, position: Size, square: Square) -> Gap {
+  require position < film.frames.size
+
+  (cards, dish) = (film.trial.cards, film.frames[position].dish)
+  chance =
+    find_stump(lineage(film, position, square), dish) else return ask_neighbors(cards, dish, square)
+  if dish.at(chance.parent) != cards[chance.card].color {
+    return :recolored(chance, painter_of(film, position, chance.parent))
+  }
+
+  :stump(Lead { chance, reason: chance.reason(cards, dish) })
+}
+
+// The latest birth in a trace whose parent's square holds a living cell.
+fn find_stump(events: [Event], dish: Dish) -> Chance? {
+  for event in events {
+    if event.cause is :born(birth, _, _) and dish.at(birth.parent) is not none {
+      return Chance {
+        card: birth.card,
+        parent: birth.parent,
+        square: event.square,
+        color: birth.color,
+      }
+    }
+  }
+
+  none
+}
+
+fn painter_of(film: Film, position: Size, cell: Square) -> Size {
+  match lineage(film, position, cell)[0].cause {
+    :born(birth, _, _) => birth.card
+    :turned(card, _) => card
+    else => panic("this square once had a cell of another color")
+  }
+}
+
+fn ask_neighbors(cards: [Card], dish: Dish, square: Square) -> Gap {
+  neighbors = Direction.all.map(direction => square.toward(direction))
+  leads = neighbors.flat_map(parent => leads_from(cards, dish, parent, square))
+  if not leads.is_empty() { return :neighbors(leads) }
+  colors = Color.all.filter(color => neighbors.any(neighbor => dish.at(neighbor) == color))
+  if colors.is_empty() { :alone } else { :no_card(colors) }
+}
+
+fn leads_from(cards: [Card], dish: Dish, parent: Square, square: Square) -> List<Lead> {
+  var leads = List<Lead>()
+  for card in 0..cards.size {
+    chance = Chance { card, parent, square }
+    if dish.at(parent) == cards[card].color and not chance.ways_up(cards).is_empty() {
+      leads.push(Lead { chance, reason: chance.reason(cards, dish) })
+    }
+  }
+
+  leads
+}
