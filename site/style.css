@@ -13,6 +13,7 @@
   --blue: #62bdff;
   --pink: #f79ae0;
   --wrong: #ff7a66;
+  --clue: #ff9f1c;
 
   --night: #0a1613;
   --well: #0d1d19;

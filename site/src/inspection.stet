@@ -2,6 +2,7 @@
 import ./game
 import ./playback
 import ./rules/dish { Direction, Square }
+import ./rules/gap { Gap, explain_gap }
 import ./rules/lineage { Event, lineage }
 
 pub var selected: Square? = none
@@ -10,6 +11,12 @@ pub live events: List<Event> = if @selected is some(square) {
   lineage(playback.film, playback.position, square)
 } else {
   []
+}
+
+pub live gap: Gap? = if @selected is some(square) and playback.marks.has((square, :missing)) {
+  explain_gap(playback.film, playback.position, square)
+} else {
+  none
 }
 
 pub fn select(square: Square) {

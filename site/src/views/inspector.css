@@ -5,6 +5,8 @@ h3 { font-size: 1rem }
 
 header { display: flex; flex-wrap: wrap; align-items: center; gap: 0.4rem }
 .summary { display: flex; flex: 1 1 18rem; flex-wrap: wrap; align-items: center; gap: 0 0.5rem }
+header:has(.explanation) { align-items: start }
+.explanation { flex-basis: 100%; margin-top: 0.25rem; padding-left: 0.6rem; border-left: 3px solid var(--clue) }
 
 .events { display: flex; margin: 0; padding: 3px; overflow-x: auto; list-style: none; scrollbar-width: thin }
 .events li { display: flex; flex: none; align-items: center; margin: 0 }

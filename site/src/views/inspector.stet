@@ -4,6 +4,7 @@ import ../game
 import ../inspection
 import ../playback
 import ../rules/dish { Square }
+import ../rules/explanation { explanation }
 import ../rules/lineage { Event, outlook }
 import ../rules/marks { mark_at }
 import ./triumph { Triumph }
@@ -26,12 +27,16 @@ pub view Inspector() {
 
 view Report(square: Square) {
   color = playback.frame.dish.at(square)
+  prospect = outlook(game.cards, playback.frame.dish, square)
+  paragraphs =
+    inspection.gap.map(gap => explanation(gap, game.cards, playback.frame.dish, square)) else []
 
   <header>
     <div class="summary" aria-live="polite">
       if color is some(shown) { <Swatch shows={:colored(shown)}/> }
       <h3>{title(square)}</h3>
-      <p class="outlook muted">{outlook(game.cards, playback.frame.dish, square)}</p>
+      if not paragraphs.has(prospect) { <p class="outlook muted">{prospect}</p> }
+      for i, paragraph in paragraphs key i { <p class="explanation">{paragraph}</p> }
     </div>
     if playback.can_snip(square) {
       <button class="primary small" on.click={inspection.snip(square)}>"Cut here (Enter)"</button>

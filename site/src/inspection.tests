@@ -1,0 +1,123 @@
+import json
+import test_tabs { BrowserTab, css }
+import ./helpers { click_square, finish_hatchling, open_game }
+import ./rules/card { Card }
+import ./rules/levels { levels }
+import ./rules/notation { read_card }
+import ./rules/progress { Progress }
+
+with test_tabs
+
+const hatchling = 0
+const chameleon = 2
+const skink = 4
+
+fn open_at_end(level: Int, cards: [Card]) -> BrowserTab {
+  var progress = Progress()
+  progress.open_level = levels[level].id
+  progress.set_cards(levels[level], levels[level].given, cards)
+  tab = open_game()
+  tab.store(:local, "progress", json.encode(progress))
+  tab.reload()
+  tab.set_frame_rate(4)
+  tab.press_in("Timeline", "end")
+  tab
+}
+
+fn explanation(tab: BrowserTab) -> Text { tab.texts(css(".explanation")).join("\n") }
+
+test "the chameleon's missing tail names its stump, and the card that spoiled it" {
+  tab = open_at_end(chameleon, levels[chameleon].given)
+  for (x, y) in [(1, 1), (1, 2), (2, 3), (3, 3)] {
+    click_square(tab, chameleon, x, y)
+    grown = if x == 3 {
+      "the cell that was here"
+    } else {
+      "a cell to the lower left of it, which led here"
+    }
+
+    expect explanation(tab)
+      == "The stump is the cell at column 5, row 3. From there, card 3 grew {grown}. "
+        + "Card 3 needs the cell to be yellow, but card 1 made it pink."
+  }
+}
+
+test "a leg that won't heal names the one neighbor that's in the way" {
+  tab = open_at_end(chameleon, levels[chameleon].given[1..])
+  click_square(tab, chameleon, 7, 3)
+  expect explanation(tab)
+    == "The stump is the cell at column 8, row 3. From there, card 1 grew the cell that was here. "
+      + "Card 1 wants the square above the cell to be empty, but finds it pink."
+}
+
+test "a stump that obeys another card names it" {
+  tab = open_at_end(
+    chameleon,
+    [read_card("?P?/?Y?/??? divide .../.../...")] + levels[chameleon].solution,
+  )
+  click_square(tab, chameleon, 7, 3)
+  expect explanation(tab)
+    == "The stump is the cell at column 8, row 3. From there, card 2 grew the cell that was here. "
+      + "Card 2 matches, but the cell obeys card 1, which is nearer the top."
+}
+
+test "a gap with no stump is explained by its neighbors, and follows each edit" {
+  tab = open_game()
+  click_square(tab, hatchling, 1, 2)
+  expect tab.texts(css(".summary p")) == ["No cell is next to it."]
+  click_square(tab, hatchling, 2, 2)
+  expect explanation(tab)
+    == "Its neighbors are yellow and blue, and no card for those colors sends a daughter here."
+  for button in ["Add a card", "Add a card", "Card 4: color", "A yellow cell"] { tab.click(button) }
+  for button in ["Card 4: left daughter", "A pink daughter"] { tab.click(button) }
+  expect explanation(tab)
+    == "Card 4 draws a daughter here from the yellow cell to the right of this square. "
+      + "Card 4 matches, but the cell obeys card 3, which is nearer the top."
+  tab.click("Remove card 3")
+  expect explanation(tab) == "" and tab.texts(css(".inspector h3")) == ["A pink cell"]
+}
+
+test "a mirrored card says which way up it fails" {
+  cards = ["?Y?/?G?/??? divide ..B/.../... mirrored", "???/?G?/??? divide .Y./.../..."]
+  tab = open_at_end(skink, cards.map(read_card))
+  click_square(tab, skink, 5, 4)
+  expect explanation(tab)
+    == "Card 1 draws a daughter here from the green cell to the upper left of this square. "
+      + "Upside down, card 1 wants the square below the cell to be yellow, but finds it empty."
+}
+
+test "a cell that keeps dying is about to be sent again, and is explained only while it's marked" {
+  tab = open_at_end(hatchling, ["???/?G?/??? divide .../Y.P/...", "???/?Y?/??? die"].map(read_card))
+  click_square(tab, hatchling, 3, 2)
+  expect tab.texts(css(".events span"))[0] == "Killed by card 2"
+  expect explanation(tab)
+    == "The stump is the cell at column 5, row 3. From there, card 1 grew the cell that was here. "
+      + "Nothing stops it: card 1 sends a yellow daughter here in the next generation."
+  tab.type("Timeline", "0")
+  expect explanation(tab) == "" and tab.texts(css(".inspector h3")) == ["An empty square"]
+}
+
+test "the keyboard alone can make a cut, and hear why it didn't heal" {
+  tab = open_at_end(hatchling, levels[hatchling].solution)
+  tab.press_in("Take the scissors", "enter")
+  tab.press_in(css(".dish"), "left")
+  tab.press("enter")
+  tab.press_in("Timeline", "end")
+  for _ in 0..3 { tab.press_in(css(".dish"), "right") }
+  expect explanation(tab) == "No cell is next to it."
+  for _ in 0..2 { tab.press("left") }
+  expect tab.texts(css("[aria-live] .explanation"))
+    == ["Its neighbors are yellow and blue, and no card for those colors sends a daughter here."]
+}
+
+test "an explanation comes before the history, and fits across a laptop or a phone" {
+  (width, height) = each((1280, 720), (360, 740))
+  tab = open_at_end(chameleon, levels[chameleon].given)
+  click_square(tab, chameleon, 1, 1)
+  tab.resize(width, height)
+  box = tab.bounding_box(css(".explanation"))
+  expect 0.0 <= box.x and box.x + box.width <= F64(width)
+  expect box.y + box.height <= tab.bounding_box(css(".events")).y
+  expect not tab.overflows_horizontally(css(".explanation"))
+  expect not tab.overflows_horizontally(css("html"))
+}

@@ -1,0 +1,96 @@
+// What the page says about a missing square.
+import ./card { Card, Difference, Wanted }
+import ./dish { Color, Direction, Dish, Square }
+import ./gap { Gap, Lead }
+import ./reason { Chance, Mismatch }
+
+// There's a paragraph for the stump, or one for each card of each neighbor.
+pub fn explanation(gap: Gap, cards: [Card], dish: Dish, square: Square) -> List<Text> {
+  match gap {
+    :recolored(chance, painter) => {
+      present = dish.at(chance.parent) else panic("a stump is alive")
+      need = "Card {chance.card + 1} needs the cell to be {cards[chance.card].color.name}"
+      ["{introduce_stump(chance, square)} {need}, but card {painter + 1} made it {present.name}."]
+    }
+    :stump(lead) => ["{introduce_stump(lead.chance, square)} {reason_words(lead, cards, square)}"]
+    :neighbors(leads) => leads.map(
+      lead => "{introduce_neighbor(lead.chance, cards)} {reason_words(lead, cards, square)}"
+    )
+    :no_card([color]) => [
+      "Only {color.name} lives next to this square, and no card for that color sends a daughter here.",
+    ]
+    :no_card(colors) => [
+      "Its neighbors are {names(colors)}, and no card for those colors sends a daughter here.",
+    ]
+    :alone => ["No cell is next to it."]
+  }
+}
+
+fn introduce_stump(chance: Chance, square: Square) -> Text {
+  daughter = if chance.square == square {
+    "the cell that was here"
+  } else {
+    "a cell {side(chance.parent, chance.square)} it, which led here"
+  }
+
+  "The stump is the cell at column {chance.parent.x + 1}, row {chance.parent.y + 1}. "
+    + "From there, card {chance.card + 1} grew {daughter}."
+}
+
+fn introduce_neighbor(chance: Chance, cards: [Card]) -> Text {
+  "Card {chance.card + 1} draws a daughter here from the {cards[chance.card].color.name} cell "
+    + "{side(chance.square, chance.parent)} this square."
+}
+
+fn reason_words(lead: Lead, cards: [Card], square: Square) -> Text {
+  number = lead.chance.card + 1
+  match lead.reason {
+    :mismatched(mismatches) =>
+      mismatches.map(mismatch => mismatch_words(mismatch, lead.chance, cards)).join(" ")
+    :overruled(obeyed) =>
+      "Card {number} matches, but the cell obeys card {obeyed + 1}, which is nearer the top."
+    :sent(colors) => {
+      daughters = colors.map(color => "a {color.name} daughter").join(" and ")
+      place = if lead.chance.square == square { "here" } else { "that way" }
+      "Nothing stops it: card {number} sends {daughters} {place} in the next generation."
+    }
+  }
+}
+
+fn mismatch_words(mismatch: Mismatch, chance: Chance, cards: [Card]) -> Text {
+  opening = match (cards[chance.card].is_mirrored, mismatch.is_flipped) {
+    (false, _) => "Card"
+    (true, false) => "Right way up, card"
+    (true, true) => "Upside down, card"
+  }
+
+  wishes = mismatch.differences.map(difference => difference_words(difference, chance.parent))
+  "{opening} {chance.card + 1} wants {wishes.join(" It also wants ")}"
+}
+
+fn difference_words(difference: Difference, cell: Square) -> Text {
+  "the square {side(cell, difference.neighbor)} the cell to be {wish(difference.wanted)}, "
+    + "but finds it {difference.found?.name else "empty"}."
+}
+
+fn wish(wanted: Wanted) -> Text {
+  match wanted {
+    :anything => "anything"
+    :empty => "empty"
+    :alive => "alive"
+    :colored(color) => color.name
+  }
+}
+
+fn side(cell: Square, neighbor: Square) -> Text {
+  match cell.direction_to(neighbor) else panic("they're neighbors") {
+    :up => "above"
+    :down => "below"
+    direction => "to the {direction.label} of"
+  }
+}
+
+fn names(colors: [Color]) -> Text {
+  last = colors.size - 1
+  "{colors[..last].map(color => color.name).join(", ")} and {colors[last].name}"
+}
