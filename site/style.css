@@ -13,6 +13,8 @@
   --blue: #62bdff;
   --pink: #f79ae0;
   --wrong: #ff7a66;
+
+  /* canvas/overlay.stet rings a stump in this. */
   --clue: #ff9f1c;
 
   --night: #0a1613;

@@ -1,6 +1,6 @@
 import json
-import test_tabs { BrowserTab, css }
-import ./helpers { click_square, finish_hatchling, open_game }
+import test_tabs { BrowserTab, css, wait }
+import ./helpers { click_square, open_game, pixel_of }
 import ./rules/card { Card }
 import ./rules/levels { levels }
 import ./rules/notation { read_card }
@@ -26,6 +26,8 @@ fn open_at_end(level: Int, cards: [Card]) -> BrowserTab {
 
 fn explanation(tab: BrowserTab) -> Text { tab.texts(css(".explanation")).join("\n") }
 
+fn clues(tab: BrowserTab) -> List<Text> { tab.texts(css(".clue .rank")) }
+
 test "the chameleon's missing tail names its stump, and the card that spoiled it" {
   tab = open_at_end(chameleon, levels[chameleon].given)
   for (x, y) in [(1, 1), (1, 2), (2, 3), (3, 3)] {
@@ -37,8 +39,9 @@ test "the chameleon's missing tail names its stump, and the card that spoiled it
     }
 
     expect explanation(tab)
-      == "The stump is the cell at column 5, row 3. From there, card 3 grew {grown}. "
+      == "The stump is ringed, at column 5, row 3. From there, card 3 grew {grown}. "
         + "Card 3 needs the cell to be yellow, but card 1 made it pink."
+    expect clues(tab) == ["1", "3"]
   }
 }
 
@@ -46,8 +49,9 @@ test "a leg that won't heal names the one neighbor that's in the way" {
   tab = open_at_end(chameleon, levels[chameleon].given[1..])
   click_square(tab, chameleon, 7, 3)
   expect explanation(tab)
-    == "The stump is the cell at column 8, row 3. From there, card 1 grew the cell that was here. "
+    == "The stump is ringed, at column 8, row 3. From there, card 1 grew the cell that was here. "
       + "Card 1 wants the square above the cell to be empty, but finds it pink."
+  expect clues(tab) == ["1"]
 }
 
 test "a stump that obeys another card names it" {
@@ -57,8 +61,9 @@ test "a stump that obeys another card names it" {
   )
   click_square(tab, chameleon, 7, 3)
   expect explanation(tab)
-    == "The stump is the cell at column 8, row 3. From there, card 2 grew the cell that was here. "
+    == "The stump is ringed, at column 8, row 3. From there, card 2 grew the cell that was here. "
       + "Card 2 matches, but the cell obeys card 1, which is nearer the top."
+  expect clues(tab) == ["1", "2"]
 }
 
 test "a gap with no stump is explained by its neighbors, and follows each edit" {
@@ -73,8 +78,10 @@ test "a gap with no stump is explained by its neighbors, and follows each edit" 
   expect explanation(tab)
     == "Card 4 draws a daughter here from the yellow cell to the right of this square. "
       + "Card 4 matches, but the cell obeys card 3, which is nearer the top."
+  expect clues(tab) == ["3", "4"]
   tab.click("Remove card 3")
   expect explanation(tab) == "" and tab.texts(css(".inspector h3")) == ["A pink cell"]
+  expect clues(tab).is_empty()
 }
 
 test "a mirrored card says which way up it fails" {
@@ -84,6 +91,7 @@ test "a mirrored card says which way up it fails" {
   expect explanation(tab)
     == "Card 1 draws a daughter here from the green cell to the upper left of this square. "
       + "Upside down, card 1 wants the square below the cell to be yellow, but finds it empty."
+  expect clues(tab) == ["1"]
 }
 
 test "a cell that keeps dying is about to be sent again, and is explained only while it's marked" {
@@ -91,8 +99,9 @@ test "a cell that keeps dying is about to be sent again, and is explained only w
   click_square(tab, hatchling, 3, 2)
   expect tab.texts(css(".events span"))[0] == "Killed by card 2"
   expect explanation(tab)
-    == "The stump is the cell at column 5, row 3. From there, card 1 grew the cell that was here. "
+    == "The stump is ringed, at column 5, row 3. From there, card 1 grew the cell that was here. "
       + "Nothing stops it: card 1 sends a yellow daughter here in the next generation."
+  expect clues(tab) == ["1"]
   tab.type("Timeline", "0")
   expect explanation(tab) == "" and tab.texts(css(".inspector h3")) == ["An empty square"]
 }
@@ -120,4 +129,35 @@ test "an explanation comes before the history, and fits across a laptop or a pho
   expect box.y + box.height <= tab.bounding_box(css(".events")).y
   expect not tab.overflows_horizontally(css(".explanation"))
   expect not tab.overflows_horizontally(css("html"))
+}
+
+test "the cards that explain a gap have a label of their own, and the trace's others keep theirs" {
+  tab = open_at_end(chameleon, levels[chameleon].given)
+  click_square(tab, chameleon, 1, 1)
+  (clue, traced) = ("Explains the gap", "Led to this square")
+  expect tab.texts(css(".blame")) == [clue, traced, clue, traced, traced, traced, traced]
+  tab.click("Close the inspector")
+  expect tab.count(css(".blame")) == 0
+}
+
+// Reads back from the canvas which columns of the chameleon's spine have a ring.
+fn ringed_columns(tab: BrowserTab) -> List<Int> {
+  wait(1s)
+  List.filled_by(11, column => column).filter(column => {
+    (x, y) = pixel_of(tab, chameleon, F64(column) + 0.35, 1.65)
+    color = tab.color_at(css("canvas"), x, y)
+    (color.r, color.g, color.b) == (0xff, 0x9f, 0x1c)
+  })
+}
+
+test "the stump is ringed on the dish for as long as its gap is inspected" {
+  set_time_limit(120s)
+  tab = open_at_end(chameleon, levels[chameleon].given)
+  click_square(tab, chameleon, 1, 1)
+  expect ringed_columns(tab) == [4]
+  tab.click("Remove card 1")
+  expect ringed_columns(tab).is_empty()
+  tab.press_in("Timeline", "end")
+  click_square(tab, chameleon, 7, 3)
+  expect ringed_columns(tab) == [7]
 }

@@ -7,6 +7,7 @@ import ./shapes { Pen, fill_disc }
 
 const wrong = "#ff7a66"
 const chalk = "#fffbe8"
+const clue = "#ff9f1c"
 
 pub fn draw_mark(pen: Pen, square: Square, mark: Mark) {
   pen.save()
@@ -52,6 +53,19 @@ pub fn draw_selection(pen: Pen, square: Square, ancestry: [Square]) {
 
   pen.translate(square.x, square.y)
   outline(pen, 0.51)
+  pen.restore()
+}
+
+pub fn draw_stump(pen: Pen, square: Square) {
+  pen.save()
+  pen.begin_path()
+  pen.arc(square.x, square.y, 0.5, 0, tau)
+  pen.stroke_style = "#10261f"
+  pen.line_width = 0.19
+  pen.stroke()
+  pen.stroke_style = clue
+  pen.line_width = 0.11
+  pen.stroke()
   pen.restore()
 }
 

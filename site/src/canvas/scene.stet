@@ -2,7 +2,7 @@
 import browser
 import ../rules/marks { Mark }
 import ../rules/film { Frame }
-import ./overlay { draw_mark, draw_selection }
+import ./overlay { draw_mark, draw_selection, draw_stump }
 import ./scissors { draw_scissors }
 import ../rules/dish { Square }
 import ../rules/silhouette { Silhouette }
@@ -20,6 +20,7 @@ pub data Sight {
   wound: List<Square>,
   selected: Square?,
   ancestry: List<Square>,
+  stump: Square?,
 }
 
 // What the picture remembers from one frame of animation to the next. Times are in seconds.
@@ -71,6 +72,7 @@ pub fn Scene.draw(self, pen: Pen, layout: Layout, sight: Sight) {
   draw_ghost(pen, @features, @time)
   draw_lizard(pen, @flesh, @features, @time)
   @draw_severed(pen)
+  if sight.stump is some(square) { draw_stump(pen, square) }
   for (square, mark) in sight.marks { draw_mark(pen, square, mark) }
   if sight.selected is some(square) { draw_selection(pen, square, sight.ancestry) }
   draw_scissors(pen, sight.frame.dish, @doomed, @time - @time_doomed)

@@ -33,7 +33,7 @@ fn introduce_stump(chance: Chance, square: Square) -> Text {
     "a cell {side(chance.parent, chance.square)} it, which led here"
   }
 
-  "The stump is the cell at column {chance.parent.x + 1}, row {chance.parent.y + 1}. "
+  "The stump is ringed, at column {chance.parent.x + 1}, row {chance.parent.y + 1}. "
     + "From there, card {chance.card + 1} grew {daughter}."
 }
 

@@ -46,7 +46,7 @@ test "a stump that's further off sends its daughter toward the gap, and not into
     "???/?B?/??? die",
   ]
   expect explained(cards, 3, 1, 1) == [
-    "The stump is the cell at column 4, row 2. From there, card 1 grew a cell to the left of it, "
+    "The stump is ringed, at column 4, row 2. From there, card 1 grew a cell to the left of it, "
       + "which led here. Nothing stops it: card 1 sends a yellow daughter that way in the next "
       + "generation.",
   ]

@@ -16,6 +16,25 @@ pub type Gap =
   | no_card(colors: List<Color>)
   | alone
 
+pub fn Gap.stump_square(self) -> Square? {
+  match self {
+    :recolored(chance, _) => chance.parent
+    :stump(lead) => lead.chance.parent
+    :neighbors(_) | :no_card(_) | :alone => none
+  }
+}
+
+pub fn Gap.names(self, card: Size) -> Bool {
+  match self {
+    :recolored(chance, painter) => card == chance.card or card == painter
+    :stump(lead) => lead.names(card)
+    :neighbors(leads) => leads.any(lead => lead.names(card))
+    :no_card(_) | :alone => false
+  }
+}
+
+fn Lead.names(self, card: Size) -> Bool { card == @chance.card or @reason == :overruled(card) }
+
 pub fn explain_gap(film: Film, position: Size, square: Square) -> Gap {
   require position < film.frames.size
 

@@ -18,6 +18,7 @@ live sight = Sight {
   marks: playback.marks,
   selected: inspection.selected,
   ancestry: inspection.events.map(event => event.square),
+  stump: inspection.gap?.stump_square(),
   doomed: @next_cut?.squares else [],
   wound: if playback.frame.is_fresh_wound() {
     playback.cuts[playback.frame.stage - 1].squares

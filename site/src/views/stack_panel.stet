@@ -103,9 +103,14 @@ view Row(entry: Entry) {
   position = game.stack.position_of(entry.id) else return
 
   is_blamed = inspection.events.any(event => event.cause.cards().has(position))
+  is_clue = inspection.gap is some(gap) and gap.names(position)
 
-  <div class="rule" class.blamed={is_blamed} id="card-{position}">
-    if is_blamed { <span class="blame">"Led to this square"</span> }
+  <div class="rule" class.blamed={is_blamed} class.clue={is_clue} id="card-{position}">
+    if is_clue {
+      <span class="blame">"Explains the gap"</span>
+    } else if is_blamed {
+      <span class="blame">"Led to this square"</span>
+    }
     <b class="rank">{position + 1}</b>
     <CardEditor
       card={entry.card}
