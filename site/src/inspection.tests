@@ -40,7 +40,7 @@ test "the chameleon's missing tail names its stump, and the card that spoiled it
 
     expect explanation(tab)
       == "The stump is ringed, at column 5, row 3. From there, card 3 grew {grown}. "
-        + "Card 3 needs the cell to be yellow, but card 1 made it pink."
+        + "Card 3 needs the stump to be yellow, but card 1 turned it pink."
     expect clues(tab) == ["1", "3"]
   }
 }
@@ -117,6 +117,18 @@ test "the keyboard alone can make a cut, and hear why it didn't heal" {
   for _ in 0..2 { tab.press("left") }
   expect tab.texts(css("[aria-live] .explanation"))
     == ["Its neighbors are yellow and blue, and no card for those colors sends a daughter here."]
+}
+
+test "a player's own cut can leave a stump that was born the wrong color" {
+  tab = open_at_end(chameleon, levels[chameleon].solution)
+  tab.click("Take the scissors")
+  click_square(tab, chameleon, 6, 2)
+  tab.press_in("Timeline", "end")
+  click_square(tab, chameleon, 7, 1)
+  expect explanation(tab)
+    == "The stump is ringed, at column 8, row 3. From there, card 1 grew the cell that was here. "
+      + "Card 1 needs the stump to be yellow, but it's a newer cell, born pink by card 6."
+  expect clues(tab) == ["1", "6"]
 }
 
 test "an explanation comes before the history, and fits across a laptop or a phone" {

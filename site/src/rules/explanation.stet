@@ -1,16 +1,15 @@
 // What the page says about a missing square.
 import ./card { Card, Difference, Wanted }
-import ./dish { Color, Direction, Dish, Square }
-import ./gap { Gap, Lead }
+import ./dish { Color, Square }
+import ./gap { Coloring, Gap, Lead }
 import ./reason { Chance, Mismatch }
 
 // There's a paragraph for the stump, or one for each card of each neighbor.
-pub fn explanation(gap: Gap, cards: [Card], dish: Dish, square: Square) -> List<Text> {
+pub fn explanation(gap: Gap, cards: [Card], square: Square) -> List<Text> {
   match gap {
-    :recolored(chance, painter) => {
-      present = dish.at(chance.parent) else panic("a stump is alive")
-      need = "Card {chance.card + 1} needs the cell to be {cards[chance.card].color.name}"
-      ["{introduce_stump(chance, square)} {need}, but card {painter + 1} made it {present.name}."]
+    :recolored(chance, coloring) => {
+      need = "Card {chance.card + 1} needs the stump to be {cards[chance.card].color.name}"
+      ["{introduce_stump(chance, square)} {need}, but {coloring_words(coloring)}."]
     }
     :stump(lead) => ["{introduce_stump(lead.chance, square)} {reason_words(lead, cards, square)}"]
     :neighbors(leads) => leads.map(
@@ -40,6 +39,14 @@ fn introduce_stump(chance: Chance, square: Square) -> Text {
 fn introduce_neighbor(chance: Chance, cards: [Card]) -> Text {
   "Card {chance.card + 1} draws a daughter here from the {cards[chance.card].color.name} cell "
     + "{side(chance.square, chance.parent)} this square."
+}
+
+fn coloring_words(coloring: Coloring) -> Text {
+  if coloring.is_from_birth {
+    "it's a newer cell, born {coloring.color.name} by card {coloring.card + 1}"
+  } else {
+    "card {coloring.card + 1} turned it {coloring.color.name}"
+  }
 }
 
 fn reason_words(lead: Lead, cards: [Card], square: Square) -> Text {

@@ -8,7 +8,7 @@ import ./trial { Trial }
 fn explained(written: [Str], position: Int, x: Int, y: Int) -> List<Text> {
   (cards, square) = (written.map(read_card), Square { x, y })
   film = Film(Trial(cards, Silhouette("utO"), []))
-  explanation(explain_gap(film, position, square), cards, film.frames[position].dish, square)
+  explanation(explain_gap(film, position, square), cards, square)
 }
 
 test "a mirrored card that fails both ways up gives both, in the dish's directions" {

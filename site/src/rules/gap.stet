@@ -7,10 +7,13 @@ import ./reason { Chance, Reason }
 
 pub data Lead { chance: Chance, reason: Reason }
 
+// The card that gave a cell its present color.
+pub data Coloring { card: Size, color: Color, is_from_birth: Bool }
+
 // The first two have a stump, which is their chance's parent. A recolored stump isn't the color of
-// that chance's card, and `painter` is the card that gave it the color that it has.
+// that chance's card.
 pub type Gap =
-  | recolored(chance: Chance, painter: Size)
+  | recolored(chance: Chance, coloring: Coloring)
   | stump(Lead)
   | neighbors(List<Lead>)
   | no_card(colors: List<Color>)
@@ -26,7 +29,7 @@ pub fn Gap.stump_square(self) -> Square? {
 
 pub fn Gap.names(self, card: Size) -> Bool {
   match self {
-    :recolored(chance, painter) => card == chance.card or card == painter
+    :recolored(chance, coloring) => card == chance.card or card == coloring.card
     :stump(lead) => lead.names(card)
     :neighbors(leads) => leads.any(lead => lead.names(card))
     :no_card(_) | :alone => false
@@ -42,7 +45,7 @@ pub fn explain_gap(film: Film, position: Size, square: Square) -> Gap {
   chance =
     find_stump(lineage(film, position, square), dish) else return ask_neighbors(cards, dish, square)
   if dish.at(chance.parent) != cards[chance.card].color {
-    return :recolored(chance, painter_of(film, position, chance.parent))
+    return :recolored(chance, coloring_of(film, position, chance.parent))
   }
 
   :stump(Lead { chance, reason: chance.reason(cards, dish) })
@@ -64,10 +67,10 @@ fn find_stump(events: [Event], dish: Dish) -> Chance? {
   none
 }
 
-fn painter_of(film: Film, position: Size, cell: Square) -> Size {
+fn coloring_of(film: Film, position: Size, cell: Square) -> Coloring {
   match lineage(film, position, cell)[0].cause {
-    :born(birth, _, _) => birth.card
-    :turned(card, _) => card
+    :born(birth, _, _) => Coloring { card: birth.card, color: birth.color, is_from_birth: true }
+    :turned(card, color) => Coloring { card, color, is_from_birth: false }
     else => panic("this square once had a cell of another color")
   }
 }

@@ -24,7 +24,8 @@ fn wants(neighbor: Square, wanted: Wanted, found: Color?, is_flipped: Bool = fal
 test "each square of the chameleon's lost tail leads to the stump that card 1 recolored" {
   square = each(at(2, 2), at(2, 3), at(3, 4), at(4, 4))
   chance = Chance { card: 2, parent: at(5, 3), square: at(4, 4), color: :green }
-  expect final_gap(chameleon, chameleon.given, square) == :recolored(chance, 0)
+  expect final_gap(chameleon, chameleon.given, square)
+    == :recolored(chance, Coloring { card: 0, color: :pink, is_from_birth: false })
 }
 
 test "without card 1, the chameleon's front leg is stopped by the leg across from it" {
@@ -53,7 +54,8 @@ test "a stump may be a newer cell, which got its color at birth" {
     "???/?P?/??? divide .../B../...",
   ].map(read_card)
   chance = Chance { card: 0, parent: at(5, 3), square: at(4, 3), color: :yellow }
-  expect final_gap(hatchling, cards, at(4, 3)) == :recolored(chance, 3)
+  expect final_gap(hatchling, cards, at(4, 3))
+    == :recolored(chance, Coloring { card: 3, color: :blue, is_from_birth: true })
 }
 
 test "where nothing has lived, the neighbors' cards are asked" {

@@ -29,7 +29,7 @@ view Report(square: Square) {
   color = playback.frame.dish.at(square)
   prospect = outlook(game.cards, playback.frame.dish, square)
   paragraphs =
-    inspection.gap.map(gap => explanation(gap, game.cards, playback.frame.dish, square)) else []
+    inspection.gap.map(gap => explanation(gap, game.cards, square)) else []
 
   <header>
     <div class="summary" aria-live="polite">
