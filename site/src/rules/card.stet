@@ -62,6 +62,13 @@ pub spec fn daughter_in(
   daughters[entry_over(parent, square, is_flipped)]
 }
 
+// The daughter that's drawn over a square, whatever the picture asks for.
+pub spec fn drawing_over(card: Card, parent: Square, square: Square, is_flipped: Bool) -> Color? {
+  :divide(daughters) = card.action else return none
+  if not are_neighbors(parent, square) or (is_flipped and not card.is_mirrored) { return none }
+  daughters[entry_over(parent, square, is_flipped)]
+}
+
 fn Wanted.accepts(self, neighbor: Color?) -> Bool {
   match self {
     :anything => true
@@ -112,6 +119,8 @@ pub fn Card.daughter(
 
 // The daughter that this card, held one way up, draws in a square, whether or not it matches.
 pub fn Card.drawn_in(self, parent: Square, square: Square, is_flipped: Bool) -> Color? {
+  claim result == drawing_over(self, parent, square, is_flipped)
+
   :divide(daughters) = @action else return none
   if is_flipped and not @is_mirrored { return none }
   daughters[entry(try parent.direction_to(square), is_flipped)]
@@ -120,7 +129,25 @@ pub fn Card.drawn_in(self, parent: Square, square: Square, is_flipped: Bool) -> 
 // A neighbor that isn't what a picture asks for.
 pub data Difference { neighbor: Square, wanted: Wanted, found: Color? }
 
+pub spec fn is_difference(
+  card: Card,
+  dish: Dish,
+  cell: Square,
+  is_flipped: Bool,
+  difference: Difference,
+) -> Bool {
+  are_neighbors(cell, difference.neighbor)
+    and difference.wanted == card.picture[entry_over(cell, difference.neighbor, is_flipped)]
+    and difference.found == dish.at(difference.neighbor)
+    and not is_as_wanted(difference.wanted, difference.found)
+}
+
 pub fn Card.differences(self, dish: Dish, cell: Square, is_flipped: Bool) -> List<Difference> {
+  require dish.has(cell)
+  claim every difference: Difference {
+    result.has(difference) == is_difference(self, dish, cell, is_flipped, difference)
+  }
+
   Direction.all
     .map(direction => Difference {
       neighbor: cell.toward(direction),

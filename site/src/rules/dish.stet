@@ -57,7 +57,8 @@ pub fn Square.away_from(self, direction: Direction) -> Square {
 }
 
 pub fn Square.direction_to(self, neighbor: Square) -> Direction? {
-  Direction.all.first_where(direction => @toward(direction) == neighbor)
+  (dx, dy) = (try neighbor.x.checked_sub(@x), try neighbor.y.checked_sub(@y))
+  Direction.all.first_where(direction => direction.dx == dx and direction.dy == dy)
 }
 
 pub data Dish { rows: List<List<Color?>> }

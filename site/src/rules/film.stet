@@ -1,5 +1,5 @@
 // A film lays a trial out a moment at a time, for the page to show.
-import ./dish { Dish }
+import ./dish { Dish, Square }
 import ./growth { next_generation }
 import ./stage { Outcome, Stage, is_whole }
 import ./trial { Trial, wounded }
@@ -65,6 +65,16 @@ pub proof fn one_step_apart(film: Film, position: Size) {
     film.trial.cuts.get(frame.stage - 1) is some(cut) and frame.dish == wounded(before, cut)
   } else {
     frame.dish == next_generation(film.trial.cards, before)
+  }
+}
+
+pub proof fn dish_keeps_its_squares(film: Film, position: Size, square: Square) {
+  require position < film.frames.size
+  claim film.frames[position].dish.has(square) == film.frames[0].dish.has(square)
+
+  if position > 0 {
+    one_step_apart(film, position)
+    dish_keeps_its_squares(film, position - 1, square)
   }
 }
 

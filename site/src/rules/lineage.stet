@@ -22,13 +22,14 @@ pub fn Cause.cards(self) -> List<Size> {
   }
 }
 
+spec fn is_seconder(births: [Birth], best: Birth, card: Size) -> Bool {
+  card != best.card and any birth in births { birth.card == card and birth.color == best.color }
+}
+
 // These are all the other cards that sent the winner's color, once each and in stack order.
 spec fn are_seconders(births: [Birth], best: Birth, seconders: [Size]) -> Bool {
-  (every i in 1..seconders.size { seconders[i - 1] < seconders[i] }) and every card: Size {
-    seconders.has(card)
-      == (card != best.card
-        and any birth in births { birth.card == card and birth.color == best.color })
-  }
+  (every i in 1..seconders.size { seconders[i - 1] < seconders[i] })
+    and every card: Size { seconders.has(card) == is_seconder(births, best, card) }
 }
 
 // The cards that this cause names are the ones that change the square in the next generation.
@@ -65,6 +66,14 @@ pub fn coming_change(cards: [Card], dish: Dish, square: Square) -> Cause? {
     else => result is none
   }
 
+  // No card that sent a daughter here goes unnamed, and no other card is named.
+  claim if result is some(:born(birth, beaten, seconders)) {
+    every card: Size {
+      (card == birth.card or seconders.has(card) or any rival in beaten { rival.card == card })
+        == (any sent in births_in(cards, dish, square) { sent.card == card })
+    }
+  }
+
   if dish.at(square) is none {
     births = births_in(cards, dish, square)
     best = try winner(births)
@@ -81,8 +90,16 @@ pub fn coming_change(cards: [Card], dish: Dish, square: Square) -> Cause? {
 }
 
 fn seconders_of(best: Birth, births: [Birth], card_count: Size) -> List<Size> {
+  proved require every birth in births { birth.card < card_count }
+  claim are_seconders(births, best, result)
+
   var seconders = List<Size>()
   for card in 0..card_count {
+    invariant every i in 1..seconders.size { seconders[i - 1] < seconders[i] }
+    invariant every other: Size {
+      seconders.has(other) == (other < card and is_seconder(births, best, other))
+    }
+
     if card != best.card and births.any(birth => birth.card == card and birth.color == best.color) {
       seconders.push(card)
     }
@@ -142,6 +159,7 @@ pub fn lineage(film: Film, latest: Size, square: Square) -> List<Event> {
 
   // It's all true.
   claim every event in result { did_happen(film, event) }
+  claim every event in result { event.position <= latest }
 
   // It leaves nothing out, in the square itself or in any ancestor up to its daughter's birth.
   claim result.is_empty()

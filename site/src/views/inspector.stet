@@ -28,8 +28,7 @@ pub view Inspector() {
 view Report(square: Square) {
   color = playback.frame.dish.at(square)
   prospect = outlook(game.cards, playback.frame.dish, square)
-  paragraphs =
-    inspection.gap.map(gap => explanation(gap, game.cards, square)) else []
+  paragraphs = inspection.gap.map(gap => explanation(gap, game.cards, square)) else []
 
   <header>
     <div class="summary" aria-live="polite">
