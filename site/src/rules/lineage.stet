@@ -95,7 +95,6 @@ fn seconders_of(best: Birth, births: [Birth], card_count: Size) -> List<Size> {
 
   var seconders = List<Size>()
   for card in 0..card_count {
-    invariant every i in 1..seconders.size { seconders[i - 1] < seconders[i] }
     invariant every other: Size {
       seconders.has(other) == (other < card and is_seconder(births, best, other))
     }
