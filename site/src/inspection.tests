@@ -11,6 +11,7 @@ with test_tabs
 const hatchling = 0
 const chameleon = 2
 const skink = 4
+const komodo = 8
 
 fn open_at_end(level: Int, cards: [Card]) -> BrowserTab {
   var progress = Progress()
@@ -172,4 +173,15 @@ test "the stump is ringed on the dish for as long as its gap is inspected" {
   tab.press_in("Timeline", "end")
   click_square(tab, chameleon, 7, 3)
   expect ringed_columns(tab) == [7]
+}
+
+test "a gap with eight neighbors and a dozen failing cards is explained in full on a phone" {
+  set_time_limit(120s)
+  ring = ["___/_G_/___ divide YYY/Y.Y/YYY", "???/?G?/??? die"].map(read_card)
+  failing = List.filled(12, read_card("PPP/PYP/PPP divide BBB/B.B/BBB mirrored"))
+  tab = open_at_end(komodo, ring + failing)
+  tab.resize(360, 740)
+  tab.press_in(css(".dish"), "left")
+  expect tab.count(css(".explanation")) == 8 * 12 and clues(tab).size == 12
+  expect not tab.overflows_horizontally(css("html"))
 }

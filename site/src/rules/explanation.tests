@@ -1,5 +1,7 @@
+import random
 import ./film { Film }
 import ./gap { explain_gap }
+import ./helpers { random_cards }
 import ./notation { read_card }
 import ./silhouette { Silhouette }
 import ./trial { Trial }
@@ -58,4 +60,18 @@ test "with no card to name, the neighbors' colors are named" {
   expect explained(["???/?G?/??? divide PP./.../.B."], 1, 2, 1) == [
     "Its neighbors are green, blue and pink, and no card for those colors sends a daughter here.",
   ]
+}
+
+test "every gap has words, and they name just the cards that get the label" (seed: u32) {
+  var rng = random.new(seed)
+  cards = random_cards(edit rng)
+  film = Film(Trial(cards, Silhouette("tO"), []))
+  latest = film.frames.size - 1
+  dish = film.frames[latest].dish
+  for square in dish.squares().filter(square => dish.at(square) is none) {
+    gap = explain_gap(film, latest, square)
+    words = explanation(gap, cards, square).join(" ").lower_ascii()
+    expect words.ends_with(".") and words.contains("stump") == (gap.stump_square() is not none)
+    for card in 0..cards.size { expect words.contains("card {card + 1}") == gap.names(card) }
+  }
 }
