@@ -20,7 +20,8 @@ It's written in Stet, whose pages are experimental. It has been tried only in Ch
 - **Start over, or take a solution from the hint.** Your stack is kept under *Earlier stacks*.
 - **Run the test** to watch the growth and the cuts, or step through them on the timeline.
 - **Click any square,** or use the arrow keys on the dish, to see the cards that produced it, all
-  the way back to the first cell. *Make a card from it* starts a card from what that cell sees.
+  the way back to the first cell. *Make a card from it* starts a card from what that cell sees. A
+  missing square also says why nothing grows there.
 - **Heal every wound** to win, and then take the scissors and cut wherever you like, by a click or
   by the arrow keys and Enter. A click on a marked square still shows its cards. A stack as short as
   our solution earns a star. Cards and medals are kept in the browser.
@@ -52,6 +53,7 @@ Where the brief is silent, we chose these:
 A birth names every card that sent a daughter to that square in that generation: the winner, the
 rivals of other colors that it beat, and the other cards that sent its own color, once each and in
 stack order. Those last are highlighted along with the winner. The thread follows the winner's parent.
+A birth that's coming next is worded in the same way.
 
 A square that's marked missing also has an explanation, above its history. Its *stump* is found by
 following the trace's births back, to the first whose parent's square holds a living cell now. The
@@ -81,8 +83,8 @@ and if no neighbor is alive, it says so. In the stack, the cards that an explana
 ## What's proved
 
 These hold for every stack and every dish. The claims are in site/src/rules, in the files named
-here. Working out a generation and tracing a square are proved never to panic. The other claims are
-about calls that return.
+here. Working out a generation, tracing a square and finding a gap's reasons are proved never to
+panic. The other claims are about calls that return.
 
 - **Pictures** (card.stet). A card matches exactly when the cell has its color and each of the eight
   neighbors is what the picture asks for there, or would be with a mirrored card upside down. Its
@@ -105,10 +107,19 @@ about calls that return.
   order, with each outcome on its stage's last frame. The win comes with the frame that shows the
   last wound healed, and no sooner.
 - **Traces** (lineage.stet). Every event in a square's trace happened in the frame that it names, by
-  the card or the cut that it names, and a birth lists just the rivals of other colors that it beat.
+  the card or the cut that it names, and a birth lists just the rivals of other colors that it beat
+  and the other cards that sent its own color, those once each and in stack order. So it names
+  exactly the cards that sent a daughter there.
   No change is left out, from the cell's birth on, or from each ancestor's birth to its daughter's.
   The trace ends at a cell of the starting dish, whatever cuts lie between. It's empty only if
   nothing has lived in that square.
+- **Gaps** (gap.stet, reason.stet). Every square of every frame can be explained. It has a stump
+  exactly when a birth in its trace has a living cell in its parent's square, and the latest such
+  birth is the one that's judged. The reason is the first of the four that's true of that frame. A
+  picture that fails lists just the neighbors that differ, for just the ways up that draw the
+  daughter. "Nothing stops it" is given exactly when that cell's card does send it. With no stump,
+  the cards listed are just the neighbors' that draw a daughter there, or else the colors are just
+  the neighbors'. A square that a daughter is sent to is never said to have no card or no neighbor.
 - **Marks** (marks.stet). When a stage ends, just these squares get a mark: cells outside the shape,
   gaps in it, and other squares that would change. So on a dish that holds the silhouette, a body has
   no marks exactly when it's whole. Until then, the marked squares are just the empty ones where
@@ -133,8 +144,8 @@ about calls that return.
   `tested claim`s. They're checked after each event in the page tests. That the page hands in a trial
   once it's won, and sets aside a stack that it swaps, is only tested.
 - **At checks that run on every call.** `record_win` compares the trial with the level, and ignores
-  one that doesn't solve it. Asking for the fate or the mark of a square off the dish, or for a trace
-  from a frame that the film doesn't have, panics. It's only tested that the page never asks.
+  one that doesn't solve it. Asking for the fate, the mark or the explanation of a square off the
+  dish, or about a frame that the film doesn't have, panics. It's only tested that the page never asks.
 - **At the save.** Records are read back from the browser on trust, so editing them gives a medal.
 
 ## What's only tested
@@ -142,9 +153,12 @@ about calls that return.
 - Reading the levels' drawings and cards, which parts each injury takes, that each level starts from
   just one cell, and that it shows its colors in their order of priority.
 - That each level can be solved within its limits, without touching the rim. The stars' targets
-  came from a search, and at least two of them can be beaten.
-- The words for a verdict, a trace and a square's outlook, which cards are highlighted for a trace,
-  and which squares a player's own cut takes.
+  came from a search, and at least two can be beaten: the chameleon and the thorny devil need only
+  five cards (progress.tests).
+- The words for a verdict, a trace, a gap and a square's outlook, which cards are highlighted or
+  labeled for them, and which squares a player's own cut takes.
+- That the page explains the squares that are marked missing, and the order in which it lists their
+  neighbors' cards. The stump's ring is read back from the canvas's pixels, on the chameleon.
 - All of the page: editing, where the editor draws each tile, playback, medals, saving, two tabs and
   a phone's layout. The cells, the thread of a trace and all four marks are read back from the
   canvas's pixels, on the first level, as is the picture after motion is turned down. The animations
