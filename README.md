@@ -2,7 +2,8 @@
 
 A puzzle for the browser. You get one living cell, a silhouette and a short stack of rule cards.
 Write cards that grow the cell into a lizard, and then watch the game snip off its tail and its legs
-to see whether the same cards heal it. There are nine lizards, from a hatchling to a Komodo dragon.
+to see whether the same cards heal it. There are nine lizards, from a hatchling to a Komodo dragon,
+and you can draw your own and send them to friends.
 
 It's written in Stet, whose pages are experimental. It has been tried only in Chromium.
 
@@ -25,6 +26,7 @@ It's written in Stet, whose pages are experimental. It has been tried only in Ch
 - **Heal every wound** to win, and then take the scissors and cut wherever you like, by a click or
   by the arrow keys and Enter. A click on a marked square still shows its cards. A stack as short as
   our solution earns a star. Cards and medals are kept in the browser.
+- **Draw a lizard,** from a blank or from a *Copy* of any other. Solve it, and *Share* gives a link.
 
 ## The rules
 
@@ -47,6 +49,7 @@ Where the brief is silent, we chose these:
   the body that the last one left.
 - Every level is open from the start, and a solution taken from the hint earns its star too. The
   stars' targets stay as they are, even where a shorter stack is known.
+- With no cards, the dish shows the silhouette and the first cell, with no marks and no failure.
 
 ### What a square tells you
 
@@ -70,7 +73,52 @@ stump is ringed on the dish, and the card of that birth is named, with the first
 With no stump, each living neighbor's cards that draw a daughter of any color in the square are
 listed in stack order, with reason 2, 3 or 4. If no neighbor has such a card, their colors are named,
 and if no neighbor is alive, it says so. In the stack, the cards that an explanation names are labeled
-*Explains the gap*, in place of *Led to this square*.
+*Explains the gap*, in place of *Led to this square*. Where a stump is explained, the page doesn't
+also say that no cell is next to the square.
+
+### Your own lizards
+
+A lizard is drawn on a grid 14 wide and 7 high. Its dish is the smallest rectangle around the drawing
+and the first cell, plus a border of one square. It has a name of 1 to 30 characters, a limit of 1 to
+14 cards, colors that include green, mirroring or none, and one to five cuts. A copy takes the
+drawing, the limits, the cuts and the cards on show, but no medal or solution.
+
+1. It's playable when it has a trunk, the body is one piece (diagonals join), the first cell is on
+   the trunk or outside the body, and every cut takes a square. Otherwise it's a draft, and the page
+   lists all that's wrong.
+2. The maker's shortest winning stack is its solution, and its star's target.
+3. Leaving the drawing tests the solution again. Unless it's still allowed and passes, the medal goes
+   and the stack moves to *Earlier stacks*. So do cards on show that the new limits forbid, leaving
+   none. A forbidden stack stays listed, but can't be brought back until it's allowed.
+4. A lizard with a solution can be shared, by a link of under 2,000 characters that holds both.
+5. Opening a link tests its solution, and adds the lizard with no cards or medal. The same lizard
+   with the same solution is added only once. A link that's unreadable, breaks a rule or has a
+   failing solution is refused, and changes nothing.
+6. A received lizard can be copied and passed on, but not edited, and its target never changes.
+7. Deleting a made or received lizard asks first. The nine can't be edited or deleted.
+
+These must always hold:
+
+- Every lizard that's shared or accepted can be won within its own limits, and a link gives back
+  exactly the lizard that was shared.
+- A medal stands only for a stack that passes that lizard as it is now, in whichever tab.
+- Making, editing, receiving or deleting a lizard never changes another's drawing, cards or medal,
+  and older saves load with nothing lost.
+
+Where the ticket is silent, we chose these:
+
+- A blank starts with the first cell in the middle, the widest limits and one cut, the tail. The
+  first cell can be moved, but not erased.
+- A name's characters are Unicode code points, so some emoji count as several. While the field is
+  empty or too long, the lizard keeps the name that it had.
+- Each change to a drawing is saved at once, and a reload comes back to it. Until the drawing is left,
+  other tabs show it too, and its medal shows only while the solution passes. Undo covers all but the
+  name, until you leave the drawing or another tab changes it.
+- Nothing passes a draft, so leaving a lizard as a draft costs its medal.
+- Of two winning stacks of one length, the first stays the solution, so the link stays the same.
+- Where a lizard lies on the grid is no part of its link.
+- A maker who opens their own link gets a received lizard, as a friend would. The nine have
+  solutions, so they can be shared too.
 
 ### Limits of the save
 
