@@ -73,6 +73,7 @@ test "a test can be paused, stepped and resumed" {
 
 test "an edit or a change of level stops a test that's running" {
   tab = open_game()
+  for button in ["Skink", "Add a card", "Hatchling"] { tab.click(button) }
   finish_hatchling(tab)
   tab.click("Run the test")
   wait(4s)

@@ -3,7 +3,7 @@ import ./game
 import ./rules/dish { Square }
 import ./rules/film { Film, Frame }
 import ./rules/snip { snip_at }
-import ./rules/marks { marks_on }
+import ./rules/marks { Mark, marks_on }
 import ./rules/trial { Cut, Trial }
 
 // Only the level's own cuts decide a win. The player may then add one more, just to see.
@@ -40,9 +40,16 @@ pub live position: Int = match @playhead {
 }
 
 pub live frame = @film.frames[@position]
-pub live has_failed = @frame.outcome is some(outcome) and outcome != :whole
 pub live is_won = @level_film.is_won_at(@position)
-pub live marks = marks_on(game.cards, game.level.silhouette, @frame)
+
+// A player who has no cards yet has got nothing wrong.
+pub live has_begun = not game.cards.is_empty()
+pub live has_failed = @has_begun and @frame.outcome is some(outcome) and outcome != :whole
+pub live marks: List<(Square, Mark)> = if @has_begun {
+  marks_on(game.cards, game.level.silhouette, @frame)
+} else {
+  []
+}
 
 var wants_scissors = false
 pub live has_scissors = @wants_scissors and @is_won

@@ -1,5 +1,7 @@
 import test_tabs { BrowserTab, TestColor, css, wait }
-import ../helpers { click_square, finish_hatchling, open_game, open_hatchling_with, pixel_of }
+import ../helpers {
+  click_square, finish_hatchling, open_game, open_hatchling_with, pixel_of, verdict,
+}
 
 with test_tabs
 
@@ -174,4 +176,17 @@ test "with less motion, a frame looks the same whatever was moving before" {
   tab.type("Timeline", "2")
   tab.type("Timeline", position)
   expect interrupted == tail_pixels(tab)
+}
+
+test "with no cards there's an invitation, and no mark or failure until there's a card" {
+  set_time_limit(120s)
+  tab = open_hatchling_with([])
+  expect drawn_marks(tab) == ["........", "........", "........", "........", "........"]
+  tab.click("Run the test")
+  click_square(tab, 0, 5, 2)
+  expect verdict(tab) == "Add a card, and see what the green cell grows into."
+  expect tab.count(css(".failed")) == 0 and tab.texts(css(".inspector h3")) == ["An empty square"]
+  tab.click("Add a card")
+  expect drawn_marks(tab) == ["........", "...!.!..", ".!!!.!!.", "...!.!..", "........"]
+  expect tab.count(css(".failed")) == 2 and tab.is_visible("A cell is missing here")
 }

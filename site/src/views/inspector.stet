@@ -6,7 +6,6 @@ import ../playback
 import ../rules/dish { Square }
 import ../rules/explanation { explanation }
 import ../rules/lineage { Event, outlook }
-import ../rules/marks { mark_at }
 import ./triumph { Triumph }
 import ./tiles { Swatch }
 
@@ -80,7 +79,7 @@ view Happening(happening: Event, is_own: Bool) {
 }
 
 fn title(square: Square) -> Text {
-  mark = mark_at(game.cards, game.level.silhouette, playback.frame, square)
+  mark = playback.marks.first_where(((marked, _)) => marked == square).map(((_, mark)) => mark)
   match (mark, playback.frame.dish.at(square)) {
     (some(:missing), _) => "A cell is missing here"
     (some(:extra), _) => "This cell is outside the shape"

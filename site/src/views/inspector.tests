@@ -100,6 +100,7 @@ test "the card that killed a cell is blamed for the gap" {
 test "a square of a large dish isn't looked up in a smaller one" {
   tab = open_game()
   tab.click("Komodo dragon")
+  tab.click("Add a card")
   click_square(tab, 8, 14, 4)
   expect tab.texts(css(".inspector h3")) == ["A cell is missing here"]
   tab.click("Hatchling")

@@ -39,7 +39,11 @@ view Stage(index: Int, name: Str) {
 
 pub view Transport() {
   <p class="verdict" class.failed={playback.has_failed} role="status">
-    {verdict(playback.frame, game.level.silhouette, playback.cuts)}
+    if playback.has_begun {
+      {verdict(playback.frame, game.level.silhouette, playback.cuts)}
+    } else {
+      "Add a card, and see what the green cell grows into."
+    }
   </p>
   <div class="transport">
     <button class="primary run" on.click={playback.play_or_pause()}>
