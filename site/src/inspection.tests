@@ -46,6 +46,14 @@ test "the chameleon's missing tail names its stump, and the card that spoiled it
   }
 }
 
+test "a gap whose stump is explained isn't also said to have no neighbor" {
+  tab = open_at_end(chameleon, levels[chameleon].given)
+  click_square(tab, chameleon, 1, 1)
+  expect tab.texts(css(".summary p")) == [explanation(tab)]
+  click_square(tab, chameleon, 3, 3)
+  expect tab.texts(css(".outlook")) == ["No card matches the cells next to it."]
+}
+
 test "a leg that won't heal names the one neighbor that's in the way" {
   tab = open_at_end(chameleon, levels[chameleon].given[1..])
   click_square(tab, chameleon, 7, 3)

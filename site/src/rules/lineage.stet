@@ -236,6 +236,8 @@ pub fn Cause.words(self) -> Text {
   }
 }
 
+pub const no_neighbors = "No cell is next to it."
+
 // What the cards are doing about a square now.
 pub fn outlook(cards: [Card], dish: Dish, square: Square) -> Text {
   if coming_change(cards, dish, square) is some(cause) {
@@ -248,7 +250,7 @@ pub fn outlook(cards: [Card], dish: Dish, square: Square) -> Text {
   }
 
   neighbors = Direction.all.map(direction => square.toward(direction))
-  if neighbors.all(neighbor => dish.at(neighbor) is none) { return "No cell is next to it." }
+  if neighbors.all(neighbor => dish.at(neighbor) is none) { return no_neighbors }
   in_use = Set.of(neighbors.filter_map(neighbor => first_match(cards, dish, neighbor)).sorted())
   if in_use.is_empty() { return "No card matches the cells next to it." }
   names = in_use.keys().map(card => "card {card + 1}").join(" and ")

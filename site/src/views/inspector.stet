@@ -5,7 +5,7 @@ import ../inspection
 import ../playback
 import ../rules/dish { Square }
 import ../rules/explanation { explanation }
-import ../rules/lineage { Event, outlook }
+import ../rules/lineage { Event, no_neighbors, outlook }
 import ./triumph { Triumph }
 import ./tiles { Swatch }
 
@@ -28,12 +28,14 @@ view Report(square: Square) {
   color = playback.frame.dish.at(square)
   prospect = outlook(game.cards, playback.frame.dish, square)
   paragraphs = inspection.gap.map(gap => explanation(gap, game.cards, square)) else []
+  has_stump = inspection.gap?.stump_square() is not none
+  is_needless = paragraphs.has(prospect) or (has_stump and prospect == no_neighbors)
 
   <header>
     <div class="summary" aria-live="polite">
       if color is some(shown) { <Swatch shows={:colored(shown)}/> }
       <h3>{title(square)}</h3>
-      if not paragraphs.has(prospect) { <p class="outlook muted">{prospect}</p> }
+      if not is_needless { <p class="outlook muted">{prospect}</p> }
       for i, paragraph in paragraphs key i { <p class="explanation">{paragraph}</p> }
     </div>
     if playback.can_snip(square) {
