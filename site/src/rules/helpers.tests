@@ -1,10 +1,21 @@
 import random
 import ./card { Action, Card, Wanted }
-import ./dish { Color, Dish }
+import ./dish { Color, Dish, Square }
+import ./drawing { Drawing }
+import ./silhouette { Part }
 
 // Reads a dish such as "..G/.Y.", whose rows are separated by slashes.
 pub fn dish_of(drawing: Str) -> Dish {
   Dish { rows: drawing.split('/').list().map(row => row.bytes.map(Color.from_letter)) }
+}
+
+// Reads a drawing such as "ut#h/..c.", and puts its first cell at `x` and `y`.
+pub fn drawing_of(letters: Str, x: Int, y: Int) -> Drawing {
+  rows = letters.split('/').list().map(row => {
+    row.bytes.map(letter => Part.all.first_where(part => part.letter == letter))
+  })
+
+  Drawing { rows, first_cell: Square { x, y } }
 }
 
 // These pictures ask for little, since a picture that's wholly random almost never matches.
