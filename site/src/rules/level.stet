@@ -38,22 +38,27 @@ pub fn Allowance.permits(self, card: Card) -> Bool {
     and (@has_mirror or not card.is_mirrored)
 }
 
-pub table Injury | label: Str {
-  tail_tip       | "tail tip"
-  tail           | "tail"
-  hind_leg       | "hind leg"
-  front_leg      | "front leg"
-  every_limb     | "tail and legs"
+// The nine only lose one hind leg and one front leg, so they go by the short labels.
+pub table Injury | label: Str | short_label: Str {
+  tail_tip | "tail tip" | "tail tip"
+  tail | "tail" | "tail"
+  upper_hind_leg | "upper hind leg" | "hind leg"
+  upper_front_leg | "upper front leg" | "front leg"
+  lower_hind_leg | "lower hind leg" | "hind leg"
+  lower_front_leg | "lower front leg" | "front leg"
+  every_limb | "tail and legs" | "tail and legs"
 }
 
-table takes(injury: Injury, part: Part) -> Bool {
-  :tail_tip   | :tail_tip          => true
-  :tail       | :tail or :tail_tip => true
-  :hind_leg   | :left_hind_leg     => true
-  :front_leg  | :right_front_leg   => true
-  :every_limb | :head or :trunk    => false
-  :every_limb | _                  => true
-  _           | _                  => false
+pub table takes(injury: Injury, part: Part) -> Bool {
+  :tail_tip | :tail_tip => true
+  :tail | :tail or :tail_tip => true
+  :upper_hind_leg | :left_hind_leg => true
+  :upper_front_leg | :left_front_leg => true
+  :lower_hind_leg | :right_hind_leg => true
+  :lower_front_leg | :right_front_leg => true
+  :every_limb | :head or :trunk => false
+  :every_limb | _ => true
+  _ | _ => false
 }
 
 // A player's work is saved under `id`, so that mustn't change. A star takes a stack as short as
@@ -68,6 +73,7 @@ pub data Level {
   injuries: List<Injury>,
   given: List<Card> = [],
   solution: List<Card>,
+  has_short_labels: Bool = true,
 }
 
 pub fn Level.par(self) -> Int { @solution.size }
@@ -89,7 +95,7 @@ pub fn Level.cuts(self) -> List<Cut> {
   }
 
   @injuries.map(injury => Cut {
-    name: injury.label,
+    name: if @has_short_labels { injury.short_label } else { injury.label },
     squares: @silhouette.parts.filter((_, part) => takes(injury, part)).keys(),
   })
 }

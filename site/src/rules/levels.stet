@@ -28,7 +28,7 @@ const hatchling = Level {
     ..c.d.
     """),
   allowance: Allowance { cards: 4, colors: [:green, :yellow, :blue, :pink], has_mirror: false },
-  injuries: [:tail, :front_leg],
+  injuries: [:tail, :lower_front_leg],
   given: ["???/?G?/??? divide B.B/Y.P/B.B", "???/?P?/??? divide .../B.B/..."].map(read_card),
   solution: [
     "???/?G?/??? divide B.B/Y.P/B.B",
@@ -72,7 +72,7 @@ const chameleon = Level {
     .tt.c.d..
     """),
   allowance: Allowance { cards: 8, colors: [:green, :yellow, :blue, :pink], has_mirror: false },
-  injuries: [:tail_tip, :tail, :front_leg],
+  injuries: [:tail_tip, :tail, :lower_front_leg],
   given: [
     "???/?YY/G?? become P",
     "?_?/?Y?/?__ divide .P./Y.B/.P.",
@@ -107,7 +107,7 @@ const egg = Level {
     ....o...
     """),
   allowance: Allowance { cards: 8, colors: [:green, :yellow, :blue, :pink], has_mirror: false },
-  injuries: [:tail, :front_leg],
+  injuries: [:tail, :lower_front_leg],
   solution: [
     "???/?GP/??? divide ..B/P../..B",
     "Y??/?G?/??? die",
@@ -132,7 +132,7 @@ const skink = Level {
     .c...d.
     """),
   allowance: Allowance { cards: 7, colors: [:green, :yellow, :blue] },
-  injuries: [:tail, :hind_leg, :front_leg],
+  injuries: [:tail, :upper_hind_leg, :lower_front_leg],
   solution: [
     "???/?G?/G?? divide ..B/.../..Y mirrored",
     "??G/?Y?/??? divide Y../.../B.. mirrored",
@@ -154,7 +154,7 @@ const anole = Level {
     ..c.d..
     """),
   allowance: Allowance { cards: 6, colors: [:green] },
-  injuries: [:tail, :hind_leg, :front_leg],
+  injuries: [:tail, :upper_hind_leg, :lower_front_leg],
   solution: [
     "_?_/_G_/??? divide .../.../G.G mirrored",
     "???/?G?/*?? divide G../..G/... mirrored",
@@ -177,7 +177,7 @@ const gecko = Level {
     ..cc..dd..
     """),
   allowance: Allowance { cards: 10, colors: [:green, :yellow, :blue, :pink] },
-  injuries: [:tail, :hind_leg, :front_leg],
+  injuries: [:tail, :upper_hind_leg, :lower_front_leg],
   solution: [
     "???/?G?/*?? divide .YY/.../..P mirrored",
     "???/?G?/??? divide ..G/Y../..G",
@@ -205,7 +205,7 @@ const thorny_devil = Level {
     ..c.....d..
     """),
   allowance: Allowance { cards: 10, colors: [:green, :yellow, :blue] },
-  injuries: [:tail, :hind_leg, :front_leg],
+  injuries: [:tail, :upper_hind_leg, :lower_front_leg],
   solution: [
     "?_?/_G_/??? divide .../Y.Y/G.G mirrored",
     "???/?G?/_?_ divide .../B.B/... mirrored",
@@ -233,7 +233,7 @@ const komodo = Level {
     ...cc....dd...
     """),
   allowance: Allowance { cards: 14, colors: [:green, :yellow, :blue, :pink] },
-  injuries: [:tail, :front_leg, :every_limb],
+  injuries: [:tail, :lower_front_leg, :every_limb],
   solution: [
     "??B/?P?/??? divide .../.../BP. mirrored",
     "???/_G_/??? divide YY./..P/P.. mirrored",
