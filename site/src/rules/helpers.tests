@@ -1,7 +1,10 @@
 import random
 import ./card { Action, Card, Wanted }
 import ./dish { Color, Dish, Square }
+import ./design { Design }
 import ./drawing { Drawing }
+import ./level { Allowance }
+import ./notation { read_card }
 import ./silhouette { Part }
 
 // Reads a dish such as "..G/.Y.", whose rows are separated by slashes.
@@ -17,6 +20,20 @@ pub fn drawing_of(letters: Str, x: Int, y: Int) -> Drawing {
 
   Drawing { rows, first_cell: Square { x, y } }
 }
+
+pub const newt = Design {
+  name: "Newt",
+  drawing: drawing_of("ut#h", 2, 0),
+  allowance: Allowance { cards: 4, colors: Color.all },
+  injuries: [:tail],
+}
+
+// These win the newt, and so do the first two alone.
+pub const newt_cards: List<Card> = [
+  "???/?G?/??? divide .../Y.B/...",
+  "???/?Y?/??? divide .../B../...",
+  "???/?P?/??? die",
+].map(read_card)
 
 // These pictures ask for little, since a picture that's wholly random almost never matches.
 pub fn random_cards(edit rng: random.Rng) -> List<Card> {

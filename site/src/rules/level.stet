@@ -38,6 +38,10 @@ pub fn Allowance.permits(self, card: Card) -> Bool {
     and (@has_mirror or not card.is_mirrored)
 }
 
+pub fn Allowance.permits_all(self, stack: [Card]) -> Bool {
+  stack.size <= @cards and stack.all(card => @permits(card))
+}
+
 // The nine only lose one hind leg and one front leg, so they go by the short labels.
 pub table Injury | label: Str | short_label: Str {
   tail_tip | "tail tip" | "tail tip"

@@ -22,7 +22,7 @@ fn slit_through(silhouette: Silhouette, square: Square) -> List<Square> {
   piece_around(square, column.keys())
 }
 
-fn piece_around(start: Square, squares: [Square]) -> List<Square> {
+pub fn piece_around(start: Square, squares: [Square]) -> List<Square> {
   var piece: List<Square> = [start]
   var visited = 0
   while visited < piece.size {
