@@ -1,0 +1,14 @@
+import json
+import ./helpers { newt, newt_cards }
+
+test "lizards keep their order and their work, and a deleted one's id isn't used again" {
+  var collection = Collection()
+  ids = [0, 1, 2, 3].map(size => collection.add(Lizard.made(newt, newt_cards[..size])))
+  collection.remove(ids[0])
+  collection.remove(ids[3])
+  collection.change(ids[3], lizard => lizard.leave_drawing())
+  collection = json.decode<Collection>(json.encode(collection))
+  newest = collection.add(Lizard.made(newt, []))
+  expect not ids.has(newest) and collection.lizards.keys() == [ids[1], ids[2], newest]
+  expect collection.lizards.values().map(lizard => lizard.cards.size) == [1, 2, 0]
+}

@@ -1,0 +1,71 @@
+import ./helpers { drawing_of, newt, newt_cards }
+import ./level { Allowance }
+
+const long_newt = Design { ..newt, drawing: drawing_of("ut#hh", 2, 0) }
+
+const newt_without_pink = Design {
+  ..newt,
+  allowance: Allowance { cards: 4, colors: [:green, :yellow, :blue] },
+}
+
+fn solved_newt() -> Lizard {
+  var lizard = Lizard.made(newt, newt_cards)
+  lizard.leave_drawing()
+  lizard.record_win(newt_cards)
+  lizard
+}
+
+fn edited(take lizard: Lizard, design: Design) -> Lizard {
+  lizard.redraw(copy lizard.design, design)
+  lizard.leave_drawing()
+  lizard
+}
+
+test "the maker's shortest winning stack is the solution, and a tie keeps the first" {
+  var lizard = solved_newt()
+  for cards in [newt_cards + [newt_cards[2]], newt_cards.reversed(), newt_cards[..1]] {
+    lizard.record_win(cards)
+    expect lizard.solution() == newt_cards
+  }
+
+  lizard.record_win(newt_cards[..2])
+  expect lizard.level("").par() == 2 and lizard.medal() == :starred
+}
+
+test "a solution that still passes outlasts an edit" {
+  lizard = edited(solved_newt(), Design { ..newt, name: "Eft", injuries: [:tail, :tail_tip] })
+  expect lizard.medal() == :starred and lizard.earlier_stacks.is_empty()
+}
+
+test "a solution that fails is set aside, and the cards on show stay" {
+  lizard = edited(solved_newt(), each(long_newt, Design { ..newt, injuries: [:upper_hind_leg] }))
+  expect lizard.medal() == :unsolved and lizard.solution() is none
+  expect lizard.earlier_stacks == [newt_cards] and lizard.cards == newt_cards
+}
+
+test "forbidden cards are set aside whole, and a solution that's still allowed stays" {
+  var lizard = solved_newt()
+  lizard.record_win(newt_cards[..2])
+  limit = Design { ..newt, allowance: Allowance { ..newt.allowance, cards: 2 } }
+  lizard = edited(lizard, each(newt_without_pink, limit))
+  expect lizard.cards.is_empty() and lizard.earlier_stacks == [newt_cards]
+  expect lizard.solution() == newt_cards[..2]
+}
+
+test "a change that's taken back before leaving hides the medal, but costs nothing" {
+  var lizard = solved_newt()
+  slip = each(long_newt, newt_without_pink)
+  lizard.redraw(newt, slip)
+  expect lizard.medal() == :unsolved
+  expect edited(lizard, newt) == solved_newt()
+}
+
+test "a tab that missed an edit can't win, redraw or save forbidden cards" {
+  var lizard = edited(solved_newt(), Design { ..newt_without_pink, drawing: long_newt.drawing })
+  before = copy lizard
+  lizard.record_win(newt_cards[..2])
+  lizard.redraw(newt, long_newt)
+  lizard.set_cards([], newt_cards)
+  lizard.set_cards(newt_cards, newt_cards[..1])
+  expect lizard == before
+}
