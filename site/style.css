@@ -58,6 +58,7 @@ html, body { background: var(--night) }
   font-size: 0.78rem;
 }
 .levels [aria-selected=true] { background: var(--panel); box-shadow: inset 0 0 0 1px var(--line) }
+.levels .name { max-width: 7rem; overflow: hidden; text-overflow: ellipsis; white-space: pre }
 .levels .thumbnail { width: 3.2rem; height: 1.6rem; fill: #5d7f74 }
 .levels :has(> .medal) .thumbnail { fill: var(--green) }
 .medal { position: absolute; top: 0.2rem; left: calc(50% + 1.6rem); color: var(--yellow); font-size: 0.95rem }
@@ -72,7 +73,7 @@ html, body { background: var(--night) }
 
 .story { grid-area: story; display: flex; flex-wrap: wrap; align-items: baseline; gap: 0.1rem 0.75rem }
 .story .par { margin-right: auto; font-size: 0.85rem }
-.story h2 { margin: 0; font: bold 1.5rem var(--font-heading) }
+.story h2 { margin: 0; font: bold 1.5rem var(--font-heading); white-space: pre-wrap; overflow-wrap: anywhere }
 .story p { flex-basis: 100%; margin: 0; color: #bfd3cb }
 
 .bench { grid-area: bench; overflow: hidden; border: 1px solid var(--line); border-radius: 16px; background: var(--well) }

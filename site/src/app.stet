@@ -36,8 +36,12 @@ view Page() {
       <tabs.Panel id="levels" class="puzzle">
         <div class="story">
           <h2>{game.level.name}</h2>
-          <span class="par muted">"★ for {game.level.par()} cards"</span>
-          <Hint/>
+          if game.level.has_solution() {
+            <span class="par muted">"★ for {game.level.par().with_noun("card", "cards")}"</span>
+            <Hint/>
+          } else {
+            <span class="par muted">"Not solved yet"</span>
+          }
           <p>{game.level.story}</p>
         </div>
         <section class="bench" aria-label="Bench">

@@ -5,44 +5,83 @@ import ./rules/progress { Progress }
 import ./inspection
 import ./playback
 import ./rules/card { Card, first_match, portrait }
+import ./rules/collection { Collection }
+import ./rules/design { Design }
 import ./rules/dish { Square }
+import ./rules/level { Level }
 import ./rules/levels { levels }
+import ./rules/lizard { Lizard }
 import ./rules/stack { Stack }
 
 live saved = storage.slot("progress", Progress(), on.outside_change: follow_other_tab())
 pub live progress = @saved.value
 
-pub var level_index: Int = levels.find_where(level => level.id == @progress.open_level) else 0
-pub live level = levels[@level_index]
+live own = storage.slot("lizards", Collection(), on.outside_change: follow_other_tab())
+pub live lizards = @own.value.lizards
 
-pub var stack = Stack(@level.allowance, @progress.cards_for(@level))
+var open_id: Text = @progress.open_level
+
+// This is none while one of the nine is open.
+pub live lizard: Lizard? = @lizards.get(@open_id)
+
+pub live level: Level =
+  @lizard?.level(@open_id) else levels.first_where(level => level.id == @open_id) else levels[0]
+
+live saved_cards: List<Card> = @lizard?.cards else @progress.cards_for(@level)
+
+pub live earlier_stacks: List<List<Card>> =
+  @lizard?.earlier_stacks else @progress.earlier_stacks_for(@level)
+
+// The design that the stack, the playback and the inspector were set up for.
+var loaded_design: Design? = @lizard?.design
+
+// Views that remember something about a lizard are keyed by this, so that they start over with it.
+pub var loads = 0
+
+pub var stack = Stack(@level.allowance, @saved_cards)
 pub var history = undo.History<Stack>.new()
 pub live cards = @stack.cards()
 
 tested claim @stack.allowance == @level.allowance
 
 // The cards on show are the ones that the player will find at their next visit.
-tested claim @cards == @progress.cards_for(@level)
+tested claim @cards == @saved_cards
 
 task record_win {
   run while playback.is_won
   restart on @cards
 
   (solved, trial) = (@level, playback.level_film.trial)
-  @saved.change(it => it.record_win(solved, trial))
+  if @lizard is none {
+    @saved.change(it => it.record_win(solved, trial))
+  } else {
+    change_lizard(lizard => lizard.record_win(trial.cards))
+  }
 }
 
-pub fn open_level(index: Int) {
-  if index == @level_index { return }
-  @level_index = index
-  @saved.change(it => it.open_level = levels[index].id)
-  @stack = Stack(@level.allowance, @progress.cards_for(@level))
-  start_afresh()
+pub fn open_level(id: Text) {
+  if id == @level.id { return }
+  @open_id = id
+  @saved.change(it => it.open_level = copy id)
+  load()
+}
+
+fn change_lizard(change: pure fn(edit Lizard)) {
+  id = copy @open_id
+  @own.change(it => it.change(id, change))
 }
 
 fn follow_other_tab() {
-  if @progress.cards_for(@level) == @cards { return }
-  @stack.replace(@progress.cards_for(@level))
+  if @lizard?.design != @loaded_design { return load() }
+  if @saved_cards == @cards { return }
+  @stack.replace(@saved_cards)
+  start_afresh()
+}
+
+fn load() {
+  @loads += 1
+  @loaded_design = @lizard?.design
+  @stack = Stack(@level.allowance, @saved_cards)
   start_afresh()
 }
 
@@ -102,8 +141,15 @@ fn use_stack(changed: Stack, is_swap: Bool = false) {
   (edited, seen) = (@level, @cards)
   playback.show_end_of(playback.frame.stage)
   @stack = changed
-  @saved.change(it => {
-    if is_swap { it.set_aside(edited, seen) }
-    it.set_cards(edited, seen, changed.cards())
-  })
+  if @lizard is none {
+    @saved.change(it => {
+      if is_swap { it.set_aside(edited, seen) }
+      it.set_cards(edited, seen, changed.cards())
+    })
+  } else {
+    change_lizard(lizard => {
+      if is_swap { lizard.set_aside(seen) }
+      lizard.set_cards(seen, changed.cards())
+    })
+  }
 }

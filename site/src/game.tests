@@ -1,5 +1,8 @@
 import test_tabs { BrowserTab, css, wait }
-import ./helpers { finish_hatchling, open_game, open_hatchling_with, save_hatchling, verdict }
+import ./helpers {
+  card_count, finish_hatchling, made_newt, medals, open_game, open_hatchling_with, open_with,
+  reload, save_hatchling, verdict,
+}
 
 with test_tabs
 
@@ -166,4 +169,31 @@ test "however another tab rearranges the cards, an edit that began on one change
 
   expect shown.filter(card => not card.starts_with("A yellow"))
     == ["A green cell: Doesn't matter", "A pink cell: Doesn't matter"]
+}
+
+test "an own lizard gets its solution, its star and its hint by being won" {
+  tab = open_with([made_newt(is_solved: false)])
+  expect tab.is_visible("Not solved yet") and not tab.is_visible("Hint") and medals(tab) == ""
+  tab.press_in("Timeline", "end")
+  expect tab.is_visible("★ for 3 cards") and tab.is_visible("Hint") and medals(tab) == "★"
+  tab.click("Remove card 3")
+  tab.click("Start over")
+  reload(tab)
+  expect tab.is_visible("★ for 2 cards") and card_count(tab) == "0 of 4"
+  tab.click("Hatchling")
+  expect card_count(tab) == "2 of 4" and not tab.is_visible("Earlier stacks")
+  tab.click(css(".levels .name", text: "Newt"))
+  tab.click("Earlier stacks")
+  tab.click("Bring back stack 1 (2 cards)")
+  expect verdict(tab) == "That's the shape, and it holds still. But can it heal?"
+}
+
+test "two tabs build on each other's cards for an own lizard too" {
+  one = open_with([made_newt()])
+  other = open_game()
+  one.click("Remove card 3")
+  wait(1s)
+  other.click("Remove card 2")
+  wait(1s)
+  expect card_count(one) == "1 of 4" and one.is_disabled("Undo")
 }

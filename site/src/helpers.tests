@@ -1,6 +1,9 @@
 import json
 import test_tabs { BrowserTab, css, open_tab }
+import ./rules/collection { Collection }
+import ./rules/helpers { newt, newt_cards }
 import ./rules/levels { levels }
+import ./rules/lizard { Lizard }
 import ./rules/notation { read_card }
 import ./rules/progress { Progress }
 
@@ -25,6 +28,38 @@ pub fn open_hatchling_with(cards: [Str]) -> BrowserTab {
   tab.set_frame_rate(4)
   tab
 }
+
+// The newt as its maker left it, with three cards on show.
+pub fn made_newt(is_solved: Bool = true) -> Lizard {
+  var lizard = Lizard.made(newt, newt_cards)
+  lizard.leave_drawing()
+  if is_solved { lizard.record_win(newt_cards) }
+  lizard
+}
+
+pub fn save_of(lizards: [Lizard]) -> Text {
+  var collection = Collection()
+  for lizard in lizards { _ = collection.add(lizard) }
+  json.encode(collection)
+}
+
+// Opens the game on the last of these lizards.
+pub fn open_with(lizards: [Lizard]) -> BrowserTab {
+  tab = open_game()
+  tab.store(:local, "lizards", save_of(lizards))
+  tab.store(:local, "progress", `{"open_level":"own-` + "{lizards.size}" + `"}`)
+  reload(tab)
+  tab
+}
+
+pub fn reload(tab: BrowserTab) {
+  tab.reload()
+  tab.set_frame_rate(4)
+}
+
+pub fn medals(tab: BrowserTab) -> Text { tab.texts(css(".medal")).join("") }
+
+pub fn card_count(tab: BrowserTab) -> Text { tab.texts(css(".count")).join("") }
 
 pub fn verdict(tab: BrowserTab) -> Text { tab.texts(css(".verdict")).join("") }
 

@@ -82,6 +82,9 @@ pub data Level {
 
 pub fn Level.par(self) -> Int { @solution.size }
 
+// No lizard grows without cards, so an empty solution stands for one that hasn't been found.
+pub fn Level.has_solution(self) -> Bool { not @solution.is_empty() }
+
 pub fn Level.cuts(self) -> List<Cut> {
   claim result.size == @injuries.size
   claim every i in 0..result.size {

@@ -42,7 +42,7 @@ pub view DishCanvas() {
     on.keydown.escape={inspection.deselect()}
   >
     <canvas
-      key={game.level.id}
+      key={game.loads}
       role="presentation"
       on.click={click(event)}
       on.mount={await animate(element)}

@@ -1,30 +1,45 @@
 import widgets/tabs
 import ../game
 import ../rules/levels { levels }
+import ../rules/lizard { Lizard }
+import ../rules/progress { Medal }
 import ../rules/silhouette { Silhouette }
 
-const positions = List.filled_by(levels.size, index => Int(index))
+live ids = levels.map(level => level.id) + game.lizards.keys()
 
 pub view LevelPicker() {
   <tabs.Tabs
     id="levels"
     class="levels"
     aria-label="Lizards"
-    items={positions}
-    selected={game.level_index}
+    items={@ids}
+    selected={game.level.id}
     on.select={game.open_level(value)}
   >
-    view label(index) {
-      medal = game.progress.medal(levels[index])
-      <Thumbnail silhouette={levels[index].silhouette}/>
-      <span>{levels[index].name}</span>
-      if medal != :unsolved {
-        <span class="medal" role="img" aria-label={medal.name}>
-          if medal == :starred { "★" } else { "✓" }
-        </span>
+    view label(id) {
+      if game.lizards.get(id) is some(lizard) {
+        <OwnLabel lizard={lizard}/>
+      } else if levels.first_where(level => level.id == id) is some(level) {
+        <Label name={level.name} silhouette={level.silhouette} medal={game.progress.medal(level)}/>
       }
     }
   </tabs.Tabs>
+}
+
+view OwnLabel(lizard: Lizard) {
+  design = lizard.design
+
+  <Label name={design.name} silhouette={design.drawing.silhouette()} medal={lizard.medal()}/>
+}
+
+view Label(name: Str, silhouette: Silhouette, medal: Medal) {
+  <Thumbnail silhouette={silhouette}/>
+  <span class="name">{name}</span>
+  if medal != :unsolved {
+    <span class="medal" role="img" aria-label={medal.name}>
+      if medal == :starred { "★" } else { "✓" }
+    </span>
+  }
 }
 
 view Thumbnail(silhouette: Silhouette) {

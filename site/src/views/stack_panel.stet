@@ -45,7 +45,7 @@ pub view StackPanel() {
     <Priority/>
     <div class="cards" id="cards" tabindex="-1">
       <Sortable
-        key={game.level.id}
+        key={game.loads}
         items={game.stack.entries}
         id={entry => entry.id}
         name={entry => "{entry.card.color.name} card"}
@@ -70,15 +70,21 @@ pub view StackPanel() {
 }
 
 view EarlierStacks() {
-  stacks = game.progress.earlier_stacks_for(game.level)
+  stacks = game.earlier_stacks
 
   if stacks.is_empty() { return }
 
   <menus.Menu class="ghost icon" aria-label="Earlier stacks" data-tip="Earlier stacks">
     view label() { <Icon name={icons.archive_restore}/> }
     for i, cards in stacks key i {
-      <menus.MenuItem on.click={game.replace_cards(cards)}>
-        "Bring back stack {i + 1} ({cards.size.with_noun("card", "cards")})"
+      is_allowed = game.level.allowance.permits_all(cards)
+      size = cards.size.with_noun("card", "cards")
+      <menus.MenuItem disabled={not is_allowed} on.click={game.replace_cards(cards)}>
+        if is_allowed {
+          "Bring back stack {i + 1} ({size})"
+        } else {
+          "Stack {i + 1} ({size}) isn't allowed now"
+        }
       </menus.MenuItem>
     }
   </menus.Menu>

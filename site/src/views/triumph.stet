@@ -6,12 +6,13 @@ import ../rules/levels { levels }
 
 pub view Triumph() {
   (used, par) = (game.cards.size, game.level.par())
+  following = levels.find_where(level => level.id == game.level.id).map(place => place + 1)
 
   <div class="triumph">
     <div role="status">
       <h3>"It regrows!"</h3>
       <p>
-        if not playback.has_scissors { "It passed the test with {used} cards. " }
+        if not playback.has_scissors { "It passed the test with {used.with_noun("card", "cards")}. " }
         if playback.has_scissors {
           "Click anywhere on the lizard to cut it there. This is just for fun."
         } else if used > par {
@@ -27,8 +28,8 @@ pub view Triumph() {
       <Icon name={icons.scissors}/>
       if playback.has_scissors { "Put the scissors down" } else { "Take the scissors" }
     </button>
-    if levels.get(game.level_index + 1) is some(next) {
-      <button class="primary" on.click={game.open_level(game.level_index + 1)}>
+    if following is some(place) and levels.get(place) is some(next) {
+      <button class="primary" on.click={game.open_level(next.id)}>
         "Next: {next.name}"
         <Icon name={icons.arrow_right}/>
       </button>
