@@ -40,7 +40,9 @@ html, body { background: var(--night) }
   padding: 0.75rem 1.5rem 1.5rem;
 }
 
-.masthead { display: flex; align-items: center; gap: 0.5rem 1.5rem; margin-bottom: 1rem }
+.actions { display: flex; align-items: center; gap: 0.15rem }
+
+.masthead { display: flex; align-items: center; gap: 0.5rem 1rem; margin-bottom: 1rem }
 .masthead h1 { margin: 0; font-size: 1.35rem; line-height: 1.1; white-space: nowrap }
 .masthead h1 em { display: block; color: var(--green) }
 
@@ -72,7 +74,8 @@ html, body { background: var(--night) }
 }
 
 .story { grid-area: story; display: flex; flex-wrap: wrap; align-items: baseline; gap: 0.1rem 0.75rem }
-.story .par { margin-right: auto; font-size: 0.85rem }
+.story .par { font-size: 0.85rem }
+.story .actions { margin-left: auto; flex-wrap: wrap; justify-content: end }
 .story h2 { margin: 0; font: bold 1.5rem var(--font-heading); white-space: pre-wrap; overflow-wrap: anywhere }
 .story p { flex-basis: 100%; margin: 0; color: #bfd3cb }
 

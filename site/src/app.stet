@@ -1,11 +1,15 @@
+import icons { Icon }
 import widgets/shortcuts
 import widgets/tabs
 import widgets/tooltips
-import ./views/help { Hint, HowToPlay }
+import ./views/help { HowToPlay }
 import ./views/inspector { Inspector }
 import ./views/transport { Stages, Transport }
 import ./views/stack_panel { StackPanel }
 import ./game
+import ./workshop
+import ./views/drawing_board { DrawingBoard }
+import ./views/story { Story }
 import ./views/dish_canvas { DishCanvas }
 import ./views/level_picker { LevelPicker }
 
@@ -20,8 +24,8 @@ var listener = shortcuts.Listener()
 
 fn press(event: KeyEvent) {
   match @listener.press(event, commands) else return {
-    :undo => game.undo_change()
-    :redo => game.redo_change()
+    :undo => if workshop.is_open { workshop.undo_change() } else { game.undo_change() }
+    :redo => if workshop.is_open { workshop.redo_change() } else { game.redo_change() }
   }
 }
 
@@ -30,27 +34,27 @@ view Page() {
     <header class="masthead">
       <h1>"The Lizard " <em>"That Regrows"</em></h1>
       <LevelPicker/>
-      <HowToPlay/>
+      <div class="actions">
+        <button class="small" aria-label="Draw a lizard" on.click={workshop.start_blank()}>
+          <Icon name={icons.paintbrush}/><span class="wide-only">"Draw"</span>
+        </button>
+        <HowToPlay/>
+      </div>
     </header>
     <main>
       <tabs.Panel id="levels" class="puzzle">
-        <div class="story">
-          <h2>{game.level.name}</h2>
-          if game.level.has_solution() {
-            <span class="par muted">"★ for {game.level.par().with_noun("card", "cards")}"</span>
-            <Hint/>
-          } else {
-            <span class="par muted">"Not solved yet"</span>
-          }
-          <p>{game.level.story}</p>
-        </div>
-        <section class="bench" aria-label="Bench">
-          <Stages/>
-          <DishCanvas/>
-          <Transport/>
-        </section>
-        <Inspector/>
-        <StackPanel/>
+        if workshop.is_open {
+          <DrawingBoard key={game.level.id}/>
+        } else {
+          <Story/>
+          <section class="bench" aria-label="Bench">
+            <Stages/>
+            <DishCanvas/>
+            <Transport/>
+          </section>
+          <Inspector/>
+          <StackPanel/>
+        }
       </tabs.Panel>
     </main>
     <tooltips.Tooltips/>

@@ -4,6 +4,7 @@ import extra/undo
 import ./rules/progress { Progress }
 import ./inspection
 import ./playback
+import ./workshop
 import ./rules/card { Card, first_match, portrait }
 import ./rules/collection { Collection }
 import ./rules/design { Design }
@@ -27,7 +28,12 @@ pub live lizard: Lizard? = @lizards.get(@open_id)
 pub live level: Level =
   @lizard?.level(@open_id) else levels.first_where(level => level.id == @open_id) else levels[0]
 
-live saved_cards: List<Card> = @lizard?.cards else @progress.cards_for(@level)
+live saved_cards: List<Card> = if @lizard is some(lizard) {
+  Stack(@level.allowance, lizard.cards).cards()
+} else {
+  @progress.cards_for(@level)
+}
+
 
 pub live earlier_stacks: List<List<Card>> =
   @lizard?.earlier_stacks else @progress.earlier_stacks_for(@level)
@@ -61,24 +67,36 @@ task record_win {
 
 pub fn open_level(id: Text) {
   if id == @level.id { return }
+  workshop.leave()
+  show(id)
+}
+
+pub fn add_lizard(lizard: Lizard) { show(@own.change(it => it.add(copy lizard))) }
+
+fn show(id: Text) {
+  workshop.close()
   @open_id = id
   @saved.change(it => it.open_level = copy id)
   load()
 }
 
-fn change_lizard(change: pure fn(edit Lizard)) {
+pub fn change_lizard(change: pure fn(edit Lizard)) {
   id = copy @open_id
   @own.change(it => it.change(id, change))
 }
 
 fn follow_other_tab() {
-  if @lizard?.design != @loaded_design { return load() }
+  if @lizard?.design != @loaded_design {
+    workshop.forget_changes()
+    return load()
+  }
+
   if @saved_cards == @cards { return }
   @stack.replace(@saved_cards)
   start_afresh()
 }
 
-fn load() {
+pub fn load() {
   @loads += 1
   @loaded_design = @lizard?.design
   @stack = Stack(@level.allowance, @saved_cards)

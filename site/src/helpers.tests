@@ -88,3 +88,23 @@ pub fn click_square(tab: BrowserTab, level: Int, column: Int, row: Int) {
   tab.pointer_down()
   tab.pointer_up()
 }
+
+// Where the middle of a square is on the drawing's grid.
+pub fn point_in_grid(tab: BrowserTab, column: Int, row: Int) -> (F64, F64) {
+  side = tab.bounding_box(css(".grid")).width / 14.0
+  ((F64(column) + 0.5) * side, (F64(row) + 0.5) * side)
+}
+
+// Drags a brush from one square to another, in a single move.
+pub fn paint(tab: BrowserTab, brush: Str, from: (Int, Int), to: (Int, Int)? = none) {
+  tab.click(css(".brushes .words", text: brush))
+  (x, y) = point_in_grid(tab, from.0, from.1)
+  tab.point_at(css(".grid"), x, y)
+  tab.pointer_down()
+  if to is some((column, row)) {
+    (end_x, end_y) = point_in_grid(tab, column, row)
+    tab.point_at(css(".grid"), end_x, end_y)
+  }
+
+  tab.pointer_up()
+}

@@ -1,0 +1,51 @@
+// Where a lizard is drawn, in place of the bench and the cards.
+import icons { Icon }
+import ../workshop
+import ./grid { Brushes, Grid }
+
+pub view DrawingBoard() {
+  problems = workshop.design.problems()
+
+  <div class="story">
+    <h2>{workshop.design.name}</h2>
+    <div class="actions">
+      <button
+        class="ghost icon small"
+        aria-label="Undo"
+        data-tip="Undo"
+        disabled={not workshop.history.can_undo()}
+        on.click={workshop.undo_change()}
+      >
+        <Icon name={icons.undo_2}/>
+      </button>
+      <button
+        class="ghost icon small"
+        aria-label="Redo"
+        data-tip="Redo"
+        disabled={not workshop.history.can_redo()}
+        on.click={workshop.redo_change()}
+      >
+        <Icon name={icons.redo_2}/>
+      </button>
+      <button class="primary small" disabled={not problems.is_empty()} on.click={workshop.leave()}>
+        <Icon name={icons.play}/>"Play it"
+      </button>
+    </div>
+  </div>
+  <section class="easel" aria-label="Drawing">
+    <Brushes/>
+    <Grid/>
+  </section>
+  <section class="outcome" aria-label="How it stands">
+    <div aria-live="polite">
+      if problems.is_empty() {
+        <h3 class="ready">"It's ready to play."</h3>
+      } else {
+        <h3>"It's a draft, so it can't be played or shared yet."</h3>
+        <ul class="problems">
+          for problem in problems key problem { <li>{problem.words()}</li> }
+        </ul>
+      }
+    </div>
+  </section>
+}

@@ -1,0 +1,65 @@
+import test_tabs { BrowserTab, css }
+import ../helpers { open_game, paint, point_in_grid, reload }
+
+with test_tabs
+
+fn open_blank() -> BrowserTab {
+  tab = open_game()
+  tab.click("Draw a lizard")
+  tab
+}
+
+// Reads a row of the grid back, with `.` for a blank.
+fn row(tab: BrowserTab, y: Int) -> Text {
+  squares = tab.texts(css(".square"))[14 * y..14 * (y + 1)]
+  squares.map(sign => if sign.is_empty() { "." } else { sign[..] }).join("")
+}
+
+test "a drag paints every square on its way, and is one step for Undo" {
+  tab = open_blank()
+  paint(tab, "trunk", (2, 1), (6, 1))
+  paint(tab, "tail", (2, 1), (-1, 1))
+  paint(tab, "eraser", (4, 1), (5, 1))
+  (x, y) = point_in_grid(tab, 9, 1)
+  tab.point_at(css(".grid"), x, y)
+  expect row(tab, 1) == "▬▬▬■..■......."
+  tab.click("Undo")
+  tab.press("ctrl+z")
+  expect row(tab, 1) == "..■■■■■......."
+  tab.click("Redo")
+  reload(tab)
+  expect row(tab, 1) == "▬▬▬■■■■......." and row(tab, 0) == ".............."
+}
+
+test "a finger paints on a phone, and a second one doesn't disturb it" {
+  tab = open_blank()
+  tab.resize(360, 740)
+  tab.tap("lower front leg")
+  ((from, y), (to, low)) = (point_in_grid(tab, 10, 0), point_in_grid(tab, 13, 6))
+  tab.finger_down(css(".grid"), from, y)
+  tab.finger_down(css(".grid"), from, low, finger: 2)
+  tab.finger_move(css(".grid"), to, y)
+  if each(true, false) {
+    tab.finger_up(finger: 2)
+    tab.finger_up()
+  } else {
+    tab.cancel_touch()
+  }
+
+  reload(tab)
+  expect row(tab, 0) == "..........↘↘↘↘" and row(tab, 6) == ".............."
+}
+
+test "the keyboard paints, erases and places the first cell, and hears where it is" {
+  tab = open_blank()
+  for key in ["enter", "right", "space", "right", "space", "delete"] {
+    tab.press_in(css(".grid"), key)
+  }
+
+  expect row(tab, 3) == ".......■■....."
+  tab.press_in("first cell", "enter")
+  for key in ["left", "enter"] { tab.press_in(css(".grid"), key) }
+  expect tab.texts(css(".position")) == ["Column 9, row 4: trunk, with the first cell"]
+  for _ in 0..5 { tab.press("up") }
+  expect tab.texts(css(".position")) == ["Column 9, row 1: empty"]
+}
