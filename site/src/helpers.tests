@@ -70,11 +70,19 @@ pub fn finish_hatchling(tab: BrowserTab) {
   tab.click("A pink daughter")
 }
 
-// Where the middle of a square is on the canvas. This measures from the center, unlike Layout.
-pub fn pixel_of(tab: BrowserTab, level: Int, column: F64, row: F64) -> (F64, F64) {
-  box = tab.bounding_box(css("canvas"))
+fn size_of(level: Int) -> (Int, Int) {
   dish = levels[level].silhouette.start
-  (columns, rows) = (F64(dish.rows[0].size), F64(dish.rows.size))
+  (dish.rows[0].size, dish.rows.size)
+}
+
+pub fn pixel_of(tab: BrowserTab, level: Int, column: F64, row: F64) -> (F64, F64) {
+  pixel_in_dish(tab, size_of(level), column, row)
+}
+
+// Where the middle of a square is on the canvas. This measures from the center, unlike Layout.
+pub fn pixel_in_dish(tab: BrowserTab, size: (Int, Int), column: F64, row: F64) -> (F64, F64) {
+  box = tab.bounding_box(css("canvas"))
+  (columns, rows) = (F64(size.0), F64(size.1))
   side = min(box.width / (columns + 0.3), box.height / (rows + 0.3))
   (
     box.width / 2.0 + (column - (columns - 1.0) / 2.0) * side,
@@ -83,7 +91,11 @@ pub fn pixel_of(tab: BrowserTab, level: Int, column: F64, row: F64) -> (F64, F64
 }
 
 pub fn click_square(tab: BrowserTab, level: Int, column: Int, row: Int) {
-  (x, y) = pixel_of(tab, level, F64(column), F64(row))
+  click_in_dish(tab, size_of(level), column, row)
+}
+
+pub fn click_in_dish(tab: BrowserTab, size: (Int, Int), column: Int, row: Int) {
+  (x, y) = pixel_in_dish(tab, size, F64(column), F64(row))
   tab.point_at(css("canvas"), x, y)
   tab.pointer_down()
   tab.pointer_up()

@@ -83,14 +83,17 @@ pub fn change(make_change: pure fn(edit Design)) {
   save(changed)
 }
 
+// The field has an Undo of its own, so the history leaves the name alone.
+pub fn rename(name: Text) { save(Design { ..@saved_design, name }) }
+
 pub fn undo_change() {
   var earlier = copy @saved_design
-  if @history.undo(edit earlier) { save(earlier) }
+  if @history.undo(edit earlier) { save(Design { ..earlier, name: @saved_design.name }) }
 }
 
 pub fn redo_change() {
   var later = copy @saved_design
-  if @history.redo(edit later) { save(later) }
+  if @history.redo(edit later) { save(Design { ..later, name: @saved_design.name }) }
 }
 
 // If another tab got there first, the save keeps that tab's design, and this one follows it.

@@ -33,6 +33,12 @@ pub fn Design.of(level: Level) -> Design {
 
 pub fn is_name(text: Str) -> Bool { 1 <= text.char_count() <= longest_name }
 
+pub fn Design.allow(edit self, color: Color, is_allowed: Bool) {
+  @allowance.colors = Color.all.filter(other => {
+    if other == color { is_allowed } else { @allowance.colors.has(other) }
+  })
+}
+
 // The puzzle alone, with no words about it and no solution.
 pub fn Design.level(self) -> Level {
   Level {

@@ -1,6 +1,7 @@
 // Where a lizard is drawn, in place of the bench and the cards.
 import icons { Icon }
 import ../workshop
+import ./design_form { DesignForm }
 import ./grid { Brushes, Grid }
 
 pub view DrawingBoard() {
@@ -48,4 +49,5 @@ pub view DrawingBoard() {
       }
     </div>
   </section>
+  <DesignForm/>
 }

@@ -1,0 +1,124 @@
+import test_tabs { BrowserTab, css, wait }
+import ./helpers {
+  card_count, click_in_dish, made_newt, medals, open_game, open_with, paint, reload, verdict,
+}
+
+with test_tabs
+
+fn earlier_stacks(tab: BrowserTab) -> List<Text> {
+  if not tab.is_visible("Earlier stacks") { return [] }
+  tab.click("Earlier stacks")
+  listed = tab.texts(css("[role=menuitem]"))
+  tab.press("escape")
+  listed
+}
+
+test "a newt is drawn, limited and solved, and keeps its star after a reload" {
+  set_time_limit(120s)
+  tab = open_game()
+  tab.click("Draw a lizard")
+  for i, brush in ["tail tip", "tail", "trunk", "head"] { paint(tab, brush, (9 + i, 6)) }
+  paint(tab, "first cell", (11, 6))
+  tab.type("Name", "Newt")
+  tab.type("Card limit", "4 cards")
+  tab.click("Play it")
+  expect tab.is_visible("Not solved yet")
+    and tab.texts(css(".stages li")) == ["Grow", "Heal the tail"]
+  for button in [
+    "Add a card", "Card 1: left daughter", "A yellow daughter", "Card 1: right daughter",
+    "A blue daughter", "Add a card", "Card 2: left daughter", "A blue daughter", "Add a card",
+    "Card 3: color", "A pink cell",
+  ] {
+    tab.click(button)
+  }
+
+  tab.type("Card 3: action", "Die")
+  tab.click("Run the test")
+  wait(6s)
+  expect tab.is_visible("It regrows!")
+  reload(tab)
+  expect tab.texts(css(".story h2")) == ["Newt"] and tab.is_visible("★ for 3 cards")
+  expect medals(tab) == "★" and card_count(tab) == "3 of 4"
+}
+
+test "a second cut keeps the medal, and a longer head costs it" {
+  set_time_limit(120s)
+  tab = open_with([made_newt()])
+  for button in ["Edit", "Add a cut"] { tab.click(button) }
+  tab.type("Cut 2", "tail tip")
+  tab.click("Play it")
+  expect medals(tab) == "★" and earlier_stacks(tab).is_empty()
+  expect tab.texts(css(".stages li")) == ["Grow", "Heal the tail", "Heal the tail tip"]
+  tab.click("Edit")
+  paint(tab, "head", (4, 0))
+  if each(true, false) { reload(tab) }
+  tab.click(each("Play it", "Gecko"))
+  tab.click(css(".levels .name", text: "Newt"))
+  expect verdict(tab) == "It stopped growing with 1 cell missing."
+  click_in_dish(tab, (7, 3), 5, 1)
+  expect tab.texts(css(".inspector h3")) == ["A cell is missing here"]
+  expect medals(tab) == "" and earlier_stacks(tab) == ["Bring back stack 1 (3 cards)"]
+}
+
+test "forbidden cards wait under Earlier stacks until they're allowed again" {
+  set_time_limit(120s)
+  tab = open_with([made_newt()])
+  for button in ["Edit", "pink", "Play it"] { tab.click(button) }
+  expect card_count(tab) == "0 of 4" and medals(tab) == ""
+  tab.click("Earlier stacks")
+  expect tab.is_disabled("Stack 1 (3 cards) isn't allowed now")
+  tab.press("escape")
+  for button in ["Edit", "pink", "Play it", "Earlier stacks", "Bring back stack 1 (3 cards)"] {
+    tab.click(button)
+  }
+
+  expect card_count(tab) == "3 of 4" and medals(tab) == ""
+  tab.click("Run the test")
+  wait(6s)
+  expect medals(tab) == "★"
+}
+
+test "a change that's undone before leaving costs nothing, and Undo leaves the name alone" {
+  tab = open_with([made_newt()])
+  for button in ["Edit", "yellow"] { tab.click(button) }
+  tab.type("Name", "Eft")
+  expect medals(tab) == ""
+  for button in ["Undo", "Play it"] { tab.click(button) }
+  expect medals(tab) == "★" and card_count(tab) == "3 of 4" and earlier_stacks(tab).is_empty()
+  expect tab.texts(css(".story h2")) == ["Eft"]
+}
+
+test "a draft lists all that's wrong, can't be played, and outlasts a reload" {
+  tab = open_game()
+  tab.click("Draw a lizard")
+  for (brush, x) in [("tail", 0), ("trunk", 1), ("head", 3), ("first cell", 0)] {
+    paint(tab, brush, (x, 2))
+  }
+
+  tab.type("Cut 1", "upper front leg")
+  if each(true, false) { tab.click("Egg") }
+  reload(tab)
+  tab.click(css(".levels .name", text: "My lizard"))
+  expect tab.texts(css(".problems li")) == [
+    "The body is in 2 pieces.",
+    "The first cell is on the tail. Put it on the trunk, or outside the body.",
+    "Cut 1, the upper front leg, takes nothing.",
+  ]
+  expect tab.is_disabled("Play it") and not tab.is_visible("Run the test")
+}
+
+test "the form keeps to a name of 1 to 30 characters, green, and one to five cuts" {
+  tab = open_with([made_newt()])
+  tab.click("Edit")
+  tab.type("Name", each("", "n".repeat(31)[..]))
+  expect tab.texts(css("[role=alert]"))
+    == ["A name has 1 to 30 characters, so it's still called Newt."]
+  expect tab.is_disabled("green") and tab.is_disabled("Remove cut 1")
+  for _ in 0..4 { tab.click("Add a cut") }
+  expect not tab.is_visible("Add a cut")
+  tab.type("Cut 3", "tail tip")
+  for button in ["Remove cut 2", "Cards may be mirrored", "Play it"] { tab.click(button) }
+  expect tab.texts(css(".stages li"))[1..]
+    == ["Heal the tail", "Heal the tail tip", "Heal the tail", "Heal the tail"]
+  expect tab.texts(css(".story h2")) == ["Newt"] and tab.count(css(".mirror")) == 0
+}
