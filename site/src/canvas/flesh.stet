@@ -49,8 +49,9 @@ pub fn joined_to(square: Square, is_filled: fn(Square) -> Bool) -> List<Square> 
   })
 }
 
-// How the cell in a square is dressed. A foot's toes point away from its `ankle`.
-pub data Feature { radius: F64 = 0.33, ankle: Square? = none, has_eyes: Bool = false }
+// How the cell in a square is dressed. A foot's toes point away from its `ankle`, and only the
+// square with the face is `facing` anywhere.
+pub data Feature { radius: F64 = 0.33, ankle: Square? = none, facing: Direction? = none }
 
 table radius_of(part: Part) -> F64 {
   :head     => 0.6
@@ -61,7 +62,9 @@ table radius_of(part: Part) -> F64 {
 }
 
 pub fn features(silhouette: Silhouette) -> Map<Square, Feature> {
-  nose = silhouette.parts.keys().max_by(square => square.x)
+  head = silhouette.parts.filter((_, part) => part == :head).keys()
+  facing = way_from(silhouette.parts.filter((_, part) => part == :trunk).keys(), head)
+  nose = head.max_by(square => reach(square, facing))
   var found = Map<Square, Feature>()
   for square, part in silhouette.parts {
     joints = joined_to(square, other => silhouette.parts.has(other))
@@ -69,9 +72,19 @@ pub fn features(silhouette: Silhouette) -> Map<Square, Feature> {
     found[square] = Feature {
       radius: radius_of(part),
       ankle: if is_foot { joints[0] } else { none },
-      has_eyes: nose == square,
+      facing: if nose == square { some(facing) } else { none },
     }
   }
 
   found
 }
+
+// The side on which the middle of the head lies, as seen from the middle of the trunk.
+fn way_from(trunk: [Square], head: [Square]) -> Direction {
+  [Direction.right, :left, :up, :down].sorted_by(way => {
+    trunk.sum(square => reach(square, way)) * head.size
+      - head.sum(square => reach(square, way)) * trunk.size
+  })[0]
+}
+
+fn reach(square: Square, way: Direction) -> Int { square.x * way.dx + square.y * way.dy }

@@ -25,7 +25,7 @@ pub fn draw_lizard(pen: Pen, flesh: Flesh, features: Map<Square, Feature>, secon
   for square, blob in flesh.blobs {
     disc = discs.get(square) else continue
     draw_cell(pen, Disc { ..disc, radius: min(disc.radius * 0.78, 0.33) }, blob.color)
-    if features.get(square)?.has_eyes else false { draw_face(pen, disc, seconds) }
+    if features.get(square)?.facing is some(way) { draw_face(pen, disc, way, seconds) }
   }
 }
 
@@ -69,7 +69,7 @@ fn skeleton(discs: Map<Square, Disc>, features: Map<Square, Feature>) -> List<(D
     }
 
     feature = features.get(square) else continue
-    if feature.has_eyes { limbs.push(snout(disc)) }
+    if feature.facing is some(way) { limbs.push(snout(disc, way)) }
     if feature.ankle is some(ankle) {
       limbs.append(toes(disc, F64(square.y - ankle.y).atan2(F64(square.x - ankle.x))))
     }
@@ -87,8 +87,10 @@ fn joint(one: Disc, other: Disc) -> (Disc, Disc) {
   )
 }
 
-fn snout(head: Disc) -> (Disc, Disc) {
-  (head, Disc { x: head.x + head.radius * 0.8, y: head.y, radius: head.radius * 0.55 })
+fn snout(head: Disc, way: Direction) -> (Disc, Disc) {
+  length = head.radius * 0.8
+  (x, y) = (head.x + F64(way.dx) * length, head.y + F64(way.dy) * length)
+  (head, Disc { x, y, radius: head.radius * 0.55 })
 }
 
 fn toes(foot: Disc, heading: F64) -> List<(Disc, Disc)> {
@@ -136,10 +138,11 @@ fn draw_cell(pen: Pen, disc: Disc, color: Color) {
   pen.fill()
 }
 
-fn draw_face(pen: Pen, head: Disc, seconds: F64) {
+fn draw_face(pen: Pen, head: Disc, way: Direction, seconds: F64) {
   is_blinking = (seconds * 1.3).sin() > 0.995
   pen.save()
   pen.translate(head.x, head.y)
+  pen.rotate(F64(way.dy).atan2(F64(way.dx)))
   pen.scale(head.radius, head.radius)
   draw_tongue(pen, (((seconds * 0.9).sin() - 0.94) * 16.0).clamp(0.0, 0.6))
   for side in [-1.0, 1.0] {

@@ -5,6 +5,7 @@ import ../canvas/shapes { Pen }
 import ../game
 import ../inspection
 import ../playback
+import ../rules/dish { Dish }
 
 // The scissors stay away from a body that's only being previewed.
 live next_cut = if playback.mode != :idle and playback.frame.outcome == :whole {
@@ -70,12 +71,12 @@ fn animate(canvas: HTMLCanvasElement) {
     }
 
     last_time = now
-    scene.draw(pen, wipe(canvas, pen), @sight)
+    scene.draw(pen, wipe(canvas, pen, playback.frame.dish), @sight)
   }
 }
 
 // Clears the canvas, and gives it one pixel for each of the screen's.
-fn wipe(canvas: HTMLCanvasElement, pen: Pen) -> Layout {
+pub fn wipe(canvas: HTMLCanvasElement, pen: Pen, dish: Dish) -> Layout {
   (width, height) = (F64(canvas.client_width), F64(canvas.client_height))
   density = window.device_pixel_ratio
   pixels_across = (width * density).to_int_clamped(1, 8192)
@@ -84,5 +85,5 @@ fn wipe(canvas: HTMLCanvasElement, pen: Pen) -> Layout {
   if canvas.height != pixels_down { canvas.height = pixels_down }
   pen.set_transform(density, 0, 0, density, 0, 0)
   pen.clear_rect(0, 0, width, height)
-  Layout(playback.frame.dish, width, height)
+  Layout(dish, width, height)
 }

@@ -3,6 +3,7 @@ import icons { Icon }
 import ../workshop
 import ./design_form { DesignForm }
 import ./grid { Brushes, Grid }
+import ./preview { Preview }
 
 pub view DrawingBoard() {
   problems = workshop.design.problems()
@@ -38,7 +39,8 @@ pub view DrawingBoard() {
     <Grid/>
   </section>
   <section class="outcome" aria-label="How it stands">
-    <div aria-live="polite">
+    <Preview/>
+    <div class="standing" aria-live="polite">
       if problems.is_empty() {
         <h3 class="ready">"It's ready to play."</h3>
       } else {

@@ -1,5 +1,5 @@
-import test_tabs { BrowserTab, css }
-import ../helpers { open_game, paint, point_in_grid, reload }
+import test_tabs { BrowserTab, css, wait }
+import ../helpers { open_game, paint, pixel_in_dish, point_in_grid, reload }
 
 with test_tabs
 
@@ -62,4 +62,17 @@ test "the keyboard paints, erases and places the first cell, and hears where it 
   expect tab.texts(css(".position")) == ["Column 9, row 4: trunk, with the first cell"]
   for _ in 0..5 { tab.press("up") }
   expect tab.texts(css(".position")) == ["Column 9, row 1: empty"]
+}
+
+test "the preview shows the lizard in its dish, and follows each stroke" {
+  tab = open_blank()
+  paint(tab, "trunk", (7, 3), (9, 3))
+  paint(tab, "upper hind leg", (7, 2))
+  wait(1s)
+  expect tab.is_visible("The dish is 5 by 4.")
+  for (column, row, is_filled) in [(1.0, 1.0, true), (3.0, 1.0, false), (3.0, 2.0, true)] {
+    (x, y) = pixel_in_dish(tab, (5, 4), column + 0.14, row)
+    color = tab.color_at(css("canvas"), x, y)
+    expect ((color.r, color.g, color.b) == (0x8f, 0xdc, 0x5a)) == is_filled
+  }
 }
