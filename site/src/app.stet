@@ -1,4 +1,5 @@
 import icons { Icon }
+import widgets/dialog
 import widgets/shortcuts
 import widgets/tabs
 import widgets/tooltips
@@ -12,6 +13,9 @@ import ./views/drawing_board { DrawingBoard }
 import ./views/story { Story }
 import ./views/dish_canvas { DishCanvas }
 import ./views/level_picker { LevelPicker }
+
+// No lizard is deleted without asking.
+claim before game.delete_lizard(_) { dialog.confirm returned true }
 
 type Shortcut = undo | redo
 
@@ -57,6 +61,7 @@ view Page() {
         }
       </tabs.Panel>
     </main>
+    <dialog.ConfirmDialog/>
     <tooltips.Tooltips/>
   </div>
 }

@@ -73,6 +73,11 @@ pub fn open_level(id: Text) {
 
 pub fn add_lizard(lizard: Lizard) { show(@own.change(it => it.add(copy lizard))) }
 
+pub fn delete_lizard(id: Text) {
+  @own.change(it => it.remove(id))
+  if id == @open_id { show(levels[0].id) }
+}
+
 fn show(id: Text) {
   workshop.close()
   @open_id = id

@@ -23,10 +23,18 @@ pub var history = undo.History<Design>.new()
 live saved_design = game.lizard?.design else Design.blank()
 pub live design = Design { ..@saved_design, drawing: @stroke?.drawing else @saved_design.drawing }
 
-pub fn start_blank() { start(Design.blank(), []) }
+pub fn start_blank() {
+  leave()
+  start(Design.blank(), [])
+}
+
+pub fn start_copy() {
+  leave()
+  original = game.lizard?.design else Design.of(game.level)
+  start(original.copied(), game.cards)
+}
 
 fn start(design: Design, cards: [Card]) {
-  leave()
   game.add_lizard(Lizard.made(design, cards))
   @is_editing = true
 }

@@ -33,6 +33,16 @@ pub fn Design.of(level: Level) -> Design {
 
 pub fn is_name(text: Str) -> Bool { 1 <= text.char_count() <= longest_name }
 
+// A copy starts in the middle of the grid, and says that it's a copy if its name has room.
+pub fn Design.copied(self) -> Design {
+  name = "{@name} copy"
+  Design {
+    ..self,
+    name: if is_name(name) { name } else { @name },
+    drawing: Drawing.of(@drawing.silhouette()),
+  }
+}
+
 pub fn Design.allow(edit self, color: Color, is_allowed: Bool) {
   @allowance.colors = Color.all.filter(other => {
     if other == color { is_allowed } else { @allowance.colors.has(other) }

@@ -4,6 +4,7 @@ import ../workshop
 import ./design_form { DesignForm }
 import ./grid { Brushes, Grid }
 import ./preview { Preview }
+import ./story { CopyAndDelete }
 
 pub view DrawingBoard() {
   problems = workshop.design.problems()
@@ -29,6 +30,7 @@ pub view DrawingBoard() {
       >
         <Icon name={icons.redo_2}/>
       </button>
+      <CopyAndDelete/>
       <button class="primary small" disabled={not problems.is_empty()} on.click={workshop.leave()}>
         <Icon name={icons.play}/>"Play it"
       </button>

@@ -1,5 +1,6 @@
 // The open lizard's name and target, and what can be done with it.
 import icons { Icon }
+import widgets/dialog
 import ../game
 import ../workshop
 import ./help { Hint }
@@ -21,7 +22,38 @@ pub view Story() {
           <Icon name={icons.pencil}/>"Edit"
         </button>
       }
+      <CopyAndDelete/>
     </div>
     <p>{game.level.story}</p>
   </div>
+}
+
+pub view CopyAndDelete() {
+  <button class="ghost small" data-tip="Draw your own from a copy" on.click={workshop.start_copy()}>
+    <Icon name={icons.copy_plus}/>"Copy"
+  </button>
+  if game.lizard is not none {
+    <button
+      class="ghost icon small"
+      aria-label="Delete"
+      data-tip="Delete"
+      on.click={ask_to_delete()}
+    >
+      <Icon name={icons.trash_2}/>
+    </button>
+  }
+}
+
+action ask_to_delete() {
+  skip if running
+
+  (id, name) = (copy game.level.id, copy game.level.name)
+  is_sure = await dialog.confirm(
+    "Delete {name}?",
+    detail: "Its drawing, cards and medal will be gone for good. Links to it will still work.",
+    accept: "Delete it",
+    decline: "Keep it",
+    is_destructive: true,
+  )
+  if is_sure { game.delete_lizard(id) }
 }

@@ -3,6 +3,7 @@ import icons { Icon }
 import ../game
 import ../playback
 import ../rules/levels { levels }
+import ../workshop
 
 pub view Triumph() {
   (used, par) = (game.cards.size, game.level.par())
@@ -32,6 +33,10 @@ pub view Triumph() {
       <button class="primary" on.click={game.open_level(next.id)}>
         "Next: {next.name}"
         <Icon name={icons.arrow_right}/>
+      </button>
+    } else if following is not none {
+      <button class="primary" on.click={workshop.start_blank()}>
+        <Icon name={icons.paintbrush}/>"Draw your own"
       </button>
     }
   </div>
