@@ -28,6 +28,8 @@ pub live lizard: Lizard? = @lizards.get(@open_id)
 pub live level: Level =
   @lizard?.level(@open_id) else levels.first_where(level => level.id == @open_id) else levels[0]
 
+pub live design: Design = @lizard?.design else Design.of(@level)
+
 live saved_cards: List<Card> = if @lizard is some(lizard) {
   Stack(@level.allowance, lizard.cards).cards()
 } else {

@@ -20,8 +20,7 @@ var stroke: Stroke? = none
 pub var brush = Brush.part(:trunk)
 pub var history = undo.History<Design>.new()
 
-live saved_design = game.lizard?.design else Design.blank()
-pub live design = Design { ..@saved_design, drawing: @stroke?.drawing else @saved_design.drawing }
+pub live design = Design { ..game.design, drawing: @stroke?.drawing else game.design.drawing }
 
 pub fn start_blank() {
   leave()
@@ -30,8 +29,7 @@ pub fn start_blank() {
 
 pub fn start_copy() {
   leave()
-  original = game.lizard?.design else Design.of(game.level)
-  start(original.copied(), game.cards)
+  start(game.design.copied(), game.cards)
 }
 
 fn start(design: Design, cards: [Card]) {
@@ -67,7 +65,7 @@ pub fn pick_brush(brush: Brush) { @brush = brush }
 
 pub fn begin_stroke(pointer: Int, square: Square) {
   if @stroke is not none { return }
-  @stroke = Stroke { pointer, last: square, drawing: @saved_design.drawing }
+  @stroke = Stroke { pointer, last: square, drawing: game.design.drawing }
   extend_stroke(pointer, square)
 }
 
@@ -86,30 +84,30 @@ pub fn end_stroke(pointer: Int) {
 }
 
 pub fn change(make_change: pure fn(edit Design)) {
-  var changed = copy @saved_design
+  var changed = copy game.design
   @history.change(edit changed, make_change)
   save(changed)
 }
 
 // The field has an Undo of its own, so the history leaves the name alone.
-pub fn rename(name: Text) { save(Design { ..@saved_design, name }) }
+pub fn rename(name: Text) { save(Design { ..game.design, name }) }
 
 pub fn undo_change() {
-  var earlier = copy @saved_design
-  if @history.undo(edit earlier) { save(Design { ..earlier, name: @saved_design.name }) }
+  var earlier = copy game.design
+  if @history.undo(edit earlier) { save(Design { ..earlier, name: game.design.name }) }
 }
 
 pub fn redo_change() {
-  var later = copy @saved_design
-  if @history.redo(edit later) { save(Design { ..later, name: @saved_design.name }) }
+  var later = copy game.design
+  if @history.redo(edit later) { save(Design { ..later, name: game.design.name }) }
 }
 
 // If another tab got there first, the save keeps that tab's design, and this one follows it.
 fn save(changed: Design) {
   @stroke = none
-  seen = copy @saved_design
+  seen = copy game.design
   if changed == seen { return }
   game.change_lizard(lizard => lizard.redraw(seen, changed))
-  if @saved_design != changed { forget_changes() }
+  if game.design != changed { forget_changes() }
   enter()
 }

@@ -4,6 +4,7 @@ import widgets/dialog
 import ../game
 import ../workshop
 import ./help { Hint }
+import ./share { Share }
 
 pub view Story() {
   <div class="story">
@@ -17,6 +18,7 @@ pub view Story() {
     </span>
     <div class="actions">
       if game.level.has_solution() { <Hint/> }
+      <Share/>
       if game.lizard is not none {
         <button class="ghost small" on.click={workshop.enter()}>
           <Icon name={icons.pencil}/>"Edit"
