@@ -10,6 +10,7 @@ import ./views/stack_panel { StackPanel }
 import ./game
 import ./workshop
 import ./views/drawing_board { DrawingBoard }
+import ./views/inbox { RefusedLink }
 import ./views/story { Story }
 import ./views/dish_canvas { DishCanvas }
 import ./views/level_picker { LevelPicker }
@@ -45,6 +46,7 @@ view Page() {
         <HowToPlay/>
       </div>
     </header>
+    <RefusedLink/>
     <main>
       <tabs.Panel id="levels" class="puzzle">
         if workshop.is_open {

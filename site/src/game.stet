@@ -12,6 +12,7 @@ import ./rules/dish { Square }
 import ./rules/level { Level }
 import ./rules/levels { levels }
 import ./rules/lizard { Lizard }
+import ./rules/puzzle { Puzzle }
 import ./rules/stack { Stack }
 
 live saved = storage.slot("progress", Progress(), on.outside_change: follow_other_tab())
@@ -74,6 +75,9 @@ pub fn open_level(id: Text) {
 }
 
 pub fn add_lizard(lizard: Lizard) { show(@own.change(it => it.add(copy lizard))) }
+
+// A drawing that's in hand stays as it is, to be finished later.
+pub fn receive(puzzle: Puzzle) { show(@own.change(it => it.receive(puzzle))) }
 
 pub fn delete_lizard(id: Text) {
   @own.change(it => it.remove(id))

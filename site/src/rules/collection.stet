@@ -1,6 +1,7 @@
 // The player's own lizards. They're saved apart from the nine, so nothing here can touch those.
 import json { Json }
 import ./lizard { Lizard }
+import ./puzzle { Puzzle }
 
 // The lizards are keyed by id, oldest first. An id is never used again, so a tab that missed a
 // deletion can't take a new lizard for the one that it has open.
@@ -19,6 +20,15 @@ pub fn Collection.add(edit self, take lizard: Lizard) -> Text {
     @lizards[id] = lizard
     return id
   }
+}
+
+// Returns the id of the lizard, which is added unless it has been received before.
+pub fn Collection.receive(edit self, puzzle: Puzzle) -> Text {
+  for id, lizard in @lizards {
+    if lizard.came_as(puzzle) { return id }
+  }
+
+  @add(Lizard.received(puzzle))
 }
 
 // Another tab may have deleted the lizard, and then this does nothing.

@@ -1,4 +1,5 @@
 import json
+import ./design { Design }
 import ./helpers { newt, newt_cards }
 
 test "lizards keep their order and their work, and a deleted one's id isn't used again" {
@@ -11,4 +12,17 @@ test "lizards keep their order and their work, and a deleted one's id isn't used
   newest = collection.add(Lizard.made(newt, []))
   expect not ids.has(newest) and collection.lizards.keys() == [ids[1], ids[2], newest]
   expect collection.lizards.values().map(lizard => lizard.cards.size) == [1, 2, 0]
+}
+
+test "a lizard is received once, and any difference in it or its solution makes another" {
+  var collection = Collection()
+  _ = collection.add(Lizard.made(newt, newt_cards))
+  puzzles = [
+    Puzzle(newt, newt_cards),
+    Puzzle(newt, newt_cards.reversed()),
+    Puzzle(Design { ..newt, name: "newt" }, newt_cards),
+    Puzzle(Design { ..newt, injuries: [:tail, :tail] }, newt_cards),
+  ]
+  ids = puzzles.map(puzzle => collection.receive(puzzle))
+  expect puzzles.map(puzzle => collection.receive(puzzle)) == ids and collection.lizards.size == 5
 }

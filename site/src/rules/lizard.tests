@@ -69,3 +69,15 @@ test "a tab that missed an edit can't win, redraw or save forbidden cards" {
   lizard.set_cards(newt_cards, newt_cards[..1])
   expect lizard == before
 }
+
+test "a received lizard keeps its design and its target, whatever the player does" {
+  var lizard = Lizard.received(Puzzle(newt, newt_cards))
+  lizard = edited(lizard, long_newt)
+  expect lizard.design == newt and lizard.medal() == :unsolved
+  lizard.record_win(newt_cards + [newt_cards[2]])
+  expect lizard.medal() == :solved
+  for size in [3, 2] {
+    lizard.record_win(newt_cards[..size])
+    expect lizard.medal() == :starred and lizard.level("").par() == 3
+  }
+}

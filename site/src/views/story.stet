@@ -19,7 +19,7 @@ pub view Story() {
     <div class="actions">
       if game.level.has_solution() { <Hint/> }
       <Share/>
-      if game.lizard is not none {
+      if game.lizard is some(lizard) and not lizard.is_received() {
         <button class="ghost small" on.click={workshop.enter()}>
           <Icon name={icons.pencil}/>"Edit"
         </button>

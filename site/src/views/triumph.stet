@@ -20,6 +20,8 @@ pub view Triumph() {
           "Do it with {par} for a star."
         } else if used == par {
           "That earns a star."
+        } else if game.lizard is not none {
+          "That earns a star, and beats its maker's solution."
         } else {
           "That earns a star, and beats our own solution."
         }
