@@ -40,13 +40,16 @@ html, body { background: var(--night) }
   padding: 0.75rem 1.5rem 1.5rem;
 }
 
+/* A name may be thirty letters with no space among them. */
+.game dialog h2 { overflow-wrap: anywhere }
+
 .actions { display: flex; align-items: center; gap: 0.15rem }
 
 .masthead { display: flex; align-items: center; gap: 0.5rem 1rem; margin-bottom: 1rem }
 .masthead h1 { margin: 0; font-size: 1.35rem; line-height: 1.1; white-space: nowrap }
 .masthead h1 em { display: block; color: var(--green) }
 
-.levels { flex: 1; display: flex; gap: 0.25rem; min-width: 0; margin: 0; overflow-x: auto; border: 0; box-shadow: none }
+.levels { flex: 1; display: flex; gap: 0.25rem; min-width: 0; margin: 0; overflow-x: auto; scrollbar-width: thin; border: 0; box-shadow: none }
 .levels [role=tab] {
   position: relative;
   flex: 1 0 auto;
@@ -63,6 +66,8 @@ html, body { background: var(--night) }
 .levels .name { max-width: 7rem; overflow: hidden; text-overflow: ellipsis; white-space: pre }
 .levels .thumbnail { width: 3.2rem; height: 1.6rem; fill: #5d7f74 }
 .levels :has(> .medal) .thumbnail { fill: var(--green) }
+.kind { position: absolute; top: 0.35rem; right: calc(50% + 1.65rem); color: var(--muted-foreground); font-size: 0.7rem }
+.levels [role=tab]:has(.kind) { min-width: 5.4rem }
 .medal { position: absolute; top: 0.2rem; left: calc(50% + 1.6rem); color: var(--yellow); font-size: 0.95rem }
 
 .puzzle {

@@ -1,3 +1,5 @@
+import browser
+import icons { Icon }
 import widgets/tabs
 import ../game
 import ../rules/levels { levels }
@@ -6,6 +8,20 @@ import ../rules/progress { Medal }
 import ../rules/silhouette { Silhouette }
 
 live ids = levels.map(level => level.id) + game.lizards.keys()
+
+// The row may be longer than the window. Only it is scrolled, so the page stays where it is.
+task keep_open_level_in_view {
+  restart on game.level.id
+
+  loop {
+    await next_draw()
+    row = document.query_selector(".levels") else return
+    chosen = row.query_selector("[aria-selected=true]") else return
+    (frame, box) = (row.get_bounding_client_rect(), chosen.get_bounding_client_rect())
+    row.scroll_left += min(box.left - frame.left, 0.0) + max(box.right - frame.right, 0.0)
+    await Window.wait_for(["resize"])
+  }
+}
 
 pub view LevelPicker() {
   <tabs.Tabs
@@ -28,8 +44,16 @@ pub view LevelPicker() {
 
 view OwnLabel(lizard: Lizard) {
   design = lizard.design
+  (kind, icon) = if lizard.is_received() {
+    ("received", icons.mail)
+  } else if design.is_playable() {
+    ("made", icons.paintbrush)
+  } else {
+    ("draft", icons.construction)
+  }
 
   <Label name={design.name} silhouette={design.drawing.silhouette()} medal={lizard.medal()}/>
+  <span class="kind" role="img" aria-label={kind}><Icon name={icon}/></span>
 }
 
 view Label(name: Str, silhouette: Silhouette, medal: Medal) {

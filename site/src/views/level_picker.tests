@@ -1,0 +1,76 @@
+import test_tabs { BrowserTab, css, wait }
+import ../helpers { made_newt, open_with }
+import ../rules/design { Design }
+import ../rules/helpers as samples { newt, newt_cards }
+import ../rules/level { Injury }
+import ../rules/levels { levels }
+import ../rules/lizard { Lizard }
+import ../rules/puzzle { Puzzle }
+
+with test_tabs
+
+// The largest that a lizard gets, with the widest name and the longest list of stages.
+fn giant() -> Lizard {
+  design = Design {
+    ..Design.of(levels[8]),
+    name: "W".repeat(30),
+    injuries: List.filled(5, Injury.lower_front_leg),
+  }
+
+  cards = levels[8].solution + List.filled(5, levels[8].solution[0])
+  var lizard = Lizard.made(design, cards)
+  lizard.leave_drawing()
+  lizard.record_win(cards)
+  lizard
+}
+
+fn is_in_window(tab: BrowserTab, target: Str, width: Int, height: Int) -> Bool {
+  box = tab.bounding_box(target)
+  0.0 <= box.x
+    and box.x + box.width <= F64(width)
+    and 0.0 <= box.y
+    and box.y + box.height <= F64(height)
+}
+
+test "the picker tells made, received and draft lizards apart" {
+  tab = open_with([
+    made_newt(),
+    Lizard.received(Puzzle(newt, newt_cards)),
+    Lizard.made(Design.blank(), []),
+  ])
+  expect [10, 11, 12].map(place => tab.name_of(css(".levels > :nth-child({place}) .kind")))
+    == ["made", "received", "draft"]
+}
+
+test "thirty lizards fit a laptop and a phone, with the open one in view" {
+  set_time_limit(180s)
+  (width, height) = each((1280, 720), (360, 740))
+  tab = open_with(List.filled(30, giant()))
+  tab.resize(width, height)
+  wait(1s)
+  for target in [css("[aria-selected=true]")[..], "Draw a lizard", "Delete", css("canvas")[..]] {
+    expect is_in_window(tab, target, width, height)
+  }
+
+  expect not tab.overflows_horizontally(css("html"))
+  if width == 1280 { expect is_in_window(tab, "Run the test", width, height) }
+  for (opener, closer) in [("Share", "Close"), ("Hint", "Keep trying"), ("Delete", "Keep it")] {
+    tab.click(opener)
+    expect is_in_window(tab, css("dialog"), width, height)
+    expect not tab.overflows_horizontally(css("dialog"))
+    tab.click(closer)
+  }
+
+  tab.click("Edit")
+  expect is_in_window(tab, css(".grid"), width, height)
+    and is_in_window(tab, "Play it", width, height)
+  expect not tab.overflows_horizontally(css("html"))
+  if width == 1280 {
+    expect is_in_window(tab, css(".outcome"), width, height)
+    expect is_in_window(tab, css(".design-form"), width, height)
+  }
+
+  for button in ["Delete", "Delete it"] { tab.click(button) }
+  wait(1s)
+  expect is_in_window(tab, css("[aria-selected=true]"), width, height)
+}
