@@ -1,7 +1,9 @@
 import test_tabs { BrowserTab, css, wait }
 import ./helpers {
-  card_count, click_in_dish, made_newt, medals, open_game, open_with, paint, reload, verdict,
+  card_count, click_in_dish, made_newt, medals, open_game, open_with, paint, reload, save_of,
+  verdict,
 }
+import ./rules/helpers as samples { drawing_of, newt }
 
 with test_tabs
 
@@ -121,4 +123,97 @@ test "the form keeps to a name of 1 to 30 characters, green, and one to five cut
   expect tab.texts(css(".stages li"))[1..]
     == ["Heal the tail", "Heal the tail tip", "Heal the tail", "Heal the tail"]
   expect tab.texts(css(".story h2")) == ["Newt"] and tab.count(css(".mirror")) == 0
+}
+
+test "a tab that's playing follows another's drawing, down to a smaller dish" {
+  set_time_limit(120s)
+  drawer = open_with([made_newt()])
+  player = open_game()
+  player.press_in("Timeline", "end")
+  click_in_dish(player, (6, 3), 5, 1)
+  drawer.click("Edit")
+  paint(drawer, "eraser", (3, 0))
+  wait(1s)
+  expect player.is_visible("The dish is 5 by 3.") and medals(player) == ""
+  drawer.click("Play it")
+  wait(1s)
+  expect verdict(player) == "It stopped growing with 1 cell outside the shape."
+  expect medals(player) == "" and earlier_stacks(player) == ["Bring back stack 1 (3 cards)"]
+}
+
+test "two tabs draw on one lizard, and neither can undo the other's stroke" {
+  set_time_limit(120s)
+  one = open_with([made_newt()])
+  other = open_game()
+  for tab in [one, other] { tab.click("Edit") }
+  paint(one, "head", (4, 0))
+  wait(1s)
+  paint(other, "trunk", (2, 1))
+  wait(1s)
+  expect one.is_visible("The dish is 7 by 4.") and one.is_disabled("Undo")
+  other.click("Undo")
+  expect other.is_visible("The dish is 7 by 3.") and other.is_disabled("Undo")
+}
+
+test "whatever a tab does first after missing an edit, it wins nothing and the edit stays" {
+  set_time_limit(180s)
+  var longer = made_newt()
+  longer.redraw(newt, Design { ..newt, drawing: drawing_of("ut#hh", 2, 0) })
+  longer.leave_drawing()
+  tab = open_with([made_newt(is_solved: false)])
+  move = each("win", "paint", "rename")
+  if move != "win" { tab.click("Edit") }
+  tab.store(:local, "lizards", save_of([longer]), is_heard: false)
+  match move {
+    "win" => tab.press_in("Timeline", "end")
+    "paint" => paint(tab, "trunk", (2, 1))
+    else => tab.press_in("Name", "x")
+  }
+
+  if move != "win" {
+    expect tab.is_disabled("Undo")
+    tab.click("Play it")
+  }
+
+  wait(1s)
+  expect verdict(tab) == "It stopped growing with 1 cell missing." and medals(tab) == ""
+  expect tab.stored(:local, "lizards") == save_of([longer])
+}
+
+test "Ctrl+Z in the name's field doesn't take back a stroke" {
+  tab = open_with([made_newt()])
+  tab.click("Edit")
+  paint(tab, "head", (4, 0))
+  tab.press_in("Name", "ctrl+z")
+  expect tab.is_visible("The dish is 7 by 3.")
+}
+
+test "a save from before there were own lizards loses nothing as they come and go" {
+  set_time_limit(120s)
+  card = `{"color":"green","picture":["anything","anything","anything","anything","anything",`
+    + `"anything","anything","empty"],"action":"die","is_mirrored":false}`
+  work = `"stacks":{"egg":[`
+    + card
+    + `]},"earlier_stacks":{"egg":[[`
+    + card
+    + ","
+    + card
+    + `]]},"fewest_cards":{"hatchling":3,"egg":6}}`
+  tab = open_game()
+  tab.store(:local, "progress", `{"open_level":"egg",` + work)
+  reload(tab)
+  expect card_count(tab) == "1 of 8" and earlier_stacks(tab) == ["Bring back stack 1 (2 cards)"]
+  for button in ["Copy", "pink", "Play it", "Add a card", "Delete", "Delete it"] {
+    tab.click(button)
+  }
+
+  expect medals(tab) == "★✓"
+  expect tab.stored(:local, "progress") == `{"open_level":"hatchling",` + work
+}
+
+test "random clicking on an own lizard breaks nothing" {
+  set_time_limit(180s)
+  tab = open_with([made_newt(), made_newt()])
+  tab.click(each("Edit", "Run the test"))
+  tab.run_random_steps(60)
 }
