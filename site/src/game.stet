@@ -37,7 +37,6 @@ live saved_cards: List<Card> = if @lizard is some(lizard) {
   @progress.cards_for(@level)
 }
 
-
 pub live earlier_stacks: List<List<Card>> =
   @lizard?.earlier_stacks else @progress.earlier_stacks_for(@level)
 

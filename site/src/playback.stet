@@ -45,6 +45,7 @@ pub live is_won = @level_film.is_won_at(@position)
 // A player who has no cards yet has got nothing wrong.
 pub live has_begun = not game.cards.is_empty()
 pub live has_failed = @has_begun and @frame.outcome is some(outcome) and outcome != :whole
+
 pub live marks: List<(Square, Mark)> = if @has_begun {
   marks_on(game.cards, game.level.silhouette, @frame)
 } else {

@@ -9,10 +9,20 @@ pub type Collection { pub readonly lizards: Map<Text, Lizard> = Map(), last_numb
 
 pub Collection is Json
 
+// No lizard but this one has been added, changed or removed.
+spec fn keeps_others(before: Collection, after: Collection, id: Str) -> Bool {
+  every other: Text {
+    other == id or after.lizards.get(other) == before.lizards.get(other)
+  }
+}
+
 pub fn Collection.new() -> Collection { Collection {} }
 
 // Returns the new lizard's id.
 pub fn Collection.add(edit self, take lizard: Lizard) -> Text {
+  claim not (old @lizards).has(result) and @lizards.get(result) == old lizard
+  claim keeps_others(old self, self, result)
+
   loop {
     @last_number += 1
     id = "own-{@last_number}"
@@ -24,6 +34,15 @@ pub fn Collection.add(edit self, take lizard: Lizard) -> Text {
 
 // Returns the id of the lizard, which is added unless it has been received before.
 pub fn Collection.receive(edit self, puzzle: Puzzle) -> Text {
+  claim @lizards.get(result) is some(found) and found.came_as(puzzle)
+  claim if (old @lizards).any((_, earlier) => earlier.came_as(puzzle)) {
+    identical(self, old self)
+  } else {
+    not (old @lizards).has(result)
+      and @lizards.get(result) == Lizard.received(puzzle)
+      and keeps_others(old self, self, result)
+  }
+
   for id, lizard in @lizards {
     if lizard.came_as(puzzle) { return id }
   }
@@ -33,7 +52,13 @@ pub fn Collection.receive(edit self, puzzle: Puzzle) -> Text {
 
 // Another tab may have deleted the lizard, and then this does nothing.
 pub fn Collection.change(edit self, id: Str, change: pure fn(edit Lizard)) {
+  claim keeps_others(old self, self, id) and @lizards.has(id) == (old @lizards).has(id)
+
   if edit @lizards.get(id) is some(lizard) { change(edit lizard) }
 }
 
-pub fn Collection.remove(edit self, id: Str) { @lizards.retain((other, _) => other != id) }
+pub fn Collection.remove(edit self, id: Str) {
+  claim keeps_others(old self, self, id) and not @lizards.has(id)
+
+  @lizards.retain((other, _) => other != id)
+}

@@ -1,10 +1,11 @@
 // All that a maker chooses about a lizard, and what may be wrong with it.
 import ./card { Card }
-import ./dish { Color }
+import ./dish { Color, Square }
 import ./drawing { Drawing, grid_height, grid_width }
 import ./level { Allowance, Injury, Level, takes }
 import ./silhouette { Part }
 import ./snip { piece_around }
+import ./stack { is_allowed }
 import ./trial { Trial }
 
 pub const longest_name = 30
@@ -76,13 +77,53 @@ pub type Problem =
   | first_cell_on(Part)
   | empty_cut(position: Int, injury: Injury)
 
+spec fn has_part(drawing: Drawing, part: Part) -> Bool {
+  any square: Square { drawing.at(square) == part }
+}
+
+spec fn can_cut(drawing: Drawing, injury: Injury) -> Bool {
+  any square: Square { drawing.at(square) is some(part) and takes(injury, part) }
+}
+
+// The numbers are the README's, and are written out so that a change to a constant is noticed.
+spec fn is_limit_problem(design: Design, problem: Problem) -> Bool {
+  colors = design.allowance.colors
+  match problem {
+    :bad_name => not (1 <= design.name.char_count() <= 30)
+    :bad_card_limit => not (1 <= design.allowance.cards <= 14)
+    :bad_colors => not colors.has(:green) or colors != Color.all.filter(color => colors.has(color))
+    :bad_cut_count => not (1 <= design.injuries.size <= 5)
+    else => false
+  }
+}
+
+spec fn is_body_problem(design: Design, problem: Problem) -> Bool {
+  drawing = design.drawing
+  match problem {
+    :no_trunk => not has_part(drawing, :trunk)
+    :in_pieces(count) => count > 1 and count == count_pieces(drawing)
+    :first_cell_on(part) => part != :trunk and drawing.at(drawing.first_cell) == part
+    :empty_cut(i, injury) => design.injuries.get(i) == injury and not can_cut(drawing, injury)
+    else => false
+  }
+}
+
 pub fn Design.problems(self) -> List<Problem> {
+  claim if not @drawing.fits_grid() { result == [Problem.too_large] }
+  claim if @drawing.fits_grid() {
+    every problem: Problem {
+      result.has(problem) == (is_limit_problem(self, problem) or is_body_problem(self, problem))
+    }
+  }
+
   // Counting the pieces of a huge drawing would hang the page.
   if not @drawing.fits_grid() { return [:too_large] }
   @limit_problems() + @body_problems()
 }
 
 fn Design.limit_problems(self) -> List<Problem> {
+  claim every problem: Problem { result.has(problem) == is_limit_problem(self, problem) }
+
   colors = @allowance.colors
   var problems = List<Problem>()
   if not is_name(@name) { problems.push(:bad_name) }
@@ -98,6 +139,8 @@ fn Design.limit_problems(self) -> List<Problem> {
 }
 
 fn Design.body_problems(self) -> List<Problem> {
+  claim every problem: Problem { result.has(problem) == is_body_problem(self, problem) }
+
   parts = @drawing.body().filter_map(square => @drawing.at(square))
   pieces = count_pieces(@drawing)
   var problems = List<Problem>()
@@ -108,6 +151,8 @@ fn Design.body_problems(self) -> List<Problem> {
   }
 
   for position, injury in @injuries {
+    invariant every problem in problems { is_body_problem(self, problem) }
+
     if not parts.any(part => takes(injury, part)) { problems.push(:empty_cut(position, injury)) }
   }
 
@@ -125,10 +170,20 @@ fn count_pieces(drawing: Drawing) -> Int {
   count
 }
 
-pub fn Design.is_playable(self) -> Bool { @problems().is_empty() }
+pub fn Design.is_playable(self) -> Bool {
+  claim result
+    == (@drawing.fits_grid() and every problem: Problem {
+      not is_limit_problem(self, problem) and not is_body_problem(self, problem)
+    })
+
+  @problems().is_empty()
+}
 
 // Nothing wins a draft.
 pub fn Design.is_won_by(self, cards: [Card]) -> Bool {
+  spec trial = Trial(cards, @drawing.silhouette(), @level().cuts())
+  claim result == (@is_playable() and is_allowed(@allowance, cards) and trial.is_passed())
+
   if not @is_playable() or not @allowance.permits_all(cards) { return false }
   level = @level()
   level.is_solved_by(Trial(cards, level.silhouette, level.cuts()))

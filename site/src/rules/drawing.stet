@@ -39,6 +39,12 @@ fn rows_of<T>(width: Size, height: Size, content: pure fn(Square) -> T) -> List<
 pub fn Drawing.at(self, square: Square) -> Part? { @rows.get(square.y)?.get(square.x) else none }
 
 pub fn Drawing.fits_grid(self) -> Bool {
+  claim if result {
+    every square: Square {
+      if is_used(self, square) { 0 <= square.x < 14 and 0 <= square.y < 7 }
+    }
+  }
+
   @rows.size <= grid_height and @rows.all(row => row.size <= grid_width) and is_on_grid(@first_cell)
 }
 
@@ -107,6 +113,16 @@ fn Drawing.bounds(self) -> Bounds {
 
 // The same lizard with no blank edges, so that it doesn't matter where on the grid it was drawn.
 pub fn Drawing.cropped(self) -> Drawing {
+  spec dx = @first_cell.x - result.first_cell.x
+  spec dy = @first_cell.y - result.first_cell.y
+  claim every square: Square {
+    every original: Square {
+      if original.x == square.x + dx and original.y == square.y + dy {
+        result.at(square) == @at(original)
+      }
+    }
+  }
+
   bounds = @bounds()
   Drawing {
     rows: rows_of(bounds.right - bounds.left + 1, bounds.bottom - bounds.top + 1, square => {
@@ -118,6 +134,10 @@ pub fn Drawing.cropped(self) -> Drawing {
 
 // The dish has an empty square to spare on every side.
 pub fn Drawing.silhouette(self) -> Silhouette {
+  spec edges = @bounds()
+  claim result.start.rows.size == edges.bottom - edges.top + 3
+  claim every row in result.start.rows { row.size == edges.right - edges.left + 3 }
+
   cropped = @cropped()
   first = Square { x: cropped.first_cell.x + 1, y: cropped.first_cell.y + 1 }
   start = Dish {

@@ -43,26 +43,26 @@ pub fn Allowance.permits_all(self, stack: [Card]) -> Bool {
 }
 
 // The nine only lose one hind leg and one front leg, so they go by the short labels.
-pub table Injury | label: Str | short_label: Str {
-  tail_tip | "tail tip" | "tail tip"
-  tail | "tail" | "tail"
-  upper_hind_leg | "upper hind leg" | "hind leg"
+pub table Injury  | label: Str        | short_label: Str {
+  tail_tip        | "tail tip"        | "tail tip"
+  tail            | "tail"            | "tail"
+  upper_hind_leg  | "upper hind leg"  | "hind leg"
   upper_front_leg | "upper front leg" | "front leg"
-  lower_hind_leg | "lower hind leg" | "hind leg"
+  lower_hind_leg  | "lower hind leg"  | "hind leg"
   lower_front_leg | "lower front leg" | "front leg"
-  every_limb | "tail and legs" | "tail and legs"
+  every_limb      | "tail and legs"   | "tail and legs"
 }
 
 pub table takes(injury: Injury, part: Part) -> Bool {
-  :tail_tip | :tail_tip => true
-  :tail | :tail or :tail_tip => true
-  :upper_hind_leg | :left_hind_leg => true
-  :upper_front_leg | :left_front_leg => true
-  :lower_hind_leg | :right_hind_leg => true
-  :lower_front_leg | :right_front_leg => true
-  :every_limb | :head or :trunk => false
-  :every_limb | _ => true
-  _ | _ => false
+  :tail_tip        | :tail_tip          => true
+  :tail            | :tail or :tail_tip => true
+  :upper_hind_leg  | :left_hind_leg     => true
+  :upper_front_leg | :left_front_leg    => true
+  :lower_hind_leg  | :right_hind_leg    => true
+  :lower_front_leg | :right_front_leg   => true
+  :every_limb      | :head or :trunk    => false
+  :every_limb      | _                  => true
+  _                | _                  => false
 }
 
 // A player's work is saved under `id`, so that mustn't change. A star takes a stack as short as

@@ -14,11 +14,10 @@ data Parcel { design: Design, solution: List<PackedCard> }
 Parcel is Bytes
 
 // Fourteen pictures that were written out in full would make too long a link.
-data PackedCard { color: Color, picture: [Code; 8], action: Action, is_mirrored: Bool }
+data PackedCard { color: Color, picture: [u8; 8], action: Action, is_mirrored: Bool }
+  where picture.all(code => code <= 6)
 
-type Code = u8 where it <= 6
-
-table code_of(wanted: Wanted) -> Code {
+table code_of(wanted: Wanted) -> u8 {
   :anything         => 0
   :empty            => 1
   :alive            => 2
@@ -28,7 +27,7 @@ table code_of(wanted: Wanted) -> Code {
   :colored(:pink)   => 6
 }
 
-table wanted_of(code: Code) -> Wanted {
+table wanted_of(code: u8) -> Wanted {
   0    => :anything
   1    => :empty
   2    => :alive
@@ -39,7 +38,9 @@ table wanted_of(code: Code) -> Wanted {
 }
 
 fn pack(card: Card) -> PackedCard {
-  var picture: [Code; 8] = [0; 8]
+  claim unpack(result) == card
+
+  var picture: [u8; 8] = [0; 8]
   for i, wanted in card.picture { picture[i] = code_of(wanted) }
   PackedCard { color: card.color, picture, action: card.action, is_mirrored: card.is_mirrored }
 }
@@ -54,12 +55,23 @@ pub fn write_link(puzzle: Puzzle) -> Text { spell(puzzle.design, puzzle.solution
 
 // Only tests have reason to spell out anything but a Puzzle.
 pub fn spell(design: Design, solution: [Card]) -> Text {
+  claim unspell(result) is some(back) and back.0 == design and back.1 == solution
+
   link_prefix + codec.base64_url(bytes.encode(Parcel { design, solution: solution.map(pack) }))
 }
 
 pub fn read_link(text: Str) -> Puzzle {
-  code = text.strip_prefix(link_prefix) else fail Refusal.unreadable
-  written = codec.from_base64(code) else fail Refusal.unreadable
-  parcel = bytes.try_decode<Parcel>(written) else fail Refusal.unreadable
-  Puzzle(parcel.design, parcel.solution.map(unpack))
+  (design, solution) = unspell(text) else fail Refusal.unreadable
+  Puzzle(design, solution)
+}
+
+fn unspell(text: Str) -> (Design, List<Card>)? {
+  written = try codec.from_base64(try text.strip_prefix(link_prefix))
+  parcel = try bytes.try_decode<Parcel>(written)
+  (parcel.design, parcel.solution.map(unpack))
+}
+
+// A link gives back exactly the lizard and the solution that were shared.
+pub proof fn link_reads_back(puzzle: Puzzle) {
+  claim read_link(write_link(puzzle)) returns received and received == puzzle
 }

@@ -5,6 +5,7 @@ import ./design { Design }
 import ./level { Level }
 import ./progress { Medal }
 import ./puzzle { Puzzle }
+import ./stack { is_allowed }
 
 // `best` is the player's shortest winning stack. While a lizard is being drawn, that stack and the
 // cards are left alone, so that a slip of the brush costs nothing once it's undone.
@@ -16,15 +17,41 @@ pub type Lizard {
   pub readonly best: List<Card>? = none,
   pub readonly is_being_drawn: Bool = false,
 }
+  claim every method {
+    if is_sound(old self) { is_sound(self) }
+  }
+  // A received lizard and its target never change.
+  claim every method {
+    @sent_solution == old @sent_solution and if @is_received() { @design == old @design }
+  }
+  // A stack that has been set aside is never lost.
+  claim every method {
+    every cards in old @earlier_stacks { @earlier_stacks.has(cards) }
+  }
+  claim every method except [record_win, leave_drawing] { @best == old @best }
+  claim every method except [set_cards, leave_drawing] { @cards == old @cards }
+  claim every method except [redraw] { @design == old @design }
+
+// Off the drawing board, the best stack wins the lizard as it is now. This isn't a claim on the
+// type itself, since then each reading of the save would run every lizard's trial.
+spec fn is_sound(lizard: Lizard) -> Bool {
+  lizard.is_being_drawn or if lizard.best is some(best) { lizard.design.is_won_by(best) }
+}
 
 pub Lizard is Json
 
 // A new lizard starts out on the drawing board.
 pub fn Lizard.made(design: Design, cards: [Card]) -> Lizard {
+  claim is_sound(result) and result.best is none and result.solution() is none
+  claim result.design == design and result.cards == cards
+
   Lizard { design, cards, is_being_drawn: true }
 }
 
 pub fn Lizard.received(puzzle: Puzzle) -> Lizard {
+  claim is_sound(result) and result.best is none and result.cards.is_empty()
+  claim result.design == puzzle.design and result.solution() == puzzle.solution
+
   Lizard { design: puzzle.design, sent_solution: puzzle.solution }
 }
 
@@ -45,6 +72,14 @@ pub fn Lizard.solution(self) -> List<Card>? {
 }
 
 pub fn Lizard.medal(self) -> Medal {
+  spec has_won = @best is some(cards) and @design.is_won_by(cards)
+  claim if is_sound(self) { (result != :unsolved) == has_won }
+  claim if result != :unsolved {
+    @best is some(cards)
+      and @solution() is some(target)
+      and (result == :starred) == (cards.size <= target.size)
+  }
+
   best = @standing_win() else return :unsolved
   if @sent_solution is some(sent) and best.size > sent.size { :solved } else { :starred }
 }
@@ -65,29 +100,61 @@ pub fn Lizard.level(self, id: Str) -> Level {
 
 // `seen` is the stack that the player was looking at. Their tab may also have missed new limits.
 pub fn Lizard.set_cards(edit self, seen: [Card], cards: [Card]) {
+  spec is_fair =
+    old @cards == seen and not old @is_being_drawn and is_allowed(old @design.allowance, cards)
+  claim if is_fair { @cards == cards } else { @cards == old @cards }
+
   if @cards == seen and not @is_being_drawn and @design.allowance.permits_all(cards) {
     @cards = cards
   }
 }
 
 pub fn Lizard.set_aside(edit self, cards: List<Card>) {
+  claim cards.is_empty() or @earlier_stacks.has(cards)
+  claim @is_being_drawn == old @is_being_drawn
+
   if not cards.is_empty() and not @earlier_stacks.has(cards) { @earlier_stacks.push(cards) }
 }
 
 // The cards are tested here, since the page's trial may have been of an older drawing.
 pub fn Lizard.record_win(edit self, cards: [Card]) {
+  spec is_shortest = if old @best is some(before) { cards.size < before.size }
+  claim if not @is_being_drawn and is_shortest and @design.is_won_by(cards) {
+    @best is some(now) and now == cards
+  } else {
+    @best == old @best
+  }
+
   if @is_being_drawn or (@best is some(best) and best.size <= cards.size) { return }
   if @design.is_won_by(cards) { @best = some(cards) }
 }
 
 // `seen` is the design that the maker was looking at when they made the change.
 pub fn Lizard.redraw(edit self, seen: Design, design: Design) {
+  claim @design == if old @design == seen and not @is_received() { design } else { old @design }
+
   if @is_received() or @design != seen { return }
   @design = design
   @is_being_drawn = true
 }
 
 pub fn Lizard.leave_drawing(edit self) {
+  claim not @is_being_drawn and is_allowed(@design.allowance, @cards)
+  claim if old @best is none { @best is none }
+  claim if is_sound(old self) and old @best is some(before) {
+    if @design.is_won_by(before) {
+      @best == before
+    } else {
+      @best is none and (before.is_empty() or @earlier_stacks.has(before))
+    }
+  }
+
+  claim if is_allowed(@design.allowance, old @cards) {
+    @cards == old @cards
+  } else {
+    @cards.is_empty() and @earlier_stacks.has(old @cards)
+  }
+
   if copy @best is some(best) and @standing_win() is none {
     @set_aside(best)
     @best = none

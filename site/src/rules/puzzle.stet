@@ -3,10 +3,14 @@ import ./card { Card }
 import ./design { Design, Problem }
 
 pub type Puzzle { pub readonly design: Design, pub readonly solution: List<Card> }
+  claim @design.is_won_by(@solution)
 
 pub type Refusal = unreadable | unplayable(List<Problem>) | forbidden_solution | failing_solution
 
 pub fn Puzzle.new(design: Design, solution: [Card]) -> Puzzle {
+  claim succeeds == design.is_won_by(solution)
+  claim if succeeds { result.design == design and result.solution == solution }
+
   if not design.is_playable() { fail Refusal.unplayable(design.problems()) }
   if not design.allowance.permits_all(solution) { fail Refusal.forbidden_solution }
   if not design.is_won_by(solution) { fail Refusal.failing_solution }
@@ -15,6 +19,10 @@ pub fn Puzzle.new(design: Design, solution: [Card]) -> Puzzle {
 
 // This is none unless the solution wins. Where the lizard lies on the grid is left out.
 pub fn puzzle_to_share(design: Design, solution: [Card]) -> Puzzle? {
+  spec sent = Design { ..design, drawing: design.drawing.cropped() }
+  claim (result is not none) == sent.is_won_by(solution)
+  claim if result is some(puzzle) { puzzle.design == sent and puzzle.solution == solution }
+
   Puzzle(Design { ..design, drawing: design.drawing.cropped() }, solution) catch _ { none }
 }
 

@@ -2,15 +2,15 @@
 import ./dish { Color, Dish, Square }
 
 // The parts say where the scissors cut and how a cell is drawn. The cells can't see them.
-pub table Part | letter: u8 | label: Str {
-  head | 'h' | "head"
-  trunk | '#' | "trunk"
-  tail | 't' | "tail"
-  tail_tip | 'u' | "tail tip"
-  left_hind_leg | 'a' | "upper hind leg"
-  left_front_leg | 'b' | "upper front leg"
-  right_hind_leg | 'c' | "lower hind leg"
-  right_front_leg | 'd' | "lower front leg"
+pub table Part    | letter: u8 | label: Str {
+  head            | 'h'        | "head"
+  trunk           | '#'        | "trunk"
+  tail            | 't'        | "tail"
+  tail_tip        | 'u'        | "tail tip"
+  left_hind_leg   | 'a'        | "upper hind leg"
+  left_front_leg  | 'b'        | "upper front leg"
+  right_hind_leg  | 'c'        | "lower hind leg"
+  right_front_leg | 'd'        | "lower front leg"
 }
 
 // `start` is the dish with its one living cell.

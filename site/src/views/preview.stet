@@ -13,7 +13,11 @@ pub view Preview() {
   rows = @silhouette.start.rows
 
   <figure>
-    <canvas role="img" aria-label="The lizard as it will look" on.mount={await follow(element)}></canvas>
+    <canvas
+      role="img"
+      aria-label="The lizard as it will look"
+      on.mount={await follow(element)}
+    ></canvas>
     <figcaption class="muted">"The dish is {rows[0].size} by {rows.size}."</figcaption>
   </figure>
 }

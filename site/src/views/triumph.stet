@@ -13,7 +13,9 @@ pub view Triumph() {
     <div role="status">
       <h3>"It regrows!"</h3>
       <p>
-        if not playback.has_scissors { "It passed the test with {used.with_noun("card", "cards")}. " }
+        if not playback.has_scissors {
+          "It passed the test with {used.with_noun("card", "cards")}. "
+        }
         if playback.has_scissors {
           "Click anywhere on the lizard to cut it there. This is just for fun."
         } else if used > par {
