@@ -63,7 +63,7 @@ html, body { background: var(--night) }
   font-size: 0.78rem;
 }
 .levels [aria-selected=true] { background: var(--panel); box-shadow: inset 0 0 0 1px var(--line) }
-.levels .name { max-width: 7rem; overflow: hidden; text-overflow: ellipsis; white-space: pre }
+.levels .name { max-width: 7rem; overflow: hidden; text-overflow: ellipsis; white-space: nowrap }
 .levels .thumbnail { width: 3.2rem; height: 1.6rem; fill: #5d7f74 }
 .levels :has(> .medal) .thumbnail { fill: var(--green) }
 .kind { position: absolute; top: 0.35rem; right: calc(50% + 1.65rem); color: var(--muted-foreground); font-size: 0.7rem }

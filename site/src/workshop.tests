@@ -84,8 +84,10 @@ test "a change that's undone before leaving costs nothing, and Undo leaves the n
   tab = open_with([made_newt()])
   for button in ["Edit", "yellow"] { tab.click(button) }
   tab.type("Name", "Eft")
-  expect medals(tab) == ""
-  for button in ["Undo", "Play it"] { tab.click(button) }
+  expect medals(tab) == "" and tab.has_text(css(".standing"), "Your solution no longer wins it.")
+  tab.click("Undo")
+  expect tab.texts(css(".standing")) == ["It's ready to play."]
+  tab.click("Play it")
   expect medals(tab) == "★" and card_count(tab) == "3 of 4" and earlier_stacks(tab).is_empty()
   expect tab.texts(css(".story h2")) == ["Eft"]
 }

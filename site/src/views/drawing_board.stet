@@ -1,10 +1,15 @@
 // Where a lizard is drawn, in place of the bench and the cards.
 import icons { Icon }
+import ../game
 import ../workshop
 import ./design_form { DesignForm }
 import ./grid { Brushes, Grid }
 import ./preview { Preview }
 import ./story { CopyAndDelete }
+
+live is_medal_at_risk = game.lizard is some(lizard)
+  and lizard.best is not none
+  and lizard.standing_win() is none
 
 pub view DrawingBoard() {
   problems = workshop.design.problems()
@@ -50,6 +55,12 @@ pub view DrawingBoard() {
         <ul class="problems">
           for problem in problems key problem { <li>{problem.words()}</li> }
         </ul>
+      }
+      if @is_medal_at_risk {
+        <p class="risk">
+          "Your solution no longer wins it. If you leave it like this, the medal goes, and that "
+          "stack moves to Earlier stacks."
+        </p>
       }
     </div>
   </section>

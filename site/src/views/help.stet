@@ -50,6 +50,11 @@ view Rules() {
     "A body counts only when it fills the silhouette cell for cell, in any colors, and has stopped "
     "changing for good. It has {patience} generations to grow, and as many for each wound."
   </p>
+  <h3>"Your own lizards"</h3>
+  <p>
+    "Draw one from a blank, or from a copy of any other. Drag over the grid to paint, or use the "
+    "arrow keys, Enter and Delete. Once you have solved it, Share gives you a link for a friend."
+  </p>
 }
 
 pub view Hint() {

@@ -1,5 +1,5 @@
 import test_tabs { BrowserTab, css, wait }
-import ../helpers { made_newt, open_with }
+import ../helpers { made_newt, open_with, paint }
 import ../rules/design { Design }
 import ../rules/helpers as samples { newt, newt_cards }
 import ../rules/level { Injury }
@@ -73,4 +73,13 @@ test "thirty lizards fit a laptop and a phone, with the open one in view" {
   for button in ["Delete", "Delete it"] { tab.click(button) }
   wait(1s)
   expect is_in_window(tab, css("[aria-selected=true]"), width, height)
+}
+
+test "the longest list of a draft's problems fits a laptop" {
+  tab = open_with([made_newt()])
+  tab.resize(1280, 720)
+  for button in ["Edit", "Add a cut", "Add a cut", "Add a cut", "Add a cut"] { tab.click(button) }
+  paint(tab, "head", (0, 0), (3, 0))
+  paint(tab, "head", (9, 3))
+  expect tab.count(css(".problems li")) == 8 and is_in_window(tab, css(".outcome"), 1280, 720)
 }
