@@ -61,6 +61,8 @@ pub fn spell(design: Design, solution: [Card]) -> Text {
 }
 
 pub fn read_link(text: Str) -> Puzzle {
+  claim succeeds == (unspell(text) is some(held) and held.0.is_won_by(held.1))
+
   (design, solution) = unspell(text) else fail Refusal.unreadable
   Puzzle(design, solution)
 }

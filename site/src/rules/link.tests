@@ -73,3 +73,11 @@ test "the longest link of all leaves 500 of its 2,000 characters for the site's 
   busy = read_card("PPP/PPP/PPP divide PPP/P.P/PPP mirrored")
   expect spell(design, List.filled(14, busy)).size < 1500
 }
+
+test "a link that's already out there still opens" {
+  link =
+    "lizard=gv4-aE6E5BrfMC16nKJhwFqnRE5ld3SDRXF-z7XhZMCh7cD2YcA2d8AzIQEEgq-ZjtRhZMDkKcBap8Ajs8Cq"
+      + "eYKLrfiyAgCjBLxSJl-m4pvqAMCh7UgAAAAAAAAAAMEiA2jg4ODA9mHANnfg4OAAwPZhSAAAAAAAAAAAwSIDaODg4MA2"
+      + "d-Dg4OAAwDMhSAAAAAAAAAAAwLNO"
+  expect read_link(link) == Puzzle(newt, newt_cards)
+}

@@ -7,9 +7,8 @@ import ./grid { Brushes, Grid }
 import ./preview { Preview }
 import ./story { CopyAndDelete }
 
-live is_medal_at_risk = game.lizard is some(lizard)
-  and lizard.best is not none
-  and lizard.standing_win() is none
+live is_medal_at_risk =
+  game.lizard is some(lizard) and lizard.best is not none and lizard.standing_win() is none
 
 pub view DrawingBoard() {
   problems = workshop.design.problems()
