@@ -126,7 +126,10 @@ Where the ticket is silent, we chose these:
   The old text stays in the browser, under `progress.unread`.
 - A browser that's killed may lose the last minute.
 - An edited save can earn a medal or a star.
-- Earlier stacks are all kept, and can't be deleted. One of nine cards takes 2 KB of the browser's 5 MB.
+- Made and received lizards are saved apart from the nine, under `lizards`. Damage there hides all of
+  them in the same way, but leaves the nine alone. A solved one of 14 cards takes 7 KB.
+- Earlier stacks are all kept, and can't be deleted. One of nine cards takes 2 KB of the browser's 5
+  MB.
 
 ## What's proved
 
@@ -172,18 +175,36 @@ panic. The other claims are about calls that return.
   gaps in it, and other squares that would change. So on a dish that holds the silhouette, a body has
   no marks exactly when it's whole. Until then, the marked squares are just the empty ones where
   births of different colors compete.
-- **Medals** (progress.stet). A level's record is set only by a passed trial of its silhouette and
-  all its cuts, with cards that it allows, and only to the number of those cards. Every such trial
-  that's handed in counts, and none spoils the record of a shorter stack. A level has a medal exactly
-  when it has a record, and a star exactly when that's no longer than our solution.
-- **Saved cards** (progress.stet). A level's cards are saved exactly when it still has the ones that
-  the page says were on show, and that changes nothing else in the save. An allowed stack is given
-  back as it was saved. One that's set aside is kept for good, unless the level starts with it.
+- **The nine's medals** (progress.stet). A level's record is set only by a passed trial of its
+  silhouette and all its cuts, with cards that it allows, and only to the number of those cards.
+  Every such trial that's handed in counts, and none spoils the record of a shorter stack. A level
+  has a medal exactly when it has a record, and a star exactly when that's no longer than our
+  solution.
+- **The nine's saved cards** (progress.stet). A level's cards are saved exactly when it still has
+  the ones that the page says were on show, and that changes nothing else in the save. An allowed
+  stack is given back as it was saved. One that's set aside is kept for good, unless the level
+  starts with it.
 - **Levels and stacks** (level.stet, stack.stet). A stack never has more cards than it's allowed, or
   a color or a mirror that it isn't. It takes any cards that are allowed, in order. Adding, rewriting,
   removing or moving a card does just that, and leaves the others as they were. Each of a level's
   cuts takes all of the parts that are listed for its injury and nothing else, and never the head or
   the trunk.
+- **Drawings** (drawing.stet, design.stet). A drawing's dish is as large as the smallest rectangle
+  around the body and the first cell, plus the border. Cropping a drawing moves all of it together,
+  and loses nothing. If it fits the grid, the problems that are listed are just the rules that it
+  breaks, and it's playable exactly when there are none. Counting its pieces is only tested.
+- **Own lizards' medals** (lizard.stet). After any series of edits and wins, a lizard has a medal
+  exactly when the player's best stack is allowed and passes it as it is now, and a star exactly when
+  that's no longer than its solution. Off the drawing board, a win counts exactly when it's the
+  shortest yet. Leaving the drawing keeps a solution that still wins, and cards that are still
+  allowed, and otherwise moves them to the earlier stacks, which are kept as long as the lizard is.
+  A received lizard and its target never change.
+- **Keeping lizards apart** (collection.stet, app.stet). Adding, receiving, changing or deleting a
+  lizard changes no other. One that has been received with the same solution is found again, and
+  nothing changes. Any other is added with no cards and no win. The page deletes only after a yes.
+- **Links** (puzzle.stet, link.stet). A link that's written for a lizard reads back as exactly that
+  lizard and its solution. A link that can be read is accepted exactly when its lizard is playable
+  and its solution is allowed and passes.
 
 ## Where the proofs stop
 
@@ -191,10 +212,12 @@ panic. The other claims are about calls that return.
   level, that the stack has that level's allowance, and that its cards are the saved ones, are three
   `tested claim`s. They're checked after each event in the page tests. That the page hands in a trial
   once it's won, and sets aside a stack that it swaps, is only tested.
-- **At checks that run on every call.** `record_win` compares the trial with the level, and ignores
-  one that doesn't solve it. Asking for the fate, the mark or the explanation of a square off the
-  dish, or about a frame that the film doesn't have, panics. It's only tested that the page never asks.
-- **At the save.** Records are read back from the browser on trust, so editing them gives a medal.
+- **At checks that run on every call.** That a shared or received lizard can be won is checked each
+  time, by running its solution. `record_win` compares the trial with the level, and ignores one
+  that doesn't solve it. Asking for the fate, the mark or the explanation of a square off the dish,
+  or about a frame that the film doesn't have, panics. It's only tested that the page never asks.
+- **At the save.** Records and best stacks are read back from the browser on trust, so editing them
+  gives a medal, though not a link.
 
 ## What's only tested
 
@@ -207,15 +230,21 @@ panic. The other claims are about calls that return.
   labeled for them, and which squares a player's own cut takes.
 - That the page explains the squares that are marked missing, and the order in which it lists their
   neighbors' cards. The stump's ring is read back from the canvas's pixels, on the chameleon.
-- All of the page: editing, where the editor draws each tile, playback, medals, saving, two tabs and
-  a phone's layout. The cells, the thread of a trace and all four marks are read back from the
-  canvas's pixels, on the first level, as is the picture after motion is turned down. The animations
-  themselves were only looked at.
+- Painting, copying, counting a body's pieces, where a drawing's squares lie in its dish, and that a
+  cropped drawing has the same dish. That the longest link has under 1,500 characters after its `#`.
+- That the page leaves the nine's save alone as it works on other lizards, and that it hands the
+  right lizard to the rules above, also in a tab that has missed an edit.
+- All of the page: drawing, sharing, opening links, editing, where the editor draws each tile,
+  playback, medals, saving, two tabs and a phone's layout. The cells, the thread of a trace and all
+  four marks are read back from the canvas's pixels, on the first level, as is the picture after
+  motion is turned down. The animations themselves were only looked at.
 
 ## The code
 
-site/src/rules has the rules and the levels, with no vars or views. game.stet, playback.stet and
-inspection.stet hold the state. canvas/ draws the dish, and views/ has the rest of the page.
+site/src/rules has the rules and the levels, with no vars or views. game.stet, playback.stet,
+inspection.stet and workshop.stet hold the state. canvas/ draws the dish, and views/ has the rest of
+the page.
 
 The page uses Stet's look, icons, tabs, menus, dialog, tooltips, shortcuts, extra/sortable and
-extra/undo. It leaves out toasts, because a verdict or a win has to stay for as long as it's true.
+extra/undo. It leaves out toasts, because a verdict, a win or a refused link has to stay for as long
+as it's true.
