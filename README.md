@@ -26,6 +26,7 @@ It's written in Stet, whose pages are experimental. It has been tried only in Ch
 - **Heal every wound** to win, and then take the scissors and cut wherever you like, by a click or
   by the arrow keys and Enter. A click on a marked square still shows its cards. A stack as short as
   our solution earns a star. Cards and medals are kept in the browser.
+- **Clear out idle cards** after a win, with the button beside *It regrows!*
 - **Draw a lizard,** from a blank or from a *Copy* of any other. Solve it, and *Share* gives a link.
 
 ## The rules
@@ -75,6 +76,35 @@ listed in stack order, with reason 2, 3 or 4. If no neighbor has such a card, th
 and if no neighbor is alive, it says so. In the stack, the cards that an explanation names are labeled
 *Explains the gap*, in place of *Led to this square*. Where a stump is explained, the page doesn't
 also say that no cell is next to the square.
+
+### Idle cards
+
+A card is *idle* if it changes no cell in the whole test, growth and every healing included: it wins
+no birth, gives no cell a different color, and kills none. The player's own cuts don't count.
+
+1. While the win is on show, each idle card is labeled, unless a clicked square has labeled it. One
+   button says how many it will remove, and removes them. With none to remove, there's no button.
+2. The cards that remain are saved as the player's stack. The win stays on show, and counts at once
+   for them, like any other win: for the star, and for a maker's solution.
+3. One Undo brings the cards back in their places, and takes away no medal or record. Nothing goes to
+   *Earlier stacks*, and nothing is removed without the click.
+
+These must always hold:
+
+- The button never removes a card that changes a cell in the test.
+- The cards that remain are unchanged, in the same order, and still pass the test.
+
+**A question for the owner: should the button remove an idle card that the win depends on?** A cell
+obeys only its first matching card, so a card that does nothing can still keep a cell from a lower
+one. On a row of four, "green makes blue on both sides", "blue with blue on its right stays blue" and
+"blue makes blue on its left" win. The second is idle, but without it the tail grows too long. The
+ticket wants every idle card removed and the win to count, and a medal stands only for a stack that
+passes. So we chose this:
+
+- If the stack passes without all of its idle cards, they all go, even if the body then grows in
+  another way. The shorter stack may then have idle cards of its own.
+- Otherwise they're tried one at a time, from the bottom up, until no other can go without losing the
+  win. Those that stay are labeled *Idle, but needed*, and the button doesn't count them.
 
 ### Your own lizards
 
