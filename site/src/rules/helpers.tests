@@ -35,6 +35,13 @@ pub const newt_cards: List<Card> = [
   "???/?P?/??? die",
 ].map(read_card)
 
+// These win the newt. The second card changes no cell, but it stops the tail at its tip.
+pub const guarded_cards: List<Card> = [
+  "???/?G?/??? divide .../B.B/...",
+  "???/?BB/??? become B",
+  "???/?B?/??? divide .../B../...",
+].map(read_card)
+
 // These pictures ask for little, since a picture that's wholly random almost never matches.
 pub fn random_cards(edit rng: random.Rng) -> List<Card> {
   var cards = List<Card>()

@@ -1,8 +1,9 @@
-// Finds the cards that change no cell in a trial.
+// Finds the cards that change no cell in a trial, and those of them that a win can do without.
 import ./card { Card, first_match }
 import ./dish { Dish, Square }
 import ./growth { births_in, fate, winner }
 import ./lineage { coming_change }
+import ./stack { Stack }
 import ./trial { Trial }
 
 // The card at this position wins a birth in the square, gives its cell a different color, or kills
@@ -50,7 +51,7 @@ fn changers(trial: Trial) -> List<Size> {
 }
 
 // The positions of the idle cards, from the top down.
-pub fn idle_cards(trial: Trial) -> List<Size> {
+fn idle_cards(trial: Trial) -> List<Size> {
   claim every position: Size {
     result.has(position) == (position < trial.cards.size and not changes_a_cell(trial, position))
   }
@@ -62,4 +63,46 @@ pub fn idle_cards(trial: Trial) -> List<Size> {
   }
 
   idle
+}
+
+// The ids of a stack's idle cards, and of those among them that can be removed. An idle card may be
+// needed all the same, since a cell that obeys it is kept from the cards below.
+pub data Idle { all: List<Int> = [], spare: List<Int> = [] }
+
+fn passes_without(stack: Stack, ids: [Int], trial: Trial) -> Bool {
+  Trial(stack.cards_without(ids), trial.silhouette, trial.cuts).is_passed()
+}
+
+pub fn find_idle(stack: Stack, trial: Trial) -> Idle {
+  require trial.cards == stack.cards()
+  claim every position, entry in stack.entries {
+    result.all.has(entry.id) == not changes_a_cell(trial, position)
+  }
+
+  claim if passes_without(stack, result.all, trial) { result.spare == result.all }
+
+  // Removing the spare cards takes none that changes a cell, and never costs the player the win.
+  claim every position, entry in stack.entries {
+    if changes_a_cell(trial, position) { not result.spare.has(entry.id) }
+  }
+
+  claim result.spare.is_empty() or passes_without(stack, result.spare, trial)
+
+  all = idle_cards(trial).map(position => stack.entries[position].id)
+  if all.is_empty() or passes_without(stack, all, trial) { return Idle { all, spare: all } }
+  Idle { all, spare: spare_among(all, stack, trial) }
+}
+
+// A card may be needed only to hold back another that's idle, so each removal starts a new search.
+fn spare_among(idle: [Int], stack: Stack, trial: Trial) -> List<Int> {
+  claim every id in result { idle.has(id) }
+  claim result.is_empty() or passes_without(stack, result, trial)
+
+  var spare = List<Int>()
+  loop {
+    next = idle.last_where(id => not spare.has(id) and passes_without(stack, spare + [id], trial))
+    spare.push(next else break)
+  }
+
+  spare
 }

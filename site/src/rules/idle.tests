@@ -1,7 +1,8 @@
 import random
 import ./dish { Color }
 import ./growth { next_generation }
-import ./helpers { newt, random_cards }
+import ./helpers { guarded_cards, newt, random_cards }
+import ./level { Allowance }
 import ./levels { levels }
 import ./notation { read_card }
 import ./silhouette { Silhouette }
@@ -71,5 +72,70 @@ test "the idle cards agree with a model that deals the cards one at a time" (see
   trial = newt_trial(cards)
   for position in 0..cards.size {
     expect idle_cards(trial).has(position) == is_modeled_idle(trial, position)
+  }
+}
+
+fn stack_of(cards: [Card]) -> Stack { Stack(Allowance { cards: 14, colors: Color.all }, cards) }
+
+fn cleared(cards: [Card]) -> List<Card> {
+  var stack = stack_of(cards)
+  trial = newt_trial(cards)
+  expect trial.is_passed()
+  stack.remove_all(find_idle(stack, trial).spare)
+  stack.cards()
+}
+
+test "an idle card stays if the win needs it, and the others go" {
+  expect idle_cards(newt_trial(guarded_cards)) == [1] and cleared(guarded_cards) == guarded_cards
+  for place in 0..=3 {
+    padded = guarded_cards[..place] + [read_card(pink_dies)] + guarded_cards[place..]
+    expect cleared(padded) == guarded_cards
+  }
+}
+
+test "of two idle cards that do the same job, the one that's obeyed stays" {
+  guard = guarded_cards[1]
+  expect cleared([guard] + guarded_cards) == [guard, guarded_cards[0], guarded_cards[2]]
+}
+
+test "an idle card that only holds back another idle one goes with it" {
+  green_pair = ["???/?G?/??? become G", "???/?G?/??? die"].map(read_card)
+  blue_pair = ["???/?B?/??? become B", "???/?B?/??? die"].map(read_card)
+  needed = [card_a, card_b].map(read_card)
+  expect cleared(needed + blue_pair) == needed
+  expect cleared(guarded_cards + green_pair + blue_pair) == guarded_cards
+}
+
+test "idle cards all go if the stack still passes, even though the body then grows another way" {
+  cards = [card_a, card_b, "???/GB?/??? become B", "???/?B?/??? become P"].map(read_card)
+  expect cleared(cards) == cards[..2] + cards[3..]
+}
+
+test "the cards are found by their ids after a move" {
+  var stack = stack_of([card_a, card_b, pink_dies].map(read_card))
+  stack.move(2, 0)
+  expect find_idle(stack, newt_trial(stack.cards())) == Idle { all: [2], spare: [2] }
+}
+
+test "clearing a padded stack keeps its win and its busy cards, and leaves nothing to spare" (
+  seed: u32,
+) {
+  var rng = random.new(seed)
+  var cards = copy guarded_cards
+  for extra in random_cards(edit rng) + random_cards(edit rng)[..5] {
+    place = rng.below(cards.size + 1)
+    padded = cards[..place] + [extra] + cards[place..]
+    if newt_trial(padded).is_passed() { cards = padded }
+  }
+
+  (stack, trial) = (stack_of(cards), newt_trial(cards))
+  spare = find_idle(stack, trial).spare
+  expect newt_trial(cleared(cards)).is_passed()
+  for position, entry in stack.entries {
+    if not is_modeled_idle(trial, position) {
+      expect not spare.has(entry.id)
+    } else if not spare.has(entry.id) {
+      expect not newt_trial(stack.cards_without(spare + [entry.id])).is_passed()
+    }
   }
 }

@@ -79,6 +79,17 @@ pub fn Stack.remove(edit self, id: Int) {
   @entries.retain(entry => entry.id != id)
 }
 
+pub fn Stack.remove_all(edit self, ids: [Int]) {
+  claim @entries == (old @entries).filter(entry => not ids.has(entry.id))
+  claim @cards() == old @cards_without(ids)
+
+  @entries.retain(entry => not ids.has(entry.id))
+}
+
+pub fn Stack.cards_without(self, ids: [Int]) -> List<Card> {
+  @entries.filter(entry => not ids.has(entry.id)).map(entry => entry.card)
+}
+
 pub fn Stack.move(edit self, id: Int, to: Size) {
   claim is_permutation(@entries, old @entries)
   claim if old @position_of(id) is some(from) {
