@@ -1,6 +1,8 @@
 import json
 import test_tabs { BrowserTab, css, open_tab }
+import ./rules/card { Card }
 import ./rules/collection { Collection }
+import ./rules/design { Design }
 import ./rules/helpers { newt, newt_cards }
 import ./rules/levels { levels }
 import ./rules/lizard { Lizard }
@@ -52,6 +54,16 @@ pub fn open_with(lizards: [Lizard]) -> BrowserTab {
   tab
 }
 
+// Opens a newt that the player has made, and wins it for the first time with these cards.
+pub fn won_newt(cards: [Card], design: Design = newt) -> BrowserTab {
+  var lizard = Lizard.made(design, cards)
+  lizard.leave_drawing()
+  tab = open_with([lizard])
+  tab.press_in("Timeline", "end")
+  expect tab.is_visible("It regrows!")
+  tab
+}
+
 pub fn reload(tab: BrowserTab) {
   tab.reload()
   tab.set_frame_rate(4)
@@ -60,6 +72,12 @@ pub fn reload(tab: BrowserTab) {
 pub fn medals(tab: BrowserTab) -> Text { tab.texts(css(".medal")).join("") }
 
 pub fn card_count(tab: BrowserTab) -> Text { tab.texts(css(".count")).join("") }
+
+// Each label comes after its card's number.
+pub fn idle_labels(tab: BrowserTab) -> List<Text> {
+  (numbers, labels) = (tab.texts(css(".idle + .rank")), tab.texts(css(".idle")))
+  List.filled_by(labels.size, i => "{numbers[i]}: {labels[i]}")
+}
 
 pub fn verdict(tab: BrowserTab) -> Text { tab.texts(css(".verdict")).join("") }
 

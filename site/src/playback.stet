@@ -2,6 +2,7 @@
 import ./game
 import ./rules/dish { Square }
 import ./rules/film { Film, Frame }
+import ./rules/idle { Idle, find_idle }
 import ./rules/snip { snip_at }
 import ./rules/marks { Mark, marks_on }
 import ./rules/trial { Cut, Trial }
@@ -41,6 +42,7 @@ pub live position: Int = match @playhead {
 
 pub live frame = @film.frames[@position]
 pub live is_won = @level_film.is_won_at(@position)
+pub live idle_cards = if @is_won { find_idle(game.stack, @level_film.trial) } else { Idle {} }
 
 // A player who has no cards yet has got nothing wrong.
 pub live has_begun = not game.cards.is_empty()

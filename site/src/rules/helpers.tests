@@ -28,12 +28,12 @@ pub const newt = Design {
   injuries: [:tail],
 }
 
+pub const card_a = "???/?G?/??? divide .../Y.B/..."
+pub const card_b = "???/?Y?/??? divide .../B../..."
+pub const pink_dies = "???/?P?/??? die"
+
 // These win the newt, and so do the first two alone.
-pub const newt_cards: List<Card> = [
-  "???/?G?/??? divide .../Y.B/...",
-  "???/?Y?/??? divide .../B../...",
-  "???/?P?/??? die",
-].map(read_card)
+pub const newt_cards: List<Card> = [card_a, card_b, pink_dies].map(read_card)
 
 // These win the newt. The second card changes no cell, but it stops the tail at its tip.
 pub const guarded_cards: List<Card> = [

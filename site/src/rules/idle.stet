@@ -100,7 +100,7 @@ fn spare_among(idle: [Int], stack: Stack, trial: Trial) -> List<Int> {
 
   var spare = List<Int>()
   loop {
-    next = idle.last_where(id => not spare.has(id) and passes_without(stack, spare + [id], trial))
+    next = idle.last_where(id => not spare.has(id) and passes_without(stack, [id] + spare, trial))
     spare.push(next else break)
   }
 

@@ -1,16 +1,12 @@
 import random
 import ./dish { Color }
 import ./growth { next_generation }
-import ./helpers { guarded_cards, newt, random_cards }
+import ./helpers { card_a, card_b, guarded_cards, newt, pink_dies, random_cards }
 import ./level { Allowance }
 import ./levels { levels }
 import ./notation { read_card }
 import ./silhouette { Silhouette }
 import ./trial { Cut }
-
-const card_a = "???/?G?/??? divide .../Y.B/..."
-const card_b = "???/?Y?/??? divide .../B../..."
-const pink_dies = "???/?P?/??? die"
 
 fn newt_trial(cards: [Card]) -> Trial { Trial(cards, newt.level().silhouette, newt.level().cuts()) }
 

@@ -19,7 +19,9 @@ h2 { margin: 0; font: bold 1.2rem var(--font-heading) }
 
 .rule { flex: 1; min-width: 0; scroll-margin: 1rem }
 .blamed::after, .clue::after { content: ""; position: absolute; inset: -1px; border: 2px solid #fffbe8; border-radius: 12px; pointer-events: none }
-.blame { position: absolute; top: 0; right: 0; padding: 0.05rem 0.6rem; border-radius: 0 10px 0 8px; background: #fffbe8; color: var(--night); font-size: 0.72rem }
+.blame, .idle { position: absolute; top: 0; right: 0; padding: 0.05rem 0.6rem; border-radius: 0 10px 0 8px; background: #fffbe8; color: var(--night); font-size: 0.72rem }
+.idle { background: var(--yellow) }
+.idle.needed { background: var(--line); color: var(--foreground) }
 .cards :global(li:has(.clue)) { background: color-mix(in srgb, var(--clue) 22%, var(--panel)) }
 .clue::after { border: 4px solid var(--clue) }
 .clue .blame { padding-block: 0.15rem; background: var(--clue); font-size: 0.8rem; font-weight: bold }

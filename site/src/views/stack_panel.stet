@@ -4,6 +4,7 @@ import extra/sortable { Sortable }
 import widgets/menus
 import ../game
 import ../inspection
+import ../playback
 import ../rules/stack { Entry }
 import ./card_editor { CardEditor }
 import ./tiles { Swatch }
@@ -116,6 +117,10 @@ view Row(entry: Entry) {
       <span class="blame">"Explains the gap"</span>
     } else if is_blamed {
       <span class="blame">"Led to this square"</span>
+    } else if playback.idle_cards.spare.has(entry.id) {
+      <span class="idle">"Idle"</span>
+    } else if playback.idle_cards.all.has(entry.id) {
+      <span class="idle needed">"Idle, but needed"</span>
     }
     <b class="rank">{position + 1}</b>
     <CardEditor
