@@ -146,6 +146,11 @@ pub fn rewrite_card(id: Int, card: Card) { change_stack(stack => stack.rewrite(i
 
 pub fn remove_card(id: Int) { change_stack(stack => stack.remove(id)) }
 
+pub fn remove_idle_cards() {
+  spare = copy playback.idle_cards.spare
+  change_stack(stack => stack.remove_all(spare))
+}
+
 pub fn move_card(id: Int, to: Size) { change_stack(stack => stack.move(id, to)) }
 
 pub fn undo_change() {

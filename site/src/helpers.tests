@@ -69,6 +69,20 @@ pub fn reload(tab: BrowserTab) {
   tab.set_frame_rate(4)
 }
 
+pub fn shared_address(tab: BrowserTab) -> Text {
+  tab.click("Share")
+  link = tab.value("Link")
+  expect link.size < 2000
+  tab.click("Close")
+  "/#{link.cut('#').1 else ""}"
+}
+
+pub fn friend_at(address: Str) -> BrowserTab {
+  tab = open_tab(address, browser: "friend")
+  tab.set_frame_rate(4)
+  tab
+}
+
 pub fn medals(tab: BrowserTab) -> Text { tab.texts(css(".medal")).join("") }
 
 pub fn card_count(tab: BrowserTab) -> Text { tab.texts(css(".count")).join("") }

@@ -100,7 +100,8 @@ fn spare_among(idle: [Int], stack: Stack, trial: Trial) -> List<Int> {
 
   var spare = List<Int>()
   loop {
-    next = idle.last_where(id => not spare.has(id) and passes_without(stack, [id] + spare, trial))
+    next =
+      idle.last_where(id => not spare.has(id) and passes_without(stack, copy spare + [id], trial))
     spare.push(next else break)
   }
 

@@ -50,6 +50,12 @@ view Rules() {
     "A body counts only when it fills the silhouette cell for cell, in any colors, and has stopped "
     "changing for good. It has {patience} generations to grow, and as many for each wound."
   </p>
+  <h3>"Idle cards"</h3>
+  <p>
+    "After a win, each card that changed no cell in the test is labeled idle. A button removes them, "
+    "and the win counts for the shorter stack. Undo brings them back. An idle card stays if it's "
+    "needed to keep a cell from obeying a lower one."
+  </p>
   <h3>"Your own lizards"</h3>
   <p>
     "Draw one from a blank, or from a copy of any other. Drag over the grid to paint, or use the "

@@ -6,7 +6,7 @@ import ../rules/levels { levels }
 
 with test_tabs
 
-test "each level's solution wins a star, and needs its last card" {
+test "each level's solution wins a star, needs its last card and has none that's idle" {
   set_time_limit(120s)
   tab = open_game()
   for level in levels {
@@ -16,6 +16,7 @@ test "each level's solution wins a star, and needs its last card" {
       tab.click(offer)
       tab.press_in("Timeline", "end")
       expect tab.is_visible("It regrows!") == wins
+      expect tab.count(css(".idle, .clear")) == 0
     }
   }
 
@@ -35,7 +36,7 @@ test "the keys for Undo and Redo swap between a player's cards and a solution" {
 test "the rules open and close" {
   tab = open_game()
   tab.click("How to play")
-  expect tab.is_visible("Each generation")
+  expect tab.is_visible("Each generation") and tab.is_visible("Idle cards")
   tab.press("escape")
   expect not tab.is_visible("Each generation")
 }

@@ -1,6 +1,7 @@
 import test_tabs { BrowserTab, css, open_tab }
 import ../helpers {
-  card_count, click_in_dish, made_newt, medals, open_game, open_with, paint, reload, verdict,
+  card_count, click_in_dish, friend_at, made_newt, medals, open_game, open_with, paint, reload,
+  shared_address, verdict,
 }
 import ../rules/design { Design }
 import ../rules/helpers as samples { drawing_of, newt, newt_cards }
@@ -8,20 +9,6 @@ import ../rules/level { Allowance }
 import ../rules/link { spell }
 
 with test_tabs
-
-fn shared_address(tab: BrowserTab) -> Text {
-  tab.click("Share")
-  link = tab.value("Link")
-  expect link.size < 2000
-  tab.click("Close")
-  "/#{link.cut('#').1 else ""}"
-}
-
-fn friend_at(address: Str) -> BrowserTab {
-  tab = open_tab(address, browser: "friend")
-  tab.set_frame_rate(4)
-  tab
-}
 
 fn own_names(tab: BrowserTab) -> List<Text> { tab.texts(css(".levels .name"))[9..] }
 

@@ -7,11 +7,19 @@ import ../workshop
 
 pub view Triumph() {
   (used, par) = (game.cards.size, game.level.par())
+  spare = playback.idle_cards.spare.size
   following = levels.find_where(level => level.id == game.level.id).map(place => place + 1)
 
   <div class="triumph">
     <div role="status">
-      <h3>"It regrows!"</h3>
+      <header>
+        <h3>"It regrows!"</h3>
+        if spare > 0 {
+          <button class="small clear" on.click={game.remove_idle_cards()}>
+            "Remove {spare.with_noun("idle card", "idle cards")}"
+          </button>
+        }
+      </header>
       <p>
         if not playback.has_scissors {
           "It passed the test with {used.with_noun("card", "cards")}. "

@@ -1,6 +1,15 @@
+import json
 import test_tabs { BrowserTab, css, wait }
-import ../helpers { click_square, finish_hatchling, open_game, verdict }
+import ../helpers {
+  card_count, click_in_dish, click_square, finish_hatchling, friend_at, idle_labels, medals,
+  open_game, reload, shared_address, verdict, won_newt,
+}
+import ../rules/card { Card }
+import ../rules/collection { Collection }
 import ../rules/dish { Square }
+import ../rules/helpers as samples { card_a, card_b, guarded_cards, pink_dies }
+import ../rules/notation { read_card }
+import ../rules/progress { Progress }
 import ../rules/snip { snip_at }
 import ../rules/trial { Trial }
 
@@ -89,4 +98,140 @@ test "the inspector offers a cut just where Enter would make one" {
   expect tab.has_text(css(".inspector"), "Enter") == can_cut
   tab.press("enter")
   expect verdict(tab).starts_with("Snip!") == can_cut
+}
+
+// The page's own claim ties the cards on show to the saved ones, so these read the save.
+fn saved_cards(tab: BrowserTab, level: Int) -> List<Card> {
+  json.decode<Progress>(tab.stored(:local, "progress") else "").cards_for(levels[level])
+}
+
+fn saved_newt_cards(tab: BrowserTab) -> List<Card> {
+  json.decode<Collection>(tab.stored(:local, "lizards") else "").lizards["own-1"].cards
+}
+
+fn take_solution(tab: BrowserTab) {
+  for button in ["Hint", "The whole solution"] { tab.click(button) }
+}
+
+// The hint's solution, and a fourth card on which green dies.
+fn padded_hatchling() -> BrowserTab {
+  tab = open_game()
+  take_solution(tab)
+  for button in ["Add a card", "Card 4: color", "A green cell"] { tab.click(button) }
+  tab.type("Card 4: action", "Die")
+  tab
+}
+
+test "removing an idle card earns the star at once, and both outlast a reload" {
+  tab = padded_hatchling()
+  expect idle_labels(tab).is_empty() and tab.count(css(".clear")) == 0
+  tab.click("Run the test")
+  wait(15s)
+  expect medals(tab) == "✓" and idle_labels(tab) == ["4: Idle"] and card_count(tab) == "4 of 4"
+  tab.click("Remove 1 idle card")
+  expect tab.is_visible("It passed the test with 3 cards. That earns a star.")
+  expect medals(tab) == "★" and tab.count(css(".idle, .clear")) == 0
+  reload(tab)
+  expect medals(tab) == "★" and card_count(tab) == "3 of 4"
+  expect saved_cards(tab, 0) == levels[0].solution
+}
+
+test "one Undo brings the idle card back and leaves the star, and nothing is set aside" {
+  tab = padded_hatchling()
+  tab.press_in("Timeline", "end")
+  tab.click("Remove 1 idle card")
+  tab.click("Undo")
+  expect saved_cards(tab, 0) == levels[0].solution + [read_card("???/?G?/??? die")]
+  expect medals(tab) == "★" and not tab.is_visible("Earlier stacks")
+  expect tab.is_visible("Remove 1 idle card")
+}
+
+test "a maker's target, hint and new links follow the shorter stack, and a friend's target stays" {
+  set_time_limit(120s)
+  (padded, short) = ([pink_dies, card_a, pink_dies, card_b], [card_a, card_b].map(read_card))
+  maker = won_newt(padded.map(read_card))
+  expect maker.is_visible("★ for 4 cards") and idle_labels(maker) == ["1: Idle", "3: Idle"]
+  old_address = shared_address(maker)
+  maker.click("Remove 2 idle cards")
+  expect saved_newt_cards(maker) == short and maker.is_visible("★ for 2 cards")
+  new_address = shared_address(maker)
+  maker.click("Undo")
+  expect saved_newt_cards(maker) == padded.map(read_card) and maker.is_visible("★ for 2 cards")
+  expect not maker.is_visible("Earlier stacks")
+  take_solution(maker)
+  expect saved_newt_cards(maker) == short
+
+  is_old = each(true, false)
+  friend = friend_at(if is_old { old_address } else { new_address })
+  take_solution(friend)
+  if is_old {
+    friend.press_in("Timeline", "end")
+    friend.click("Remove 2 idle cards")
+    expect friend.is_visible("★ for 4 cards") and shared_address(friend) == old_address
+  } else {
+    expect friend.is_visible("★ for 2 cards")
+  }
+
+  expect saved_newt_cards(friend) == short
+}
+
+test "the button keeps a card that heals or recolors, and an idle one that the win needs" {
+  set_time_limit(120s)
+  heals = ["???/?G_/??? divide .../Y.B/...", card_b, "???/?G?/??? divide .../Y../..."]
+  (kept, extra) = each(
+    (heals.map(read_card), pink_dies),
+    ([card_a, card_b].map(read_card), "???/?B?/??? become B"),
+    ([card_a, card_b, "???/?B?/??? become P"].map(read_card), "???/?G?/??? die"),
+    (guarded_cards, pink_dies),
+  )
+  tab = won_newt(kept + [read_card(extra)])
+  tab.click("Remove 1 idle card")
+  expect saved_newt_cards(tab) == kept and tab.is_visible("★ for {kept.size} cards")
+  expect tab.is_visible("It regrows!") and tab.count(css(".clear")) == 0
+}
+
+test "a full stack is cleared by the keyboard, and the button fits a laptop and a phone" {
+  set_time_limit(120s)
+  (width, height) = each((1280, 720), (320, 740))
+  tab = open_game()
+  tab.resize(width, height)
+  tab.click("Komodo dragon")
+  take_solution(tab)
+  for _ in 0..5 { tab.click("Add a card") }
+  tab.press_in("Timeline", "end")
+  wait(1s)
+  expect medals(tab) == "✓" and idle_labels(tab) == List.filled_by(5, i => "{i + 10}: Idle")
+  tab.press("tab")
+  expect tab.is_focused("Remove 5 idle cards") and not tab.overflows_horizontally(css("html"))
+  box = tab.bounding_box(if width == 1280 { css(".triumph") } else { css(".clear") })
+  expect box.y >= 0.0 and box.y + box.height <= F64(height)
+  tab.press("enter")
+  expect saved_cards(tab, 8) == levels[8].solution and medals(tab) == "★"
+  expect tab.is_focused(css(".inspector"))
+  tab.press("ctrl+z")
+  expect card_count(tab) == "14 of 14"
+}
+
+test "a card that only the player's own cut uses is idle, and the win returns without it" {
+  // The second card regrows the trunk, which the test never cuts.
+  tab = won_newt([card_a, "???/?Y_/??? divide .../..G/...", card_b].map(read_card))
+  tab.click("Take the scissors")
+  click_in_dish(tab, (6, 3), 3, 1)
+  wait(5s)
+  expect verdict(tab) == "The chosen piece grew back, cell for cell."
+  expect idle_labels(tab) == ["2: Idle"]
+  tab.click("Remove 1 idle card")
+  expect verdict(tab) == "The tail grew back, cell for cell." and tab.is_visible("★ for 2 cards")
+}
+
+test "a tab that missed another's edit doesn't clear its own cards over it" {
+  tab = padded_hatchling()
+  tab.click("Remove card 1")
+  theirs = tab.stored(:local, "progress")
+  tab.click("Undo")
+  tab.press_in("Timeline", "end")
+  tab.store(:local, "progress", theirs, is_heard: false)
+  tab.click("Remove 1 idle card")
+  reload(tab)
+  expect saved_cards(tab, 0) == levels[0].solution[1..] + [read_card("???/?G?/??? die")]
 }
