@@ -4,6 +4,7 @@ import ./dish { Dish, Square }
 import ./growth { births_in, fate, winner }
 import ./lineage { coming_change }
 import ./stack { Stack }
+import ./stage { Stage }
 import ./trial { Trial }
 
 // The card at this position wins a birth in the square, gives its cell a different color, or kills
@@ -17,12 +18,16 @@ spec fn is_changed_by(cards: [Card], dish: Dish, square: Square, position: Size)
     }
 }
 
+spec fn changes_dish(cards: [Card], dish: Dish, position: Size) -> Bool {
+  any square: Square { is_changed_by(cards, dish, square, position) }
+}
+
+spec fn changes_stage(cards: [Card], stage: Stage, position: Size) -> Bool {
+  any dish in stage.generations { changes_dish(cards, dish, position) }
+}
+
 spec fn changes_a_cell(trial: Trial, position: Size) -> Bool {
-  any stage in trial.stages {
-    any dish in stage.generations {
-      any square: Square { is_changed_by(trial.cards, dish, square, position) }
-    }
-  }
+  any stage in trial.stages { changes_stage(trial.cards, stage, position) }
 }
 
 // A card that only sends the winner's color too has won no birth.
@@ -40,14 +45,18 @@ fn changer_of(cards: [Card], dish: Dish, square: Square) -> Size? {
 }
 
 // The positions of the cards that change a cell, once for each change.
-fn changers(trial: Trial) -> List<Size> {
-  claim every position: Size { result.has(position) == changes_a_cell(trial, position) }
+fn changers_in(cards: [Card], dish: Dish) -> List<Size> {
+  claim every position: Size { result.has(position) == changes_dish(cards, dish, position) }
 
-  trial.stages.flat_map(stage => {
-    stage.generations.flat_map(dish => {
-      dish.squares().filter_map(square => changer_of(trial.cards, dish, square))
-    })
-  })
+  dish.squares().filter_map(square => changer_of(cards, dish, square))
+}
+
+fn changers_during(cards: [Card], stage: Stage) -> List<Size> {
+  claim every position: Size {
+    result.has(position) == changes_stage(cards, stage, position)
+  }
+
+  stage.generations.flat_map(dish => changers_in(cards, dish))
 }
 
 // The positions of the idle cards, from the top down.
@@ -56,9 +65,13 @@ fn idle_cards(trial: Trial) -> List<Size> {
     result.has(position) == (position < trial.cards.size and not changes_a_cell(trial, position))
   }
 
-  busy = changers(trial)
+  busy = trial.stages.flat_map(stage => changers_during(trial.cards, stage))
   var idle = List<Size>()
   for position in 0..trial.cards.size {
+    invariant every other: Size {
+      idle.has(other) == (other < position and not busy.has(other))
+    }
+
     if not busy.has(position) { idle.push(position) }
   }
 
@@ -79,6 +92,7 @@ pub fn find_idle(stack: Stack, trial: Trial) -> Idle {
     result.all.has(entry.id) == not changes_a_cell(trial, position)
   }
 
+  claim every id in result.spare { result.all.has(id) }
   claim if passes_without(stack, result.all, trial) { result.spare == result.all }
 
   // Removing the spare cards takes none that changes a cell, and never costs the player the win.
