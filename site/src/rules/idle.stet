@@ -107,17 +107,20 @@ pub fn find_idle(stack: Stack, trial: Trial) -> Idle {
   Idle { all, spare: spare_among(all, stack, trial) }
 }
 
-// A card may be needed only to hold back another that's idle, so each removal starts a new search.
+// Removing one card may leave another with no job, so this goes round until no more can go.
 fn spare_among(idle: [Int], stack: Stack, trial: Trial) -> List<Int> {
   claim every id in result { idle.has(id) }
   claim result.is_empty() or passes_without(stack, result, trial)
 
   var spare = List<Int>()
   loop {
-    next =
-      idle.last_where(id => not spare.has(id) and passes_without(stack, copy spare + [id], trial))
-    spare.push(next else break)
-  }
+    found = spare.size
+    for id in reverse idle {
+      if spare.has(id) { continue }
+      spare.push(id)
+      if not passes_without(stack, spare, trial) { _ = spare.pop() }
+    }
 
-  spare
+    if spare.size == found { return spare }
+  }
 }

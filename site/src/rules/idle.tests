@@ -107,6 +107,21 @@ test "idle cards all go if the stack still passes, even though the body then gro
   expect cleared(cards) == cards[..2] + cards[3..]
 }
 
+test "a card that's needed only while an idle one is above it goes too" {
+  // Without the fifth card the right head turns pink, and then the first would kill it.
+  cards = [
+    "???/GP?/??? die",
+    "???/?G?/??? divide .B./Y.B/...",
+    "???/?YY/??? become Y",
+    "???/?Y?/??? divide .../Y../...",
+    "???/GB?/??? become B",
+    "???/?B?/??? become P",
+  ].map(read_card)
+  trial = Trial(cards, Silhouette("..h.\nutOh"), [])
+  expect trial.is_passed()
+  expect find_idle(stack_of(cards), trial) == Idle { all: [0, 2, 4], spare: [0, 4] }
+}
+
 test "the cards are found by their ids after a move" {
   var stack = stack_of([card_a, card_b, pink_dies].map(read_card))
   stack.move(2, 0)
