@@ -205,6 +205,10 @@ panic. The other claims are about calls that return.
   gaps in it, and other squares that would change. So on a dish that holds the silhouette, a body has
   no marks exactly when it's whole. Until then, the marked squares are just the empty ones where
   births of different colors compete.
+- **Idle cards** (idle.stet, stack.stet). A card is called idle exactly when it wins no birth, gives
+  no cell a different color and kills none, in any generation of any stage of the trial. Only idle
+  cards are picked for removal, and all of them are if the stack passes without them. Removing them
+  leaves the others unchanged and in order.
 - **The nine's medals** (progress.stet). A level's record is set only by a passed trial of its
   silhouette and all its cuts, with cards that it allows, and only to the number of those cards.
   Every such trial that's handed in counts, and none spoils the record of a shorter stack. A level
@@ -243,9 +247,11 @@ panic. The other claims are about calls that return.
   `tested claim`s. They're checked after each event in the page tests. That the page hands in a trial
   once it's won, and sets aside a stack that it swaps, is only tested.
 - **At checks that run on every call.** That a shared or received lizard can be won is checked each
-  time, by running its solution. `record_win` compares the trial with the level, and ignores one
-  that doesn't solve it. Asking for the fate, the mark or the explanation of a square off the dish,
-  or about a frame that the film doesn't have, panics. It's only tested that the page never asks.
+  time, by running its solution. So is that a stack still passes without the idle cards that are
+  picked for removal. `record_win` compares the trial with the level, and ignores one that doesn't
+  solve it. Asking for the fate, the mark or the explanation of a square off the dish, or about a
+  frame that the film doesn't have, panics. So does asking for a stack's idle cards with another
+  stack's trial. It's only tested that the page never asks.
 - **At the save.** Records and best stacks are read back from the browser on trust, so editing them
   gives a medal, though not a link.
 
@@ -258,6 +264,9 @@ panic. The other claims are about calls that return.
   five cards (progress.tests).
 - The words for a verdict, a trace, a gap and a square's outlook, which cards are highlighted or
   labeled for them, and which squares a player's own cut takes.
+- That an idle card which stays is really needed: the stack that's left fails if that one goes too.
+  A few such cards might still be removable together. The idle labels, the button, its Undo, and that
+  the page leaves the player's own cuts out of it.
 - That the page explains the squares that are marked missing, and the order in which it lists their
   neighbors' cards. The stump's ring is read back from the canvas's pixels, on the chameleon.
 - Painting, copying, counting a body's pieces, where a drawing's squares lie in its dish, and that a
