@@ -163,9 +163,13 @@ Where the ticket is silent, we chose these:
 
 ## What's proved
 
-These hold for every stack and every dish. The claims are in site/src/rules, in the files named
-here. Working out a generation, tracing a square and finding a gap's reasons are proved never to
-panic. The other claims are about calls that return.
+These hold for every stack and every dish, within the limits under *Where the proofs stop*. The claims
+are in the files named here, which are in site/src/rules, apart from app.stet. Working out a
+generation, tracing a square and finding a gap's reasons are proved never to panic. The rest is proved
+to be right whenever it gives an answer.
+
+A *trial* is one run of the test. Its *stages* are the growth and the healing of each cut, and a
+*frame* is one step on the timeline.
 
 - **Pictures** (card.stet). A card matches exactly when the cell has its color and each of the eight
   neighbors is what the picture asks for there, or would be with a mirrored card upside down. Its
@@ -188,12 +192,11 @@ panic. The other claims are about calls that return.
   order, with each outcome on its stage's last frame. The win comes with the frame that shows the
   last wound healed, and no sooner.
 - **Traces** (lineage.stet). Every event in a square's trace happened in the frame that it names, by
-  the card or the cut that it names, and a birth lists just the rivals of other colors that it beat
-  and the other cards that sent its own color, those once each and in stack order. So it names
-  exactly the cards that sent a daughter there.
-  No change is left out, from the cell's birth on, or from each ancestor's birth to its daughter's.
-  The trace ends at a cell of the starting dish, whatever cuts lie between. It's empty only if
-  nothing has lived in that square.
+  the card or the cut that it names. A birth names exactly the cards that sent a daughter there: the
+  winner, the rivals of other colors, and the other cards that sent its color, which come once each
+  and in stack order. No change is left out, from the cell's birth on, or from each ancestor's birth
+  to its daughter's. The trace ends at a cell of the starting dish, whatever cuts lie between. It's
+  empty only if nothing has lived in that square.
 - **Gaps** (gap.stet, reason.stet). Every square of every frame can be explained. It has a stump
   exactly when a birth in its trace has a living cell in its parent's square, and the latest such
   birth is the one that's judged. The reason is the first of the four that's true of that frame. A
@@ -208,16 +211,17 @@ panic. The other claims are about calls that return.
 - **Idle cards** (idle.stet, stack.stet). A card is called idle exactly when it wins no birth, gives
   no cell a different color and kills none, in any generation of any stage of the trial. Only idle
   cards are picked for removal, and all of them are if the stack passes without them. Removing them
-  leaves the others unchanged and in order.
+  leaves the others unchanged and in order. This holds a click at a time: the shorter stack is judged
+  afresh, so a second click can remove a card that was at work before the first.
 - **The nine's medals** (progress.stet). A level's record is set only by a passed trial of its
   silhouette and all its cuts, with cards that it allows, and only to the number of those cards.
-  Every such trial that's handed in counts, and none spoils the record of a shorter stack. A level
-  has a medal exactly when it has a record, and a star exactly when that's no longer than our
-  solution.
-- **The nine's saved cards** (progress.stet). A level's cards are saved exactly when it still has
-  the ones that the page says were on show, and that changes nothing else in the save. An allowed
-  stack is given back as it was saved. One that's set aside is kept for good, unless the level
-  starts with it.
+  Every such win that the page reports counts, and a longer stack never replaces a shorter one's
+  record. A level has a medal exactly when it has a record, and a star exactly when that's no longer
+  than our solution.
+- **The nine's saved cards** (progress.stet). An edit is saved unless the level's saved cards are no
+  longer the ones that were edited, as when another tab has changed them. It changes nothing else in
+  the save. An allowed stack is given back as it was saved. A stack that's put under *Earlier stacks*
+  stays there for good, though the level's starting cards aren't put there.
 - **Levels and stacks** (level.stet, stack.stet). A stack never has more cards than it's allowed, or
   a color or a mirror that it isn't. It takes any cards that are allowed, in order. Adding, rewriting,
   removing or moving a card does just that, and leaves the others as they were. Each of a level's
@@ -226,34 +230,40 @@ panic. The other claims are about calls that return.
 - **Drawings** (drawing.stet, design.stet). A drawing's dish is as large as the smallest rectangle
   around the body and the first cell, plus the border. Cropping a drawing moves all of it together,
   and loses nothing. If it fits the grid, the problems that are listed are just the rules that it
-  breaks, and it's playable exactly when there are none. Counting its pieces is only tested.
+  breaks, and it's playable exactly when there are none.
 - **Own lizards' medals** (lizard.stet). After any series of edits and wins, a lizard has a medal
   exactly when the player's best stack is allowed and passes it as it is now, and a star exactly when
-  that's no longer than its solution. Off the drawing board, a win counts exactly when it's the
-  shortest yet. Leaving the drawing keeps a solution that still wins, and cards that are still
-  allowed, and otherwise moves them to the earlier stacks, which are kept as long as the lizard is.
-  A received lizard and its target never change.
-- **Keeping lizards apart** (collection.stet, app.stet). Adding, receiving, changing or deleting a
-  lizard changes no other. One that has been received with the same solution is found again, and
-  nothing changes. Any other is added with no cards and no win. The page deletes only after a yes.
+  that's no longer than its solution. Off the drawing board, a winning stack becomes the best exactly
+  when it's the shortest yet. Leaving the drawing keeps a solution that still wins, and cards that are
+  still allowed. Otherwise they move to *Earlier stacks*, which are kept as long as the lizard is. A
+  received lizard and its target never change.
+- **Keeping lizards apart** (collection.stet, app.stet). Within one tab, adding, receiving, changing
+  or deleting a lizard changes no other. Receiving the same lizard with the same solution again
+  changes nothing, and any other is added with no cards and no win. The page deletes only after a yes.
 - **Links** (puzzle.stet, link.stet). A link that's written for a lizard reads back as exactly that
   lizard and its solution. A link that can be read is accepted exactly when its lizard is playable
   and its solution is allowed and passes.
 
 ## Where the proofs stop
 
-- **At the page's vars.** That the frames on show are a trial of the cards on show and the open
-  level, that the stack has that level's allowance, and that its cards are the saved ones, are three
-  `tested claim`s. They're checked after each event in the page tests. That the page hands in a trial
-  once it's won, and sets aside a stack that it swaps, is only tested.
+- **At the page.** Three things aren't proved, but are checked after each event in the page tests:
+  the frames on show are a trial of the cards on show and the open level, the stack has that level's
+  limits, and its cards are the saved ones. It's only tested that the page reports each win, that it
+  puts a swapped stack under *Earlier stacks*, and that an own lizard's target, hint and link come
+  from its solution.
+- **At turning a drawing into a puzzle.** Counting a body's pieces, placing its squares in the dish,
+  and that cropping it for a link leaves the same dish, are only tested. What's proved about drawings,
+  own lizards' medals and links relies on these.
 - **At checks that run on every call.** That a shared or received lizard can be won is checked each
   time, by running its solution. So is that a stack still passes without the idle cards that are
   picked for removal. `record_win` compares the trial with the level, and ignores one that doesn't
   solve it. Asking for the fate, the mark or the explanation of a square off the dish, or about a
   frame that the film doesn't have, panics. So does asking for a stack's idle cards with another
   stack's trial. It's only tested that the page never asks.
-- **At the save.** Records and best stacks are read back from the browser on trust, so editing them
-  gives a medal, though not a link.
+- **At the save.** What's proved about saved cards, medals and lizards is about one change at a time.
+  If two tabs save at the same moment, one's change can be lost, with no notice. So opening several
+  links at once can lose some of their lizards (REVIEWS.md). Records and best stacks are read back
+  from the browser on trust, so editing them gives a medal, though not a link.
 
 ## What's only tested
 
@@ -265,12 +275,11 @@ panic. The other claims are about calls that return.
 - The words for a verdict, a trace, a gap and a square's outlook, which cards are highlighted or
   labeled for them, and which squares a player's own cut takes.
 - That an idle card which stays is really needed: the stack that's left fails if that one goes too.
-  A few such cards might still be removable together. The idle labels, the button, its Undo, and that
+  Several such cards can still be removable together. The idle labels, the button, its Undo, and that
   the page leaves the player's own cuts out of it.
 - That the page explains the squares that are marked missing, and the order in which it lists their
   neighbors' cards. The stump's ring is read back from the canvas's pixels, on the chameleon.
-- Painting, copying, counting a body's pieces, where a drawing's squares lie in its dish, and that a
-  cropped drawing has the same dish. That the longest link has under 1,500 characters after its `#`.
+- Painting and copying a drawing. That the longest link has under 1,500 characters after its `#`.
 - That the page leaves the nine's save alone as it works on other lizards, and that it hands the
   right lizard to the rules above, also in a tab that has missed an edit.
 - All of the page: drawing, sharing, opening links, editing, where the editor draws each tile,
