@@ -72,3 +72,57 @@ cards A and B are those of TICKET.md, with a higher card limit where it's needed
        ???/?BG/??? divide .../Y../...
        ???/?G_/??? divide .../G.Y/...
        ???/?Y?/??? become G
+
+## 2027-01-08, at 5ba709b
+
+The code is as it was for the review above, so its bug and its questions stand. This one looked
+elsewhere.
+
+### What was tried
+
+All of it was in the built page, in Chromium. Touch was emulated, and there was no screen reader.
+
+- Drawing by finger and mouse in windows of many sizes, at the top of the page and scrolled down.
+  Dragging a card by finger, a menu of 60 earlier stacks, phones on their sides, and 320 by 256.
+- 4,800 random steps on copies of the nine, 1,000 of them by touch, with the scissors and the
+  inspector among them. After each, the tiles and the form agreed with the save. The timeline, the
+  win and the saved solution agreed with a model of the rules that was written for this review.
+- Back to a page that the browser had kept, and a frozen tab, after another tab's edit. A card held by
+  the keyboard while another tab shortens the stack. Storage that's blocked, or full and then freed.
+- Ctrl+Z with the focus in various places, and with a Russian layout. A name typed through an input
+  method, and names with a byte order mark, a NUL or half an emoji, through a reload and a link.
+- 1,900 links with a byte changed or dropped, or a huge number put in, and four of 400 KB. None gave
+  a panic or took over 0.3 s. Links with a query, an escaped `=` or a line break opened as they should.
+- 300 lizards that each fill the grid. The page loaded in 1.3 s, and an edit took under 0.5 s.
+
+### Bugs
+
+**1. When the page is scrolled to its end, the grid moves during a stroke, and the wrong squares are
+painted.**
+
+- *Input.* On a phone of 390 by 844, press Draw, and scroll to the end of the page, where the grid,
+  the preview and the form are all in view. With the trunk's brush, which is already chosen, drag a
+  finger straight along the middle of row 4, from column 5 to column 10.
+- *Right answer.* Those six squares are painted, and no others. Rows 3 and 4 should be as on the left,
+  where `O` is the first cell. That's what the same stroke gives at the top of the page.
+- *What happened.* The grid dropped 19 pixels under the finger as it landed, and a square is 26. The
+  stroke was painted and saved as on the right: five of the six squares were missed, and six that the
+  finger wasn't aimed at were painted.
+
+      ..............      ....######....
+      ....###O##....      ....#..O......
+
+- *How often.* In 6 of 6 tries at that size. It also happened at 412 by 915, and with a mouse at 1024
+  by 690, 1024 by 600 and 960 by 700. At 1024 by 690, one click just above a square's middle, with a
+  slip of one pixel, painted two squares. It didn't happen at the top of the page, or in windows 1180
+  or more wide.
+- *Harm.* It's small. The wrong squares can be seen, and one Undo takes them back.
+
+### For the owner to decide
+
+1. **Should a maker on a phone be able to lose a medal without seeing the warning?** In a window of
+   390 by 664 or 375 by 553, edit a solved Newt (TICKET.md), and paint one more square of head. "Play
+   it" and the painted square are in view, but "Your solution no longer wins it" is over 100 pixels
+   below the window. "Play it" then takes the medal and the solution without asking, and Undo is
+   disabled on going back to Edit. README.md allows this, and keeps the stack under Earlier stacks,
+   but the old drawing has to be put back from memory. At 390 by 844 the warning is in view.
