@@ -4,6 +4,7 @@ import ./rules/card { Card }
 import ./rules/collection { Collection }
 import ./rules/design { Design }
 import ./rules/helpers { newt, newt_cards }
+import ./rules/level { Allowance }
 import ./rules/levels { levels }
 import ./rules/lizard { Lizard }
 import ./rules/notation { read_card }
@@ -151,4 +152,13 @@ pub fn paint(tab: BrowserTab, brush: Str, from: (Int, Int), to: (Int, Int)? = no
   }
 
   tab.pointer_up()
+}
+
+// The newt under another name, with room for six cards, once it has been won with two.
+pub fn solved_newt(name: Str = "Newt") -> Lizard {
+  design = Design { ..newt, name, allowance: Allowance { ..newt.allowance, cards: 6 } }
+  var lizard = Lizard.made(design, newt_cards[..2])
+  lizard.leave_drawing()
+  lizard.record_win(newt_cards[..2])
+  lizard
 }

@@ -1,7 +1,7 @@
-import test_tabs { BrowserTab, css, open_tab }
+import test_tabs { BrowserTab, css, open_blank_tab, open_tab, wait }
 import ../helpers {
   card_count, click_in_dish, friend_at, made_newt, medals, open_game, open_with, paint, reload,
-  shared_address, verdict,
+  save_of, shared_address, solved_newt, verdict,
 }
 import ../rules/design { Design }
 import ../rules/helpers as samples { drawing_of, newt, newt_cards }
@@ -123,4 +123,64 @@ test "the largest lizard reaches a friend with its name letter for letter" {
   click_in_dish(friend, (16, 9), 14, 4)
   expect verdict(friend) == "It stopped growing with 37 cells missing."
   expect friend.texts(css(".inspector h3")) == ["A cell is missing here"]
+}
+
+type Save = Map<Text, Text>
+
+fn link_to(name: Str) -> Text { "/#{spell(Design { ..newt, name }, newt_cards)}" }
+
+fn save_in(tab: BrowserTab) -> Save {
+  Map.of(tab.stored_keys(:local), key => (key, tab.stored(:local, key) else ""))
+}
+
+// A browser of its own keeps this tab from seeing what any other saves meanwhile.
+fn open_apart(address: Str, save: Save, browser: Str) -> BrowserTab {
+  tab = open_blank_tab(browser: browser)
+  for key, text in save { tab.store(:local, key, text) }
+  tab.visit(address)
+  tab.set_frame_rate(4)
+  tab
+}
+
+// This is how a browser settles saves that were made at once: each key gets its last writer's text.
+fn land_saves(tabs: [BrowserTab], before: Save) -> Save {
+  var after = copy before
+  for tab in tabs {
+    for key, text in save_in(tab) {
+      if before.get(key) != text { after[key] = text }
+    }
+  }
+
+  for tab in tabs {
+    for key, text in after { tab.store(:local, key, text) }
+  }
+
+  wait(250ms)
+  after
+}
+
+test "whichever saves land last, links lose no lizard, and nothing that another tab did meanwhile" {
+  set_time_limit(240s)
+  names: List<Text> = ["Eft", "Olm", "Eft"]
+  (buttons, kept, stars) = each(
+    ("Hint/The whole solution", "Newt", "★★"),
+    ("Newt/Copy/Play it", "Newt/Newt copy", "★★"),
+    ("Newt/Delete/Delete it", "", ""),
+  )
+  var before = Save()
+  before["lizards"] = save_of([solved_newt()])
+  player = open_apart("/", before, "player")
+  for button in buttons.split('/') {
+    player.click(if button == "Newt" { css(".levels .name", text: button) } else { button })
+  }
+
+  player.press_in("Timeline", "end")
+  guests = List.filled_by(names.size, i => open_apart(link_to(names[i]), before, "guest {i}"))
+  tabs = each([player] + guests, guests.reversed() + [player])
+  later = open_apart("/", land_saves(tabs, before), "later")
+  expect guests.flat_map(tab => tab.texts(css(".story h2"))) == names
+  wanted = "Eft/Olm/{kept}".split('/').list().filter(name => not name.is_empty()).sorted()
+  for tab in tabs + [later] {
+    expect own_names(tab).sorted().join("/") == wanted.join("/") and medals(tab) == stars
+  }
 }
