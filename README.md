@@ -9,7 +9,7 @@ It's written in Stet, whose pages are experimental. It has been tried only in Ch
 
     stet run --watch    # serves the page, and prints its address
     stet prove          # proves the claims
-    stet test           # runs the tests, which need Node 22.15 or later and Chromium
+    stet test --scripts # runs the tests, which need Node 22.15 or later and Chromium
     stet release        # writes the site to site/dist
 
 ## How to play
@@ -122,8 +122,9 @@ drawing, the limits, the cuts and the cards on show, but no medal or solution.
    none. A forbidden stack stays listed, but can't be brought back until it's allowed.
 4. A lizard with a solution can be shared, by a link of under 2,000 characters that holds both.
 5. Opening a link tests its solution, and adds the lizard with no cards or medal. The same lizard
-   with the same solution is added only once. A link that's unreadable, breaks a rule or has a
-   failing solution is refused, and changes nothing.
+   with the same solution is added only once, even by two tabs at once, and each tab shows the lizard
+   of its own link. A link that's unreadable, breaks a rule or has a failing solution is refused, and
+   changes nothing.
 6. A received lizard can be copied and passed on, but not edited, and its target never changes.
 7. Deleting a made or received lizard asks first. The nine can't be edited or deleted.
 
@@ -131,6 +132,7 @@ These must always hold:
 
 - Every lizard that's shared or accepted can be won within its own limits, and a link gives back
   exactly the lizard that was shared.
+- Opening a link never loses or replaces another lizard, however many are opened at once.
 - A medal stands only for a stack that passes that lizard as it is now, in whichever tab.
 - Making, editing, receiving or deleting a lizard never changes another's drawing, cards or medal,
   and older saves load with nothing lost.
@@ -157,7 +159,12 @@ Where the ticket is silent, we chose these:
 - A browser that's killed may lose the last minute.
 - An edited save can earn a medal or a star.
 - Made and received lizards are saved apart from the nine, under `lizards`. Damage there hides all of
-  them in the same way, but leaves the nine alone. A solved one of 14 cards takes 7 KB.
+  them in the same way, but leaves the nine alone. A solved one of 14 cards takes 7 KB, or 9 KB if it
+  came by a link.
+- A link's lizard waits under a key of its own, which starts with `arrival/`, until the player next
+  changes any made or received lizard. Moving it to `lizards` briefly takes room for both copies.
+- If the player's own changes in two tabs are saved within a few milliseconds, one can be lost, with
+  no notice. Opening a link doesn't count as one of those.
 - Earlier stacks are all kept, and can't be deleted. One of nine cards takes 2 KB of the browser's 5
   MB.
 
@@ -239,7 +246,8 @@ A *trial* is one run of the test. Its *stages* are the growth and the healing of
   received lizard and its target never change.
 - **Keeping lizards apart** (collection.stet, app.stet). Within one tab, adding, receiving, changing
   or deleting a lizard changes no other. Receiving the same lizard with the same solution again
-  changes nothing, and any other is added with no cards and no win. The page deletes only after a yes.
+  changes nothing, and any other is added with no cards and no win. Taking in the lizards that have
+  arrived by links keeps them all, and replaces none that was there. The page deletes only after a yes.
 - **Links** (puzzle.stet, link.stet). A link that's written for a lizard reads back as exactly that
   lizard and its solution. A link that can be read is accepted exactly when its lizard is playable
   and its solution is allowed and passes.
@@ -261,9 +269,10 @@ A *trial* is one run of the test. Its *stages* are the growth and the healing of
   frame that the film doesn't have, panics. So does asking for a stack's idle cards with another
   stack's trial. It's only tested that the page never asks.
 - **At the save.** What's proved about saved cards, medals and lizards is about one change at a time.
-  If two tabs save at the same moment, one's change can be lost, with no notice. So opening several
-  links at once can lose some of their lizards (REVIEWS.md). Records and best stacks are read back
-  from the browser on trust, so editing them gives a medal, though not a link.
+  That links which are opened at once lose nothing is only tested: in real tabs
+  (test/links_at_once.mjs), and by merging the saves of tabs that couldn't see each other. Records and
+  best stacks are read back from the browser on trust, so editing them gives a medal, though not a
+  link.
 
 ## What's only tested
 
@@ -290,8 +299,8 @@ A *trial* is one run of the test. Its *stages* are the growth and the healing of
 ## The code
 
 site/src/rules has the rules and the levels, with no vars or views. game.stet, playback.stet,
-inspection.stet and workshop.stet hold the state. canvas/ draws the dish, and views/ has the rest of
-the page.
+inspection.stet and workshop.stet hold the state, and shelf.stet saves the player's own lizards.
+canvas/ draws the dish, and views/ has the rest of the page.
 
 The page uses Stet's look, icons, tabs, menus, dialog, tooltips, shortcuts, extra/sortable and
 extra/undo. It leaves out toasts, because a verdict, a win or a refused link has to stay for as long

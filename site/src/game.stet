@@ -4,9 +4,9 @@ import extra/undo
 import ./rules/progress { Progress }
 import ./inspection
 import ./playback
+import ./shelf
 import ./workshop
 import ./rules/card { Card, first_match, portrait }
-import ./rules/collection { Collection }
 import ./rules/design { Design }
 import ./rules/dish { Square }
 import ./rules/level { Level }
@@ -18,10 +18,12 @@ import ./rules/stack { Stack }
 live saved = storage.slot("progress", Progress(), on.outside_change: follow_other_tab())
 pub live progress = @saved.value
 
-live own = storage.slot("lizards", Collection(), on.outside_change: follow_other_tab())
-pub live lizards = @own.value.lizards
+pub live lizards = shelf.collection.lizards
 
-var open_id: Text = @progress.open_level
+// This has a key of its own, so that opening a link can't save over another tab's cards or medals.
+live last_opened = storage.slot("open_level", Text(""))
+
+var open_id: Text = @last_opened.found else @progress.open_level
 
 // This is none while one of the nine is open.
 pub live lizard: Lizard? = @lizards.get(@open_id)
@@ -55,6 +57,13 @@ tested claim @stack.allowance == @level.allowance
 // The cards on show are the ones that the player will find at their next visit.
 tested claim @cards == @saved_cards
 
+// A deleted lizard gets its id back if its link is opened again, which mustn't turn this tab to it.
+task let_go_of_deleted_lizard {
+  run while @open_id != @level.id
+
+  @open_id = @level.id
+}
+
 task record_win {
   run while playback.is_won
   restart on @cards
@@ -73,29 +82,29 @@ pub fn open_level(id: Text) {
   show(id)
 }
 
-pub fn add_lizard(lizard: Lizard) { show(@own.change(it => it.add(copy lizard))) }
+pub fn add_lizard(lizard: Lizard) { show(shelf.change(it => it.add(copy lizard))) }
 
 // A drawing that's in hand stays as it is, to be finished later.
-pub fn receive(puzzle: Puzzle) { show(@own.change(it => it.receive(puzzle))) }
+pub fn receive(puzzle: Puzzle) { show(shelf.receive(puzzle)) }
 
 pub fn delete_lizard(id: Text) {
-  @own.change(it => it.remove(id))
+  shelf.change(it => it.remove(id))
   if id == @open_id { show(levels[0].id) }
 }
 
 fn show(id: Text) {
   workshop.close()
   @open_id = id
-  @saved.change(it => it.open_level = copy id)
+  @last_opened.set(id)
   load()
 }
 
 pub fn change_lizard(change: pure fn(edit Lizard)) {
   id = copy @open_id
-  @own.change(it => it.change(id, change))
+  shelf.change(it => it.change(id, change))
 }
 
-fn follow_other_tab() {
+pub fn follow_other_tab() {
   if @lizard?.design != @loaded_design {
     workshop.forget_changes()
     return load()

@@ -210,7 +210,9 @@ test "a save from before there were own lizards loses nothing as they come and g
   }
 
   expect medals(tab) == "★✓"
-  expect tab.stored(:local, "progress") == `{"open_level":"hatchling",` + work
+  expect tab.stored(:local, "progress") == `{"open_level":"egg",` + work
+  reload(tab)
+  expect tab.texts(css(".story h2")) == ["Hatchling"]
 }
 
 test "random clicking on an own lizard breaks nothing" {

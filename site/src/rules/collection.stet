@@ -1,13 +1,19 @@
 // The player's own lizards. They're saved apart from the nine, so nothing here can touch those.
 import json { Json }
+import ./link { write_link }
 import ./lizard { Lizard }
 import ./puzzle { Puzzle }
 
-// The lizards are keyed by id, oldest first. An id is never used again, so a tab that missed a
-// deletion can't take a new lizard for the one that it has open.
+// The lizards are keyed by id, oldest first. An id is never used for another lizard, so a tab that
+// missed a deletion can't take a new one for the one that it has open.
 pub type Collection { pub readonly lizards: Map<Text, Lizard> = Map(), last_number: Int = 0 }
 
 pub Collection is Json
+
+// A received lizard that isn't saved with the others yet. `place` puts the arrivals in order.
+pub data Arrival { id: Text, lizard: Lizard, place: Int }
+
+pub Arrival is Json { is_saved = true }
 
 // No lizard but this one has been added, changed or removed.
 spec fn keeps_others(before: Collection, after: Collection, id: Str) -> Bool {
@@ -41,13 +47,34 @@ pub fn Collection.receive(edit self, puzzle: Puzzle) -> Text {
     not (old @lizards).has(result)
       and @lizards.get(result) == Lizard.received(puzzle)
       and keeps_others(old self, self, result)
+      and (result == write_link(puzzle) or (old @lizards).has(write_link(puzzle)))
   }
 
   for id, lizard in @lizards {
     if lizard.came_as(puzzle) { return id }
   }
 
-  @add(Lizard.received(puzzle))
+  // Its link is its id, so tabs that haven't heard from each other agree on that.
+  link = write_link(puzzle)
+  if @lizards.has(link) { return @add(Lizard.received(puzzle)) }
+  @lizards[link] = Lizard.received(puzzle)
+  link
+}
+
+pub fn Collection.with_arrivals(self, arrivals: [Arrival]) -> Collection {
+  // Each is kept, no lizard is lost or replaced by one, and nothing else is added.
+  claim every arrival in arrivals { result.lizards.has(arrival.id) }
+  claim every id, lizard in @lizards { result.lizards.get(id) == lizard }
+  claim every id, lizard in result.lizards {
+    @lizards.has(id) or any arrival in arrivals { arrival.id == id and arrival.lizard == lizard }
+  }
+
+  var all = copy self
+  for arrival in arrivals {
+    if not all.lizards.has(arrival.id) { all.lizards[arrival.id] = arrival.lizard }
+  }
+
+  all
 }
 
 // Another tab may have deleted the lizard, and then this does nothing.

@@ -8,7 +8,7 @@ import ./trial { Trial }
 // The maps are keyed by a level's id. They're private, so that other files can only change them
 // through the methods here.
 pub type Progress {
-  pub open_level: Text = "",
+  pub open_level: Text = "",  // Only older saves have this, since it now has a key of its own.
   stacks: Map<Text, List<Card>> = Map(),
   earlier_stacks: Map<Text, List<List<Card>>> = Map(),
   fewest_cards: Map<Text, Int> = Map(),

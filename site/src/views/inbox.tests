@@ -1,12 +1,16 @@
+import json
 import test_tabs { BrowserTab, css, open_blank_tab, open_tab, wait }
 import ../helpers {
   card_count, click_in_dish, friend_at, made_newt, medals, open_game, open_with, paint, reload,
   save_of, shared_address, solved_newt, verdict,
 }
+import ../rules/collection { Collection }
 import ../rules/design { Design }
 import ../rules/helpers as samples { drawing_of, newt, newt_cards }
 import ../rules/level { Allowance }
 import ../rules/link { spell }
+import ../rules/lizard { Lizard }
+import ../rules/puzzle { Puzzle }
 
 with test_tabs
 
@@ -95,10 +99,10 @@ test "a bad link is refused in plain words, and changes nothing" {
     ),
   )
   first = open_with([made_newt()])
-  before = ["progress", "lizards"].map(key => first.stored(:local, key))
+  before = save_in(first)
   tab = open_tab("/#{link}")
   expect tab.texts(css("[role=alert] p")) == ["That link wasn't opened. {words}"]
-  expect ["progress", "lizards"].map(key => tab.stored(:local, key)) == before
+  expect save_in(tab) == before
   for button in ["Add a card", "Dismiss"] { tab.click(button) }
   expect card_count(tab) == "4 of 4" and tab.count(css(".refusal")) == 0
 }
@@ -183,4 +187,54 @@ test "whichever saves land last, links lose no lizard, and nothing that another 
   for tab in tabs + [later] {
     expect own_names(tab).sorted().join("/") == wanted.join("/") and medals(tab) == stars
   }
+}
+
+test "received lizards keep their order and their cards among those that are made later" {
+  set_time_limit(120s)
+  tab = open_with([made_newt()])
+  for name in ["Olm", "Eft", "Olm"] { tab.visit(link_to(name)) }
+  expect own_names(tab) == ["Newt", "Olm", "Eft"]
+  for button in ["Add a card", "Draw a lizard"] { tab.click(button) }
+  for name in ["Axolotl", "Olm"] { tab.visit(link_to(name)) }
+  reload(tab)
+  expect own_names(tab) == ["Newt", "Olm", "Eft", "My lizard", "Axolotl"]
+  expect tab.texts(css(".story h2")) == ["Olm"] and card_count(tab) == "1 of 4"
+}
+
+test "a lizard that was received into an older save isn't added again" {
+  var collection = Collection()
+  _ = collection.add(Lizard.received(Puzzle(newt, newt_cards)))
+  before = Map.of([Text("lizards")], key => (key, json.encode(collection)))
+  tab = open_apart(link_to("Newt"), before, "friend")
+  expect own_names(tab) == ["Newt"] and tab.texts(css(".story h2")) == ["Newt"]
+}
+
+test "a tab that lost its lizard to a deletion stays put when the link is opened again" {
+  set_time_limit(120s)
+  (one, other) = (friend_at(link_to("Eft")), friend_at(link_to("Eft")))
+  for button in ["Delete", "Delete it"] { other.click(button) }
+  wait(250ms)
+  expect own_names(one).is_empty()
+  other.visit(link_to("Eft"))
+  wait(250ms)
+  expect own_names(one) == ["Eft"] and one.texts(css(".story h2")) == ["Hatchling"]
+}
+
+test "a tab that missed the deletion of a new arrival doesn't bring it back" {
+  tab = friend_at(link_to("Eft"))
+  for key in tab.stored_keys(:local) { tab.store(:local, key, none, is_heard: false) }
+  tab.click("Add a card")
+  expect own_names(tab).is_empty() and card_count(tab) == "2 of 4"
+}
+
+test "full storage gives a notice, and loses no lizard that had arrived before" {
+  set_time_limit(120s)
+  tab = friend_at(link_to("Eft"))
+  tab.set_storage_full(true)
+  tab.visit(link_to("Olm"))
+  expect tab.has_text(css("[role=alert]"), "couldn't be saved")
+  tab.click("Add a card")
+  expect own_names(tab) == ["Eft", "Olm"] and card_count(tab) == "1 of 4"
+  reload(tab)
+  expect own_names(tab) == ["Eft"]
 }

@@ -1,0 +1,69 @@
+// Keeps the player's own lizards in the browser.
+//
+// If two tabs write one key at the same moment, one write is lost, and links are often opened
+// together. So a link's lizard arrives under a key of its own, and moves in with the others when
+// the player next changes any of them.
+import json
+import storage
+import ./game
+import ./rules/collection { Arrival, Collection }
+import ./rules/puzzle { Puzzle }
+
+const arrival_prefix = "arrival/"
+
+live saved = storage.slot("lizards", Collection(), on.outside_change: game.follow_other_tab())
+live other_tabs = storage.watch(arrival_prefix, on.outside_change: follow_arrivals())
+
+var arrivals = read_arrivals()
+
+pub live collection = @saved.value.with_arrivals(@arrivals)
+
+fn read_arrivals() -> List<Arrival> {
+  Storage.keys(:local)
+    .filter(key => key.starts_with(arrival_prefix))
+    .filter_map(key => json.try_decode<Arrival>(try Storage.get(:local, key)))
+    .sorted_by(arrival => arrival.place)
+}
+
+// An arrival that has gone may have moved in with the others, so both are read together.
+fn follow_arrivals() {
+  @arrivals = read_arrivals()
+  @saved.read_again()
+  game.follow_other_tab()
+}
+
+// Returns the id of the lizard, which is added unless it has been received before.
+pub fn receive(puzzle: Puzzle) -> Text {
+  follow_arrivals()
+  var grown = copy @collection
+  id = grown.receive(puzzle)
+  if @collection.lizards.has(id) { return id }
+  arrival = Arrival { id, lizard: grown.lizards[id], place: (@arrivals.last()?.place else 0) + 1 }
+  if Storage.set(:local, arrival_prefix + id, json.encode(arrival)) {
+    @arrivals.push(arrival)
+    return id
+  }
+
+  // There's no room for it. The slot holds it for this visit, and tells the player so.
+  change(it => it.receive(puzzle))
+}
+
+pub fn change<R: Owned>(make_change: pure fn(edit Collection) -> R) -> R {
+  waiting = read_arrivals()
+  has_missed_some = waiting != @arrivals
+  answer = @saved.change(it => {
+    it = it.with_arrivals(waiting)
+    make_change(edit it)
+  })
+
+  for arrival in waiting {
+    is_deleted = not @saved.value.lizards.has(arrival.id)
+    if is_deleted or not @saved.has_failed {
+      _ = Storage.set(:local, arrival_prefix + arrival.id, none)
+    }
+  }
+
+  @arrivals = read_arrivals()
+  if has_missed_some { game.follow_other_tab() }
+  answer
+}
