@@ -96,6 +96,14 @@ pub fn idle_labels(tab: BrowserTab) -> List<Text> {
 
 pub fn verdict(tab: BrowserTab) -> Text { tab.texts(css(".verdict")).join("") }
 
+pub fn is_in_window(tab: BrowserTab, target: Str, width: Int, height: Int) -> Bool {
+  box = tab.bounding_box(target)
+  0.0 <= box.x
+    and box.x + box.width <= F64(width)
+    and 0.0 <= box.y
+    and box.y + box.height <= F64(height)
+}
+
 // Adds the card that the first level lacks.
 pub fn finish_hatchling(tab: BrowserTab) {
   tab.click("Add a card")

@@ -1,7 +1,7 @@
 import test_tabs { BrowserTab, css, wait }
 import ./helpers {
-  card_count, click_in_dish, made_newt, medals, open_game, open_with, paint, reload, save_of,
-  verdict,
+  card_count, click_in_dish, is_in_window, made_newt, medals, open_game, open_with, paint, reload,
+  save_of, shared_address, solved_newt, verdict,
 }
 import ./rules/helpers as samples { drawing_of, newt }
 
@@ -220,4 +220,59 @@ test "random clicking on an own lizard breaks nothing" {
   tab = open_with([made_newt(), made_newt()])
   tab.click(each("Edit", "Run the test"))
   tab.run_random_steps(60)
+}
+
+const question = "Give up the medal for Newt?"
+
+fn lengthen_head(tab: BrowserTab, column: Int = 4) {
+  tab.click("Edit")
+  paint(tab, "head", (column, 0))
+}
+
+test "Play it asks before it costs a medal, in view on a phone, and a no changes nothing" {
+  set_time_limit(120s)
+  tab = open_with([solved_newt()])
+  tab.resize(390, 664)
+  link = shared_address(tab)
+  lengthen_head(tab)
+  tab.click("Play it")
+  expect tab.has_text(css("dialog"), question) and tab.has_text(css("dialog"), "2 cards")
+  for target in [css("dialog")[..], "Give it up", "Keep drawing"] {
+    expect is_in_window(tab, target, 390, 664)
+  }
+
+  if each(true, false) { tab.click("Keep drawing") } else { tab.press("escape") }
+  expect tab.is_visible("The dish is 7 by 3.")
+  for button in ["Undo", "Play it"] { tab.click(button) }
+  expect tab.count(css("dialog")) == 0 and medals(tab) == "★" and shared_address(tab) == link
+}
+
+test "a yes gives up the medal, and then there's nothing to ask about" {
+  set_time_limit(120s)
+  tab = open_with([solved_newt()])
+  lengthen_head(tab)
+  for button in ["Play it", "Give it up"] { tab.click(button) }
+  expect tab.is_visible("Not solved yet")
+    and earlier_stacks(tab) == ["Bring back stack 1 (2 cards)"]
+  lengthen_head(tab, column: 5)
+  tab.click("Play it")
+  expect tab.count(css("dialog")) == 0 and tab.is_visible("Not solved yet")
+}
+
+test "Copy, Draw and a second tab ask too, and so does a lower limit, but a new name doesn't" {
+  set_time_limit(120s)
+  tab = open_with([solved_newt()])
+  lengthen_head(tab)
+  for button in ["Copy", "Keep drawing", "Draw a lizard", "Keep drawing"] { tab.click(button) }
+  expect tab.texts(css(".levels .name"))[9..] == ["Newt"]
+  other = open_game()
+  for button in ["Gecko", "Keep drawing"] { other.click(button) }
+  for button in ["Undo", "Play it"] { tab.click(button) }
+  expect medals(tab) == "★"
+  tab.click("Edit")
+  tab.type("Card limit", "1 card")
+  for button in ["Play it", "Keep drawing", "Undo"] { tab.click(button) }
+  tab.type("Name", "Eft")
+  tab.click("Play it")
+  expect tab.is_visible("★ for 2 cards") and tab.texts(css(".story h2")) == ["Eft"]
 }

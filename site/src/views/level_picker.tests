@@ -1,5 +1,5 @@
-import test_tabs { BrowserTab, css, wait }
-import ../helpers { made_newt, open_with, paint }
+import test_tabs { css, wait }
+import ../helpers { is_in_window, made_newt, open_with, paint }
 import ../rules/design { Design }
 import ../rules/helpers as samples { newt, newt_cards }
 import ../rules/level { Injury }
@@ -22,14 +22,6 @@ fn giant() -> Lizard {
   lizard.leave_drawing()
   lizard.record_win(cards)
   lizard
-}
-
-fn is_in_window(tab: BrowserTab, target: Str, width: Int, height: Int) -> Bool {
-  box = tab.bounding_box(target)
-  0.0 <= box.x
-    and box.x + box.width <= F64(width)
-    and 0.0 <= box.y
-    and box.y + box.height <= F64(height)
 }
 
 test "the picker tells made, received and draft lizards apart" {
