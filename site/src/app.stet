@@ -8,6 +8,7 @@ import ./views/inspector { Inspector }
 import ./views/transport { Stages, Transport }
 import ./views/stack_panel { StackPanel }
 import ./game
+import ./rules/lizard { Lizard }
 import ./workshop
 import ./views/drawing_board { DrawingBoard }
 import ./views/inbox { RefusedLink }
@@ -15,8 +16,9 @@ import ./views/story { Story }
 import ./views/dish_canvas { DishCanvas }
 import ./views/level_picker { LevelPicker }
 
-// No lizard is deleted without asking.
+// No lizard is deleted without asking, and no medal is taken for good.
 claim before game.delete_lizard(_) { dialog.confirm returned true }
+claim before Lizard.give_up(_, _) { dialog.confirm returned true }
 
 type Shortcut = undo | redo
 

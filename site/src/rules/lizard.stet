@@ -28,7 +28,9 @@ pub type Lizard {
   claim every method {
     every cards in old @earlier_stacks { @earlier_stacks.has(cards) }
   }
-  claim every method except [record_win, leave_drawing] { @best == old @best }
+  // Only giving it up takes a medal for good, and app.stet claims that this takes the player's yes.
+  claim every method except [give_up] { old @best is none or @best is not none }
+  claim every method except [record_win, give_up, leave_drawing] { @best == old @best }
   claim every method except [set_cards, leave_drawing] { @cards == old @cards }
   claim every method except [redraw] { @design == old @design }
 
@@ -138,6 +140,13 @@ pub fn Lizard.redraw(edit self, seen: Design, design: Design) {
   @is_being_drawn = true
 }
 
+pub fn Lizard.give_up(edit self, cards: List<Card>) {
+  if @best == cards and @standing_win() is none {
+    @set_aside(cards)
+    @best = none
+  }
+}
+
 pub fn Lizard.leave_drawing(edit self) {
   claim not @is_being_drawn and is_allowed(@design.allowance, @cards)
   claim if old @best is none { @best is none }
@@ -155,10 +164,7 @@ pub fn Lizard.leave_drawing(edit self) {
     @cards.is_empty() and @earlier_stacks.has(old @cards)
   }
 
-  if copy @best is some(best) and @standing_win() is none {
-    @set_aside(best)
-    @best = none
-  }
+  if copy @best is some(best) { @give_up(best) }
 
   if not @design.allowance.permits_all(@cards) {
     @set_aside(copy @cards)
