@@ -120,6 +120,8 @@ drawing, the limits, the cuts and the cards on show, but no medal or solution.
 3. Leaving the drawing tests the solution again. Unless it's still allowed and passes, the medal goes
    and the stack moves to *Earlier stacks*. So do cards on show that the new limits forbid, leaving
    none. A forbidden stack stays listed, but can't be brought back until it's allowed.
+   If the medal would go, the page asks first, by any control and in any tab, and a no changes
+   nothing. Opening a link or reloading leaves the drawing to be finished later.
 4. A lizard with a solution can be shared, by a link of under 2,000 characters that holds both.
 5. Opening a link tests its solution, and adds the lizard with no cards or medal. The same lizard
    with the same solution is added only once, even by two tabs at once, and each tab shows the lizard
@@ -134,6 +136,7 @@ These must always hold:
   exactly the lizard that was shared.
 - Opening a link never loses or replaces another lizard, however many are opened at once.
 - A medal stands only for a stack that passes that lizard as it is now, in whichever tab.
+- No medal is taken for good without the player's yes.
 - Making, editing, receiving or deleting a lizard never changes another's drawing, cards or medal,
   and older saves load with nothing lost.
 
@@ -147,6 +150,7 @@ Where the ticket is silent, we chose these:
   other tabs show it too, and its medal shows only while the solution passes. Undo covers all but the
   name, until you leave the drawing or another tab changes it.
 - Nothing passes a draft, so leaving a lizard as a draft costs its medal.
+- The question about a medal closes, as a no, if it's settled meanwhile, as by an Undo in another tab.
 - Of two winning stacks of one length, the first stays the solution, so the link stays the same.
 - Where a lizard lies on the grid is no part of its link.
 - A maker who opens their own link gets a received lizard, as a friend would. The nine have
@@ -238,12 +242,14 @@ A *trial* is one run of the test. Its *stages* are the growth and the healing of
   around the body and the first cell, plus the border. Cropping a drawing moves all of it together,
   and loses nothing. If it fits the grid, the problems that are listed are just the rules that it
   breaks, and it's playable exactly when there are none.
-- **Own lizards' medals** (lizard.stet). After any series of edits and wins, a lizard has a medal
+- **Own lizards' medals** (lizard.stet, app.stet). After any series of edits and wins, a lizard has a medal
   exactly when the player's best stack is allowed and passes it as it is now, and a star exactly when
   that's no longer than its solution. Off the drawing board, a winning stack becomes the best exactly
   when it's the shortest yet. Leaving the drawing keeps a solution that still wins, and cards that are
   still allowed. Otherwise they move to *Earlier stacks*, which are kept as long as the lizard is. A
-  received lizard and its target never change.
+  lizard loses its best stack only when that very stack no longer wins and is given up, and the page
+  gives one up only after a yes. Until then, leaving changes nothing. A received lizard and its target
+  never change.
 - **Keeping lizards apart** (collection.stet, app.stet). Within one tab, adding, receiving, changing
   or deleting a lizard changes no other. Receiving the same lizard with the same solution again
   changes nothing, and any other is added with no cards and no win. Taking in the lizards that have
@@ -288,6 +294,7 @@ A *trial* is one run of the test. Its *stages* are the growth and the healing of
   the page leaves the player's own cuts out of it.
 - That the page explains the squares that are marked missing, and the order in which it lists their
   neighbors' cards. The stump's ring is read back from the canvas's pixels, on the chameleon.
+- What the question about a medal says, that the yes is to that question, and that a no keeps Undo.
 - Painting and copying a drawing. That the longest link has under 1,500 characters after its `#`.
 - That the page leaves the nine's save alone as it works on other lizards, and that it hands the
   right lizard to the rules above, also in a tab that has missed an edit.

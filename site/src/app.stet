@@ -18,7 +18,8 @@ import ./views/level_picker { LevelPicker }
 
 // No lizard is deleted without asking, and no medal is taken for good.
 claim before game.delete_lizard(_) { dialog.confirm returned true }
-claim before Lizard.give_up(_, _) { dialog.confirm returned true }
+claim before workshop.give_up(_) { dialog.confirm returned true }
+claim never uses Lizard.give_up except [workshop.give_up]
 
 type Shortcut = undo | redo
 

@@ -76,10 +76,10 @@ task record_win {
   }
 }
 
-pub fn open_level(id: Text) {
-  if id == @level.id { return }
-  workshop.leave()
-  show(id)
+pub action open_level(id: Text) {
+  skip if running
+
+  if id != @level.id and await workshop.leave() { show(id) }
 }
 
 pub fn add_lizard(lizard: Lizard) { show(shelf.change(it => it.add(copy lizard))) }

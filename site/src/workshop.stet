@@ -1,5 +1,6 @@
 // The drawing board, and the changes that are made on it to the open lizard.
 import extra/undo
+import widgets/dialog
 import ./game
 import ./rules/card { Card }
 import ./rules/design { Design }
@@ -13,6 +14,8 @@ var is_editing = false
 pub live is_open = game.lizard is some(lizard)
   and (@is_editing or lizard.is_being_drawn or not lizard.design.is_playable())
 
+pub live lapsed_win: List<Card>? = game.lizard?.lapsed_win()
+
 // A stroke is saved when it ends, as one step for Undo.
 data Stroke { pointer: Int, last: Square, drawing: Drawing }
 
@@ -22,14 +25,22 @@ pub var history = undo.History<Design>.new()
 
 pub live design = Design { ..game.design, drawing: @stroke?.drawing else game.design.drawing }
 
-pub fn start_blank() {
-  leave()
-  start(Design.blank(), [])
+pub action start_blank() {
+  skip if running
+
+  if await leave() { start(Design.blank(), []) }
 }
 
-pub fn start_copy() {
-  leave()
-  start(game.design.copied(), game.cards)
+pub action start_copy() {
+  skip if running
+
+  if await leave() { start(game.design.copied(), game.cards) }
+}
+
+pub action play() {
+  skip if running
+
+  _ = await leave()
 }
 
 fn start(design: Design, cards: [Card]) {
@@ -42,14 +53,47 @@ pub fn enter() {
   game.load()
 }
 
-pub fn leave() {
-  if @is_open {
+// Returns false if the board stays open. It tries before it asks, since the newest save decides
+// whether a medal would go, and this tab may have missed that.
+pub fn leave() -> Bool {
+  while @is_open {
     game.change_lizard(lizard => lizard.leave_drawing())
-    game.load()
+    lapsed = copy @lapsed_win else {
+      game.load()
+      break
+    }
+
+    // The question is withdrawn if another tab settles it, as by an Undo.
+    is_given_up = await race(
+      () => await ask_to_give_up(lapsed),
+      () => {
+        await until @lapsed_win != lapsed
+        false
+      },
+    )
+
+    if not is_given_up { return false }
   }
 
   close()
+  true
 }
+
+fn ask_to_give_up(lapsed: List<Card>) -> Bool {
+  is_sure = await dialog.confirm(
+    "Give up the medal for {game.level.name}?",
+    detail: "Your solution of {lapsed.size.with_noun("card", "cards")} no longer wins it. If you "
+      + "leave the drawing, the medal goes, and so does Undo. That stack moves to Earlier stacks, "
+      + "and you can't share the lizard until you solve it again.",
+    accept: "Give it up",
+    decline: "Keep drawing",
+    is_destructive: true,
+  )
+  if is_sure { give_up(lapsed) }
+  is_sure
+}
+
+fn give_up(lapsed: List<Card>) { game.change_lizard(lizard => lizard.give_up(lapsed)) }
 
 pub fn close() {
   @is_editing = false

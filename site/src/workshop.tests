@@ -15,6 +15,11 @@ fn earlier_stacks(tab: BrowserTab) -> List<Text> {
   listed
 }
 
+fn lengthened(take lizard: Lizard) -> Lizard {
+  lizard.redraw(copy lizard.design, Design { ..lizard.design, drawing: drawing_of("ut#hh", 2, 0) })
+  lizard
+}
+
 test "a newt is drawn, limited and solved, and keeps its star after a reload" {
   set_time_limit(120s)
   tab = open_game()
@@ -54,7 +59,7 @@ test "a second cut keeps the medal, and a longer head costs it" {
   tab.click("Edit")
   paint(tab, "head", (4, 0))
   if each(true, false) { reload(tab) }
-  tab.click(each("Play it", "Gecko"))
+  for button in [each("Play it", "Gecko"), "Give it up"] { tab.click(button) }
   tab.click(css(".levels .name", text: "Newt"))
   expect verdict(tab) == "It stopped growing with 1 cell missing."
   click_in_dish(tab, (7, 3), 5, 1)
@@ -65,7 +70,7 @@ test "a second cut keeps the medal, and a longer head costs it" {
 test "forbidden cards wait under Earlier stacks until they're allowed again" {
   set_time_limit(120s)
   tab = open_with([made_newt()])
-  for button in ["Edit", "pink", "Play it"] { tab.click(button) }
+  for button in ["Edit", "pink", "Play it", "Give it up"] { tab.click(button) }
   expect card_count(tab) == "0 of 4" and medals(tab) == ""
   tab.click("Earlier stacks")
   expect tab.is_disabled("Stack 1 (3 cards) isn't allowed now")
@@ -137,7 +142,7 @@ test "a tab that's playing follows another's drawing, down to a smaller dish" {
   paint(drawer, "eraser", (3, 0))
   wait(1s)
   expect player.is_visible("The dish is 5 by 3.") and medals(player) == ""
-  drawer.click("Play it")
+  for button in ["Play it", "Give it up"] { drawer.click(button) }
   wait(1s)
   expect verdict(player) == "It stopped growing with 1 cell outside the shape."
   expect medals(player) == "" and earlier_stacks(player) == ["Bring back stack 1 (3 cards)"]
@@ -159,8 +164,8 @@ test "two tabs draw on one lizard, and neither can undo the other's stroke" {
 
 test "whatever a tab does first after missing an edit, it wins nothing and the edit stays" {
   set_time_limit(180s)
-  var longer = made_newt()
-  longer.redraw(newt, Design { ..newt, drawing: drawing_of("ut#hh", 2, 0) })
+  var longer = lengthened(made_newt())
+  longer.give_up(samples.newt_cards)
   longer.leave_drawing()
   tab = open_with([made_newt(is_solved: false)])
   move = each("win", "paint", "rename")
@@ -222,8 +227,6 @@ test "random clicking on an own lizard breaks nothing" {
   tab.run_random_steps(60)
 }
 
-const question = "Give up the medal for Newt?"
-
 fn lengthen_head(tab: BrowserTab, column: Int = 4) {
   tab.click("Edit")
   paint(tab, "head", (column, 0))
@@ -236,7 +239,8 @@ test "Play it asks before it costs a medal, in view on a phone, and a no changes
   link = shared_address(tab)
   lengthen_head(tab)
   tab.click("Play it")
-  expect tab.has_text(css("dialog"), question) and tab.has_text(css("dialog"), "2 cards")
+  expect tab.has_text(css("dialog"), "Give up the medal for Newt?")
+    and tab.has_text(css("dialog"), "2 cards")
   for target in [css("dialog")[..], "Give it up", "Keep drawing"] {
     expect is_in_window(tab, target, 390, 664)
   }
@@ -275,4 +279,54 @@ test "Copy, Draw and a second tab ask too, and so does a lower limit, but a new 
   tab.type("Name", "Eft")
   tab.click("Play it")
   expect tab.is_visible("★ for 2 cards") and tab.texts(css(".story h2")) == ["Eft"]
+}
+
+test "a yes lets Copy and Draw go on" {
+  set_time_limit(120s)
+  (button, name, dish) = each(
+    ("Copy", "Newt copy", "The dish is 7 by 3."),
+    ("Draw a lizard", "My lizard", "The dish is 3 by 3."),
+  )
+  tab = open_with([lengthened(solved_newt())])
+  for step in [button, "Give it up"] { tab.click(step) }
+  expect tab.texts(css(".levels .name"))[9..].join(", ") == "Newt, {name}" and tab.is_visible(dish)
+  tab.click(css(".levels .name", text: "Newt"))
+  expect tab.is_visible("Not solved yet")
+}
+
+test "a tab that missed the stroke still asks, and one that missed its Undo takes no medal" {
+  set_time_limit(120s)
+  tab = open_with([solved_newt()])
+  tab.click("Edit")
+  tab.store(:local, "lizards", save_of([lengthened(solved_newt())]), is_heard: false)
+  tab.click(each("Play it", "Gecko"))
+  expect tab.is_visible("Keep drawing")
+  tab.store(:local, "lizards", save_of([solved_newt()]), is_heard: false)
+  tab.click("Give it up")
+  expect medals(tab) == "★" and tab.stored(:local, "lizards") == save_of([solved_newt()])
+}
+
+test "the question is withdrawn once another tab's Undo has saved the medal" {
+  set_time_limit(120s)
+  tab = open_with([solved_newt()])
+  lengthen_head(tab)
+  other = open_game()
+  other.click("Gecko")
+  expect other.is_visible("Keep drawing")
+  tab.click("Undo")
+  wait(250ms)
+  expect other.count(css("dialog")) == 0 and other.is_visible("Play it") and medals(other) == "★"
+}
+
+test "a link or a deletion doesn't ask about the medal, and the link leaves the drawing for later" {
+  set_time_limit(120s)
+  tab = open_with([solved_newt("Eft")])
+  link = shared_address(tab)
+  lengthen_head(tab)
+  tab.visit(link)
+  expect tab.count(css("dialog")) == 0 and tab.is_visible("0 of 6")
+  tab.click(css(".levels > :nth-child(10)"))
+  expect tab.is_visible("The dish is 7 by 3.") and tab.count(css(".risk")) == 1
+  for button in ["Delete", "Delete it"] { tab.click(button) }
+  expect tab.count(css("dialog")) == 0 and tab.texts(css(".story h2")) == ["Hatchling"]
 }

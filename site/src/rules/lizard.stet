@@ -30,7 +30,7 @@ pub type Lizard {
   }
   // Only giving it up takes a medal for good, and app.stet claims that this takes the player's yes.
   claim every method except [give_up] { old @best is none or @best is not none }
-  claim every method except [record_win, give_up, leave_drawing] { @best == old @best }
+  claim every method except [record_win, give_up] { @best == old @best }
   claim every method except [set_cards, leave_drawing] { @cards == old @cards }
   claim every method except [redraw] { @design == old @design }
 
@@ -67,6 +67,17 @@ pub fn Lizard.came_as(self, puzzle: Puzzle) -> Bool {
 pub fn Lizard.standing_win(self) -> List<Card>? {
   best = try @best
   if @is_being_drawn and not @design.is_won_by(best) { none } else { best }
+}
+
+// The best stack, if leaving the drawing as it is would cost the medal.
+pub fn Lizard.lapsed_win(self) -> List<Card>? {
+  claim if is_sound(self) and @best is some(best) and not @design.is_won_by(best) {
+    result == best
+  } else if is_sound(self) {
+    result is none
+  }
+
+  if @standing_win() is none { @best } else { none }
 }
 
 pub fn Lizard.solution(self) -> List<Card>? {
@@ -140,32 +151,34 @@ pub fn Lizard.redraw(edit self, seen: Design, design: Design) {
   @is_being_drawn = true
 }
 
-pub fn Lizard.give_up(edit self, cards: List<Card>) {
-  if @best == cards and @standing_win() is none {
-    @set_aside(cards)
-    @best = none
+// `seen` is the solution that the maker agreed to lose. Their tab may have missed an Undo or a win.
+pub fn Lizard.give_up(edit self, seen: List<Card>) {
+  claim if old @lapsed_win() == seen {
+    @best is none and (seen.is_empty() or @earlier_stacks.has(seen))
+  } else {
+    identical(self, old self)
   }
+
+  if @lapsed_win() != seen { return }
+  @set_aside(seen)
+  @best = none
 }
 
+// A lizard stays on the drawing board for as long as leaving would cost its medal.
 pub fn Lizard.leave_drawing(edit self) {
-  claim not @is_being_drawn and is_allowed(@design.allowance, @cards)
-  claim if old @best is none { @best is none }
-  claim if is_sound(old self) and old @best is some(before) {
-    if @design.is_won_by(before) {
-      @best == before
-    } else {
-      @best is none and (before.is_empty() or @earlier_stacks.has(before))
-    }
+  claim if old @lapsed_win() is none {
+    not @is_being_drawn and is_allowed(@design.allowance, @cards)
+  } else {
+    identical(self, old self)
   }
 
   claim if is_allowed(@design.allowance, old @cards) {
     @cards == old @cards
-  } else {
+  } else if old @lapsed_win() is none {
     @cards.is_empty() and @earlier_stacks.has(old @cards)
   }
 
-  if copy @best is some(best) { @give_up(best) }
-
+  if @lapsed_win() is not none { return }
   if not @design.allowance.permits_all(@cards) {
     @set_aside(copy @cards)
     @cards = []

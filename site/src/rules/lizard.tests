@@ -15,8 +15,10 @@ fn solved_newt() -> Lizard {
   lizard
 }
 
+// The maker says yes, if they're asked.
 fn edited(take lizard: Lizard, design: Design) -> Lizard {
   lizard.redraw(copy lizard.design, design)
+  if copy lizard.lapsed_win() is some(lapsed) { lizard.give_up(lapsed) }
   lizard.leave_drawing()
   lizard
 }
@@ -57,6 +59,15 @@ test "a change that's taken back before leaving hides the medal, but costs nothi
   slip = each(long_newt, newt_without_pink)
   lizard.redraw(newt, slip)
   expect lizard.medal() == :unsolved
+  expect edited(lizard, newt) == solved_newt()
+}
+
+test "a medal that's at risk outlasts leaving, and a yes about some other solution" {
+  var lizard = solved_newt()
+  lizard.give_up(newt_cards)
+  lizard.redraw(newt, each(long_newt, newt_without_pink))
+  lizard.give_up(newt_cards[..2])
+  lizard.leave_drawing()
   expect edited(lizard, newt) == solved_newt()
 }
 

@@ -1,14 +1,10 @@
 // Where a lizard is drawn, in place of the bench and the cards.
 import icons { Icon }
-import ../game
 import ../workshop
 import ./design_form { DesignForm }
 import ./grid { Brushes, Grid }
 import ./preview { Preview }
 import ./story { CopyAndDelete }
-
-live is_medal_at_risk =
-  game.lizard is some(lizard) and lizard.best is not none and lizard.standing_win() is none
 
 pub view DrawingBoard() {
   problems = workshop.design.problems()
@@ -35,7 +31,7 @@ pub view DrawingBoard() {
         <Icon name={icons.redo_2}/>
       </button>
       <CopyAndDelete/>
-      <button class="primary small" disabled={not problems.is_empty()} on.click={workshop.leave()}>
+      <button class="primary small" disabled={not problems.is_empty()} on.click={workshop.play()}>
         <Icon name={icons.play}/>"Play it"
       </button>
     </div>
@@ -55,7 +51,7 @@ pub view DrawingBoard() {
           for problem in problems key problem { <li>{problem.words()}</li> }
         </ul>
       }
-      if @is_medal_at_risk {
+      if workshop.lapsed_win is not none {
         <p class="risk">
           "Your solution no longer wins it. If you leave it like this, the medal goes, and that "
           "stack moves to Earlier stacks."

@@ -59,7 +59,7 @@ test "a changed lizard arrives as a second one, and old links outlast the maker'
   second = shared_address(maker)
   maker.click("Edit")
   paint(maker, "head", (4, 0))
-  for button in ["Play it", "Share"] { maker.click(button) }
+  for button in ["Play it", "Give it up", "Share"] { maker.click(button) }
   expect maker.has_text(css("dialog"), "Solve it first.")
   friend = friend_at(first)
   for button in ["Hint", "The whole solution"] { friend.click(button) }
