@@ -1,4 +1,4 @@
-import test_tabs { BrowserTab, css, wait }
+import test_tabs { BoundingBox, BrowserTab, css, wait }
 import ../helpers { open_game, paint, pixel_in_dish, point_in_grid, reload }
 
 with test_tabs
@@ -75,4 +75,48 @@ test "the preview shows the lizard in its dish, and follows each stroke" {
     color = tab.color_at(css("canvas"), x, y)
     expect ((color.r, color.g, color.b) == (0x8f, 0xdc, 0x5a)) == is_filled
   }
+}
+
+// Where the middle of a square was on the screen at `start`. It's measured from the page's corner,
+// since a step would scroll to the grid if that were its target.
+fn aim(tab: BrowserTab, start: BoundingBox, square: (Int, Int)) -> (F64, F64) {
+  (x, y) = point_in_grid(tab, square.0, square.1)
+  page = tab.bounding_box(css("html"))
+  (x + start.x - page.x, y + start.y - page.y)
+}
+
+fn scroll_page(tab: BrowserTab, pixels: F64) {
+  tab.scroll_by(css("html"), 0.0, pixels)
+  wait(500ms)
+}
+
+// Drags over the screen through these squares, and expects the grid to keep still under it.
+fn drag_steadily(tab: BrowserTab, path: [(Int, Int)], is_touch: Bool) {
+  start = tab.bounding_box(css(".grid"))
+  for i, square in path {
+    (x, y) = aim(tab, start, square)
+    if is_touch and i == 0 {
+      tab.finger_down(css("html"), x, y)
+    } else if is_touch {
+      tab.finger_move(css("html"), x, y)
+    } else {
+      tab.point_at(css("html"), x, y)
+      if i == 0 { tab.pointer_down() }
+    }
+
+    expect tab.bounding_box(css(".grid")) == start
+  }
+
+  if is_touch { tab.finger_up() } else { tab.pointer_up() }
+}
+
+test "a level drag at the end of the page paints just its own row" {
+  set_time_limit(120s)
+  (width, height, is_touch) = each((390, 844, true), (1024, 690, false))
+  tab = open_blank()
+  tab.resize(width, height)
+  scroll_page(tab, 5000.0)
+  expect tab.bounding_box(css("html")).y < -100.0
+  drag_steadily(tab, List.filled_by(6, i => (i + 4, 3)), is_touch)
+  expect row(tab, 3) == "....■■■■■■...." and tab.count(css(".square .paint")) == 6
 }
