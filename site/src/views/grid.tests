@@ -1,5 +1,5 @@
 import test_tabs { BoundingBox, BrowserTab, css, wait }
-import ../helpers { open_game, paint, pixel_in_dish, point_in_grid, reload }
+import ../helpers { open_game, open_with, paint, pixel_in_dish, point_in_grid, reload, solved_newt }
 
 with test_tabs
 
@@ -90,9 +90,10 @@ fn scroll_page(tab: BrowserTab, pixels: F64) {
   wait(500ms)
 }
 
-// Drags over the screen through these squares, and expects the grid to keep still under it.
+// Drags over the screen through these squares, and expects the grid to keep still under it. So
+// must the page, since a change in its length can scroll it, or bring on a scroll bar.
 fn drag_steadily(tab: BrowserTab, path: [(Int, Int)], is_touch: Bool) {
-  start = tab.bounding_box(css(".grid"))
+  (start, page) = (tab.bounding_box(css(".grid")), tab.bounding_box(css("html")))
   for i, square in path {
     (x, y) = aim(tab, start, square)
     if is_touch and i == 0 {
@@ -104,7 +105,7 @@ fn drag_steadily(tab: BrowserTab, path: [(Int, Int)], is_touch: Bool) {
       if i == 0 { tab.pointer_down() }
     }
 
-    expect tab.bounding_box(css(".grid")) == start
+    expect tab.bounding_box(css(".grid")) == start and tab.bounding_box(css("html")) == page
   }
 
   if is_touch { tab.finger_up() } else { tab.pointer_up() }
@@ -119,4 +120,30 @@ test "a level drag at the end of the page paints just its own row" {
   expect tab.bounding_box(css("html")).y < -100.0
   drag_steadily(tab, List.filled_by(6, i => (i + 4, 3)), is_touch)
   expect row(tab, 3) == "....■■■■■■...." and tab.count(css(".square .paint")) == 6
+}
+
+test "no stroke moves the grid or resizes the page, in any window and at any scroll" {
+  set_time_limit(180s)
+  (width, height) = each((320, 900), (412, 915), (800, 1000), (960, 700), (1280, 600))
+  tab = open_with([solved_newt()])
+  tab.resize(width, height)
+  tab.click("Edit")
+
+  // These bring on problems and the warning about the medal, and take them away again.
+  for (brush, path) in [
+    ("head", [(6, 0), (5, 0), (4, 0)]),
+    ("eraser", [(6, 0), (5, 0), (4, 0)]),
+    ("eraser", [(2, 0), (1, 0), (0, 0)]),
+    ("trunk", [(0, 1), (2, 1), (13, 6)]),
+    ("first cell", [(3, 0), (2, 1), (13, 0)]),
+  ] {
+    tab.click(css(".brushes .words", text: brush))
+    for pixels in [5000.0, -40.0, -5000.0] {
+      scroll_page(tab, pixels)
+      drag_steadily(tab, path, width < 900)
+      tab.press("ctrl+z")
+    }
+
+    tab.press("ctrl+shift+z")
+  }
 }
