@@ -144,6 +144,8 @@ Where the ticket is silent, we chose these:
 
 - A blank starts with the first cell in the middle, the widest limits and one cut, the tail. The
   first cell can be moved, but not erased.
+- The grid keeps still from a stroke's press to its release, and a wheel over it doesn't scroll. It and
+  the preview follow the stroke, and the list of what's wrong catches up at the release.
 - A name's characters are Unicode code points, so some emoji count as several. While the field is
   empty or too long, the lizard keeps the name that it had.
 - Each change to a drawing is saved at once, and a reload comes back to it. Until the drawing is left,
@@ -295,7 +297,8 @@ A *trial* is one run of the test. Its *stages* are the growth and the healing of
 - That the page explains the squares that are marked missing, and the order in which it lists their
   neighbors' cards. The stump's ring is read back from the canvas's pixels, on the chameleon.
 - What the question about a medal says, that the yes is to that question, and that a no keeps Undo.
-- Painting and copying a drawing. That the longest link has under 1,500 characters after its `#`.
+- Painting and copying a drawing, and that the grid keeps still under a stroke, in seven windows.
+  That the longest link has under 1,500 characters after its `#`.
 - That the page leaves the nine's save alone as it works on other lizards, and that it hands the
   right lizard to the rules above, also in a tab that has missed an edit.
 - All of the page: drawing, sharing, opening links, editing, where the editor draws each tile,

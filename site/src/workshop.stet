@@ -23,7 +23,11 @@ var stroke: Stroke? = none
 pub var brush = Brush.part(:trunk)
 pub var history = undo.History<Design>.new()
 
-pub live design = Design { ..game.design, drawing: @stroke?.drawing else game.design.drawing }
+pub live is_in_stroke = @stroke is not none
+
+// Only what has a fixed size may show a stroke before it ends. If the page's length followed it,
+// the grid could scroll under the pointer.
+pub live drawing = @stroke?.drawing else game.design.drawing
 
 pub action start_blank() {
   skip if running
@@ -123,7 +127,7 @@ pub fn extend_stroke(pointer: Int, square: Square) {
 
 pub fn end_stroke(pointer: Int) {
   if @stroke?.pointer != pointer { return }
-  painted = copy @design.drawing
+  painted = copy @drawing
   change(design => design.drawing = copy painted)
 }
 

@@ -1,5 +1,6 @@
 // A lizard's name, limits and cuts.
 import icons { Icon }
+import ../game
 import ../rules/design { is_name, longest_name, most_cards, most_cuts }
 import ../rules/dish { Color }
 import ../rules/level { Injury }
@@ -17,15 +18,15 @@ pub view DesignForm() {
 // What isn't a name stays in the field, and is never saved.
 view Name() {
   var refused: Text? = none
-  var earlier = workshop.design.name
+  var earlier = game.design.name
 
   <label>
     "Name"
     <input
       autocomplete="off"
       aria-invalid={@refused is not none}
-      value={@refused else workshop.design.name}
-      on.focus={@earlier = workshop.design.name}
+      value={@refused else game.design.name}
+      on.focus={@earlier = game.design.name}
       on.input={
         @refused = if is_name(value) { none } else { some(value) }
         workshop.rename(if is_name(value) { value } else { @earlier })
@@ -34,13 +35,13 @@ view Name() {
   </label>
   if @refused is not none {
     <p class="danger" role="alert">
-      "A name has 1 to {longest_name} characters, so it's still called {workshop.design.name}."
+      "A name has 1 to {longest_name} characters, so it's still called {game.design.name}."
     </p>
   }
 }
 
 view Limits() {
-  allowance = workshop.design.allowance
+  allowance = game.design.allowance
 
   <fieldset>
     <legend>"Limits"</legend>
@@ -81,7 +82,7 @@ view Limits() {
 }
 
 view Cuts() {
-  injuries = workshop.design.injuries
+  injuries = game.design.injuries
 
   <fieldset tabindex="-1">
     <legend>"Cuts, in order"</legend>

@@ -1,5 +1,6 @@
 // Where a lizard is drawn, in place of the bench and the cards.
 import icons { Icon }
+import ../game
 import ../workshop
 import ./design_form { DesignForm }
 import ./grid { Brushes, Grid }
@@ -7,10 +8,10 @@ import ./preview { Preview }
 import ./story { CopyAndDelete }
 
 pub view DrawingBoard() {
-  problems = workshop.design.problems()
+  problems = game.design.problems()
 
   <div class="story">
-    <h2>{workshop.design.name}</h2>
+    <h2>{game.design.name}</h2>
     <div class="actions">
       <button
         class="ghost icon small"

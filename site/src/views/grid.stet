@@ -52,7 +52,7 @@ view Paint(part: Part) {
 }
 
 pub view Grid() {
-  var cursor = workshop.design.drawing.first_cell
+  var cursor = workshop.drawing.first_cell
 
   fn step(direction: Direction) {
     if is_on_grid(@cursor.toward(direction)) { @cursor = @cursor.toward(direction) }
@@ -70,7 +70,7 @@ pub view Grid() {
     workshop.begin_stroke(event.id, square)
   }
 
-  drawing = workshop.design.drawing
+  drawing = workshop.drawing
 
   <div
     class="grid"
@@ -81,6 +81,7 @@ pub view Grid() {
     on.pointermove={workshop.extend_stroke(event.id, square_under(event) else return)}
     on.pointerup={workshop.end_stroke(event.id)}
     on.pointercancel={workshop.end_stroke(event.id)}
+    on.wheel={if workshop.is_in_stroke { event.prevent_default() }}
     on.keydown.left.prevent={step(:left)}
     on.keydown.right.prevent={step(:right)}
     on.keydown.up.prevent={step(:up)}

@@ -147,3 +147,18 @@ test "no stroke moves the grid or resizes the page, in any window and at any scr
     tab.press("ctrl+shift+z")
   }
 }
+
+test "the wheel doesn't scroll during a stroke, and the list of problems waits for its end" {
+  tab = open_blank()
+  tab.resize(1024, 690)
+  (x, y) = point_in_grid(tab, 7, 3)
+  tab.point_at(css(".grid"), x, y)
+  tab.pointer_down()
+  tab.scroll_by(css(".grid"), 0.0, 50.0)
+  wait(500ms)
+  expect tab.bounding_box(css("html")).y == 0.0 and tab.is_visible("It has no trunk.")
+  tab.pointer_up()
+  tab.scroll_by(css(".grid"), 0.0, 50.0)
+  wait(500ms)
+  expect tab.bounding_box(css("html")).y == -50.0 and not tab.is_visible("It has no trunk.")
+}

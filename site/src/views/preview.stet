@@ -7,7 +7,7 @@ import ../rules/silhouette { Silhouette }
 import ../workshop
 import ./dish_canvas { wipe }
 
-live silhouette = workshop.design.drawing.silhouette()
+live silhouette = workshop.drawing.silhouette()
 
 pub view Preview() {
   rows = @silhouette.start.rows
