@@ -2,7 +2,7 @@ import json
 import test_tabs { BrowserTab, css, wait }
 import ../helpers {
   card_count, click_in_dish, click_square, finish_hatchling, friend_at, idle_labels, medals,
-  open_game, reload, shared_address, verdict, won_newt,
+  open_game, reload, shared_address, solved_newt, verdict, won_newt,
 }
 import ../rules/card { Card }
 import ../rules/collection { Collection }
@@ -234,4 +234,27 @@ test "a tab that missed another's edit doesn't clear its own cards over it" {
   tab.click("Remove 1 idle card")
   reload(tab)
   expect saved_cards(tab, 0) == levels[0].solution[1..] + [read_card("???/?G?/??? die")]
+}
+
+// Only the fourth is idle. The first heals the tail, but is idle once the fourth has gone.
+const idle_in_turn: List<Card> = [
+  "???/?GB/??? divide .../Y../...",
+  card_a,
+  card_b,
+  "???/GB?/??? become B",
+  "???/?B?/??? become P",
+].map(read_card)
+
+test "a double click removes just the card that was labeled idle, and a later click the next" {
+  set_time_limit(120s)
+  tab = won_newt(idle_in_turn, solved_newt().design)
+  expect idle_labels(tab) == ["4: Idle"]
+  tab.double_click("Remove 1 idle card")
+  expect saved_newt_cards(tab) == idle_in_turn[..3] + idle_in_turn[4..]
+  tab.click("Undo")
+  expect saved_newt_cards(tab) == idle_in_turn
+  tab.click("Remove 1 idle card")
+  wait(2s)
+  tab.click("Remove 1 idle card")
+  expect saved_newt_cards(tab) == idle_in_turn[1..3] + idle_in_turn[4..]
 }
