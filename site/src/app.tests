@@ -1,9 +1,11 @@
 import json
-import test_tabs { becomes_true, css, wait }
+import test_tabs { BrowserTab, becomes_true, css, wait }
 import ./rules/levels { levels }
 import ./rules/notation { read_card }
 import ./rules/progress { Progress }
-import ./helpers { click_square, finish_hatchling, open_game, verdict }
+import ./rules/design { Design }
+import ./rules/helpers as samples { idle_in_turn }
+import ./helpers { click_square, finish_hatchling, open_game, solved_newt, verdict, won_newt }
 
 with test_tabs
 
@@ -162,4 +164,36 @@ test "a card can be dragged to another place" {
   tab = open_game()
   tab.drag("Move pink card", "Move green card")
   expect tab.texts("Card 1: color") == ["A pink cell"]
+}
+
+// The buttons are read from the page, so one that's added later is tried too.
+fn removing_buttons(tab: BrowserTab) -> List<Text> {
+  labels = tab.screen().split('[').list()[1..].map(rest => Text(rest.cut(']').0))
+  labels.filter(label => ["Remove", "Delete", "Start over"].any(verb => label.starts_with(verb)))
+}
+
+test "on any button that removes something, a double click saves just what a click does" {
+  set_time_limit(240s)
+  tab = won_newt(idle_in_turn, Design { ..solved_newt().design, injuries: [:tail, :tail, :tail] })
+  is_drawing = each(false, true)
+  if is_drawing { tab.click("Edit") }
+  buttons = removing_buttons(tab)
+  expect buttons.size >= if is_drawing { 4 } else { 8 }
+  var counted_twice = List<Text>()
+  for button in buttons {
+    var saves = List<Text?>()
+    for is_double in [false, true] {
+      before = tab.stored(:local, "lizards")
+      if is_double { tab.double_click(button) } else { tab.click(button) }
+      saves.push(tab.stored(:local, "lizards"))
+      tab.store(:local, "lizards", before)
+      wait(1s)
+      if tab.count(css("dialog")) > 0 { tab.press("escape") }
+      if not is_drawing { tab.press_in("Timeline", "end") }
+    }
+
+    if saves[0] != saves[1] { counted_twice.push(button) }
+  }
+
+  expect counted_twice == []
 }

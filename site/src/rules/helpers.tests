@@ -42,6 +42,15 @@ pub const guarded_cards: List<Card> = [
   "???/?B?/??? divide .../B../...",
 ].map(read_card)
 
+// These win the newt. The fourth is idle, and the first heals the tail until the fourth has gone.
+pub const idle_in_turn: List<Card> = [
+  "???/?GB/??? divide .../Y../...",
+  card_a,
+  card_b,
+  "???/GB?/??? become B",
+  "???/?B?/??? become P",
+].map(read_card)
+
 // These pictures ask for little, since a picture that's wholly random almost never matches.
 pub fn random_cards(edit rng: random.Rng) -> List<Card> {
   var cards = List<Card>()

@@ -7,7 +7,7 @@ import ../helpers {
 import ../rules/card { Card }
 import ../rules/collection { Collection }
 import ../rules/dish { Square }
-import ../rules/helpers as samples { card_a, card_b, guarded_cards, pink_dies }
+import ../rules/helpers as samples { card_a, card_b, guarded_cards, idle_in_turn, pink_dies }
 import ../rules/notation { read_card }
 import ../rules/progress { Progress }
 import ../rules/snip { snip_at }
@@ -235,15 +235,6 @@ test "a tab that missed another's edit doesn't clear its own cards over it" {
   reload(tab)
   expect saved_cards(tab, 0) == levels[0].solution[1..] + [read_card("???/?G?/??? die")]
 }
-
-// Only the fourth is idle. The first heals the tail, but is idle once the fourth has gone.
-const idle_in_turn: List<Card> = [
-  "???/?GB/??? divide .../Y../...",
-  card_a,
-  card_b,
-  "???/GB?/??? become B",
-  "???/?B?/??? become P",
-].map(read_card)
 
 test "a double click removes just the card that was labeled idle, and a later click the next" {
   set_time_limit(120s)
