@@ -106,7 +106,9 @@ fn saved_cards(tab: BrowserTab, level: Int) -> List<Card> {
 }
 
 fn saved_newt_cards(tab: BrowserTab) -> List<Card> {
-  json.decode<Collection>(tab.stored(:local, "lizards") else "").lizards["own-1"].cards
+  lizards = json.decode<Collection>(tab.stored(:local, "lizards") else "").lizards.values()
+  expect lizards.size == 1
+  lizards[0].cards
 }
 
 fn take_solution(tab: BrowserTab) {
