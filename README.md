@@ -88,6 +88,8 @@ no birth, gives no cell a different color, and kills none. The player's own cuts
    for them, like any other win: for the star, and for a maker's solution.
 3. One Undo brings the cards back in their places, and takes away no medal or record. Nothing goes to
    *Earlier stacks*, and nothing is removed without the click.
+4. A double click counts as one click, here and on any other button that removes something. The
+   button may come back for the shorter stack, and then takes a separate click.
 
 These must always hold:
 
@@ -292,7 +294,7 @@ A *trial* is one run of the test. Its *stages* are the growth and the healing of
 - The words for a verdict, a trace, a gap and a square's outlook, which cards are highlighted or
   labeled for them, and which squares a player's own cut takes.
 - That an idle card which stays is really needed: the stack that's left fails if that one goes too.
-  Several such cards can still be removable together. The idle labels, the button, its Undo, and that
+  Several such cards can still be removable together. The idle labels, the button, its Undo, double clicks, and that
   the page leaves the player's own cuts out of it.
 - That the page explains the squares that are marked missing, and the order in which it lists their
   neighbors' cards. The stump's ring is read back from the canvas's pixels, on the chameleon.

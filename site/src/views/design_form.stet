@@ -100,7 +100,10 @@ view Cuts() {
           class="ghost icon small"
           aria-label="Remove cut {i + 1}"
           disabled={injuries.size == 1}
-          on.click={workshop.change(design => _ = design.injuries.remove(i))}
+          on.click={
+            // The next cut takes this one's place, under a double click's second half.
+            if event.click_count <= 1 { workshop.change(design => _ = design.injuries.remove(i)) }
+          }
         >
           <Icon name={icons.trash_2}/>
         </button>

@@ -15,7 +15,12 @@ pub view Triumph() {
       <header>
         <h3>"It regrows!"</h3>
         if spare > 0 {
-          <button class="small clear" on.click={game.remove_idle_cards()}>
+          // The shorter stack may bring the button straight back, under a double click's second
+          // half.
+          <button
+            class="small clear"
+            on.click={if event.click_count <= 1 { game.remove_idle_cards() }}
+          >
             "Remove {spare.with_noun("idle card", "idle cards")}"
           </button>
         }
