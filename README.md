@@ -131,6 +131,8 @@ drawing, the limits, the cuts and the cards on show, but no medal or solution.
    changes nothing.
 6. A received lizard can be copied and passed on, but not edited, and its target never changes.
 7. Deleting a made or received lizard asks first. The nine can't be edited or deleted.
+8. A dialog or a menu about a lizard closes when that lizard is deleted, and never shows or acts on
+   another.
 
 These must always hold:
 
@@ -302,7 +304,8 @@ A *trial* is one run of the test. Its *stages* are the growth and the healing of
 - Painting and copying a drawing, and that the grid keeps still under a stroke, in seven windows.
   That the longest link has under 1,500 characters after its `#`.
 - That the page leaves the nine's save alone as it works on other lizards, and that it hands the
-  right lizard to the rules above, also in a tab that has missed an edit.
+  right lizard to the rules above, also in a tab that has missed an edit. That dialogs and menus close
+  with their lizard.
 - All of the page: drawing, sharing, opening links, editing, where the editor draws each tile,
   playback, medals, saving, two tabs and a phone's layout. The cells, the thread of a trace and all
   four marks are read back from the canvas's pixels, on the first level, as is the picture after

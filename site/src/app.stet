@@ -55,7 +55,8 @@ view Page() {
         if workshop.is_open {
           <DrawingBoard key={game.level.id}/>
         } else {
-          <Story/>
+          // The key closes its dialogs when the lizard goes, so they never turn to another.
+          <Story key={game.level.id}/>
           <section class="bench" aria-label="Bench">
             <Stages/>
             <DishCanvas/>

@@ -38,7 +38,9 @@ pub action start_blank() {
 pub action start_copy() {
   skip if running
 
-  if await leave() { start(game.design.copied(), game.cards) }
+  // Leaving may find that another tab has deleted the lizard, and then there's nothing to copy.
+  id = copy game.level.id
+  if await leave() and game.level.id == id { start(game.design.copied(), game.cards) }
 }
 
 pub action play() {

@@ -14,7 +14,7 @@ pub view StackPanel() {
     <header>
       <h2>"Rule cards"</h2>
       <span class="count muted">"{game.cards.size} of {game.level.allowance.cards}"</span>
-      <EarlierStacks/>
+      <EarlierStacks key={game.level.id}/>
       <button
         class="ghost icon"
         aria-label="Undo"

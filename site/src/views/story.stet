@@ -49,7 +49,12 @@ pub view CopyAndDelete() {
 action ask_to_delete() {
   skip if running
 
+  // The question is withdrawn if the lizard goes, as when another tab deletes it.
   (id, name) = (copy game.level.id, copy game.level.name)
+  await race(() => await delete_if_sure(id, name), () => await until game.level.id != id)
+}
+
+fn delete_if_sure(id: Text, name: Text) {
   is_sure = await dialog.confirm(
     "Delete {name}?",
     detail: "Its drawing, cards and medal will be gone for good. Links to it will still work.",
