@@ -17,7 +17,7 @@ It's written in Stet, whose pages are experimental. It has been tried only in Ch
 - **Add a card,** and click its squares. *When* is a cell among its eight neighbors. *Then* is what
   it does: divide, change color or die. The dish shows at once what the cards lead to.
 - **Drag a card** by its handle to change the order. Ctrl+Z undoes any change to the cards, until
-  you leave the level or another tab edits it.
+  you leave the level, press *Edit* or reload, or another tab edits it.
 - **Start over, or take a solution from the hint.** Your stack is kept under *Earlier stacks*.
 - **Run the test** to watch the growth and the cuts, or step through them on the timeline.
 - **Click any square,** or use the arrow keys on the dish, to see the cards that produced it, all
@@ -96,17 +96,16 @@ These must always hold:
 - The button never removes a card that changes a cell in the test.
 - The cards that remain are unchanged, in the same order, and still pass the test.
 
-**A question for the owner: should the button remove an idle card that the win depends on?** A cell
-obeys only its first matching card, so a card that does nothing can still keep a cell from a lower
-one. On a row of four, "green makes blue on both sides", "blue with blue on its right stays blue" and
-"blue makes blue on its left" win. The second is idle, but without it the tail grows too long. The
-ticket wants every idle card removed and the win to count, and a medal stands only for a stack that
-passes. So we chose this:
+An idle card that the win needs stays. A cell obeys only its first matching card, so a card that does
+nothing can still keep a cell from a lower one. On a row of four, "green makes blue on both sides",
+"blue with blue on its right stays blue" and "blue makes blue on its left" win. The second is idle,
+but without it the tail grows too long.
 
 - If the stack passes without all of its idle cards, they all go, even if the body then grows in
   another way. The shorter stack may then have idle cards of its own.
 - Otherwise they're tried one at a time, from the bottom up, until no other can go without losing the
-  win. Those that stay are labeled *Idle, but needed*, and the button doesn't count them.
+  win. Those that stay are labeled *Idle, but needed*, and the button doesn't count them. They stay
+  even where several of them could go together.
 
 ### Your own lizards
 
@@ -121,9 +120,9 @@ drawing, the limits, the cuts and the cards on show, but no medal or solution.
 2. The maker's shortest winning stack is its solution, and its star's target.
 3. Leaving the drawing tests the solution again. Unless it's still allowed and passes, the medal goes
    and the stack moves to *Earlier stacks*. So do cards on show that the new limits forbid, leaving
-   none. A forbidden stack stays listed, but can't be brought back until it's allowed.
-   If the medal would go, the page asks first, by any control and in any tab, and a no changes
-   nothing. Opening a link or reloading leaves the drawing to be finished later.
+   none. A forbidden stack stays listed, but can't be brought back until it's allowed. If the medal
+   would go, the page asks first, by any control and in any tab, and a no changes nothing. Opening a
+   link or reloading leaves the drawing to be finished later.
 4. A lizard with a solution can be shared, by a link of under 2,000 characters that holds both.
 5. Opening a link tests its solution, and adds the lizard with no cards or medal. The same lizard
    with the same solution is added only once, even by two tabs at once, and each tab shows the lizard
@@ -148,15 +147,17 @@ Where the ticket is silent, we chose these:
 
 - A blank starts with the first cell in the middle, the widest limits and one cut, the tail. The
   first cell can be moved, but not erased.
-- The grid keeps still from a stroke's press to its release, and a wheel over it doesn't scroll. It and
-  the preview follow the stroke, and the list of what's wrong catches up at the release.
+- The grid keeps still from a stroke's press to its release, and a wheel over it doesn't scroll. It
+  and the preview follow the stroke, and the list of what's wrong catches up at the release.
 - A name's characters are Unicode code points, so some emoji count as several. While the field is
   empty or too long, the lizard keeps the name that it had.
 - Each change to a drawing is saved at once, and a reload comes back to it. Until the drawing is left,
   other tabs show it too, and its medal shows only while the solution passes. Undo covers all but the
   name, until you leave the drawing or another tab changes it.
+- *Edit* ends Undo for the cards, and a reload ends every Undo.
 - Nothing passes a draft, so leaving a lizard as a draft costs its medal.
-- The question about a medal closes, as a no, if it's settled meanwhile, as by an Undo in another tab.
+- The question about a medal closes, as a no, if it's settled meanwhile, as by an Undo in another
+  tab.
 - Of two winning stacks of one length, the first stays the solution, so the link stays the same.
 - Where a lizard lies on the grid is no part of its link.
 - A maker who opens their own link gets a received lizard, as a friend would. The nine have
@@ -168,9 +169,9 @@ Where the ticket is silent, we chose these:
   The old text stays in the browser, under `progress.unread`.
 - A browser that's killed may lose the last minute.
 - An edited save can earn a medal or a star.
-- Made and received lizards are saved apart from the nine, under `lizards`. Damage there hides all of
-  them in the same way, but leaves the nine alone. A solved one of 14 cards takes 7 KB, or 9 KB if it
-  came by a link.
+- Made and received lizards are saved apart from the nine, under `lizards`. Damage there hides all
+  that it holds in the same way, but leaves the nine alone. A solved one of 14 cards takes 7 KB, or 9
+  KB if it came by a link.
 - A link's lizard waits under a key of its own, which starts with `arrival/`, until the player next
   changes any made or received lizard. Moving it to `lizards` briefly takes room for both copies.
 - If the player's own changes in two tabs are saved within a few milliseconds, one can be lost, with
@@ -248,18 +249,19 @@ A *trial* is one run of the test. Its *stages* are the growth and the healing of
   around the body and the first cell, plus the border. Cropping a drawing moves all of it together,
   and loses nothing. If it fits the grid, the problems that are listed are just the rules that it
   breaks, and it's playable exactly when there are none.
-- **Own lizards' medals** (lizard.stet, app.stet). After any series of edits and wins, a lizard has a medal
-  exactly when the player's best stack is allowed and passes it as it is now, and a star exactly when
-  that's no longer than its solution. Off the drawing board, a winning stack becomes the best exactly
-  when it's the shortest yet. Leaving the drawing keeps a solution that still wins, and cards that are
-  still allowed. Otherwise they move to *Earlier stacks*, which are kept as long as the lizard is. A
-  lizard loses its best stack only when that very stack no longer wins and is given up, and the page
-  gives one up only after a yes. Until then, leaving changes nothing. A received lizard and its target
-  never change.
+- **Own lizards' medals** (lizard.stet, app.stet). After any series of edits and wins, a lizard has a
+  medal exactly when the player's best stack is allowed and passes it as it is now, and a star
+  exactly when that's no longer than its solution. Off the drawing board, a winning stack becomes the
+  best exactly when it's the shortest yet. Leaving the drawing keeps a solution that still wins, and
+  cards that are still allowed. Otherwise they move to *Earlier stacks*, which are kept as long as
+  the lizard is. A lizard that isn't deleted loses its medal for good only when its best stack no
+  longer wins and is given up, and the page gives one up only after a yes. Until then, leaving does
+  nothing to it. A received lizard and its target never change.
 - **Keeping lizards apart** (collection.stet, app.stet). Within one tab, adding, receiving, changing
   or deleting a lizard changes no other. Receiving the same lizard with the same solution again
   changes nothing, and any other is added with no cards and no win. Taking in the lizards that have
-  arrived by links keeps them all, and replaces none that was there. The page deletes only after a yes.
+  arrived by links keeps them all, and replaces none that was there. The page deletes only after a
+  yes.
 - **Links** (puzzle.stet, link.stet). A link that's written for a lizard reads back as exactly that
   lizard and its solution. A link that can be read is accepted exactly when its lizard is playable
   and its solution is allowed and passes.
@@ -281,10 +283,10 @@ A *trial* is one run of the test. Its *stages* are the growth and the healing of
   frame that the film doesn't have, panics. So does asking for a stack's idle cards with another
   stack's trial. It's only tested that the page never asks.
 - **At the save.** What's proved about saved cards, medals and lizards is about one change at a time.
-  That links which are opened at once lose nothing is only tested: in real tabs
-  (test/links_at_once.mjs), and by merging the saves of tabs that couldn't see each other. Records and
-  best stacks are read back from the browser on trust, so editing them gives a medal, though not a
-  link.
+  Writing a link's lizard to the browser and reading it back aren't proved. That links which are
+  opened at once lose nothing is only tested: in real tabs (test/links_at_once.mjs), and by merging
+  the saves of tabs that couldn't see each other. Records and best stacks are read back from the
+  browser on trust, so editing them gives a medal, though not a link.
 
 ## What's only tested
 
@@ -296,8 +298,8 @@ A *trial* is one run of the test. Its *stages* are the growth and the healing of
 - The words for a verdict, a trace, a gap and a square's outlook, which cards are highlighted or
   labeled for them, and which squares a player's own cut takes.
 - That an idle card which stays is really needed: the stack that's left fails if that one goes too.
-  Several such cards can still be removable together. The idle labels, the button, its Undo, double clicks, and that
-  the page leaves the player's own cuts out of it.
+  The idle labels, the button, its Undo, double clicks, and that the page leaves the player's own
+  cuts out of it.
 - That the page explains the squares that are marked missing, and the order in which it lists their
   neighbors' cards. The stump's ring is read back from the canvas's pixels, on the chameleon.
 - What the question about a medal says, that the yes is to that question, and that a no keeps Undo.

@@ -1,5 +1,7 @@
 # Reviews
 
+The bugs below have been fixed, and the owner has settled the questions. README.md has today's rules.
+
 ## 2027-01-08, at a86a448
 
 ### What was tried
