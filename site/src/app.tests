@@ -4,8 +4,8 @@ import ./rules/levels { levels }
 import ./rules/notation { read_card }
 import ./rules/progress { Progress }
 import ./rules/design { Design }
-import ./rules/helpers as samples { idle_in_turn }
-import ./helpers { click_square, finish_hatchling, open_game, solved_newt, verdict, won_newt }
+import ./rules/helpers as samples { idle_in_turn, solved_newt }
+import ./helpers { click_square, finish_hatchling, open_and_win, open_game, verdict }
 
 with test_tabs
 
@@ -174,7 +174,11 @@ fn removing_buttons(tab: BrowserTab) -> List<Text> {
 
 test "on any button that removes something, a double click saves just what a click does" {
   set_time_limit(240s)
-  tab = won_newt(idle_in_turn, Design { ..solved_newt().design, injuries: [:tail, :tail, :tail] })
+  tab = open_and_win(idle_in_turn, Design {
+    ..solved_newt().design,
+    injuries: [:tail, :tail, :tail],
+  })
+
   is_drawing = each(false, true)
   if is_drawing { tab.click("Edit") }
   buttons = removing_buttons(tab)

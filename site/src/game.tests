@@ -1,8 +1,9 @@
 import test_tabs { BrowserTab, css, wait }
 import ./helpers {
-  card_count, finish_hatchling, made_newt, medals, open_game, open_hatchling_with, open_with,
-  reload, save_hatchling, verdict,
+  card_count, finish_hatchling, medals, open_game, open_hatchling_with, open_with, reload,
+  save_hatchling, verdict,
 }
+import ./rules/helpers as samples { newt, newt_cards, padded_newt, unsolved_lizard }
 
 with test_tabs
 
@@ -172,7 +173,7 @@ test "however another tab rearranges the cards, an edit that began on one change
 }
 
 test "an own lizard gets its solution, its star and its hint by being won" {
-  tab = open_with([made_newt(is_solved: false)])
+  tab = open_with([unsolved_lizard(newt, newt_cards)])
   expect tab.is_visible("Not solved yet") and not tab.is_visible("Hint") and medals(tab) == ""
   tab.press_in("Timeline", "end")
   expect tab.is_visible("★ for 3 cards") and tab.is_visible("Hint") and medals(tab) == "★"
@@ -189,7 +190,7 @@ test "an own lizard gets its solution, its star and its hint by being won" {
 }
 
 test "two tabs build on each other's cards for an own lizard too" {
-  one = open_with([made_newt()])
+  one = open_with([padded_newt()])
   other = open_game()
   one.click("Remove card 3")
   wait(1s)

@@ -3,8 +3,7 @@ import test_tabs { BrowserTab, css, open_tab }
 import ./rules/card { Card }
 import ./rules/collection { Collection }
 import ./rules/design { Design }
-import ./rules/helpers { newt, newt_cards }
-import ./rules/level { Allowance }
+import ./rules/helpers { newt, unsolved_lizard }
 import ./rules/levels { levels }
 import ./rules/lizard { Lizard }
 import ./rules/notation { read_card }
@@ -32,14 +31,6 @@ pub fn open_hatchling_with(cards: [Str]) -> BrowserTab {
   tab
 }
 
-// The newt as its maker left it, with three cards on show.
-pub fn made_newt(is_solved: Bool = true) -> Lizard {
-  var lizard = Lizard.made(newt, newt_cards)
-  lizard.leave_drawing()
-  if is_solved { lizard.record_win(newt_cards) }
-  lizard
-}
-
 pub fn save_of(lizards: [Lizard]) -> Text {
   var collection = Collection()
   for lizard in lizards { _ = collection.add(lizard) }
@@ -56,10 +47,8 @@ pub fn open_with(lizards: [Lizard]) -> BrowserTab {
 }
 
 // Opens a newt that the player has made, and wins it for the first time with these cards.
-pub fn won_newt(cards: [Card], design: Design = newt) -> BrowserTab {
-  var lizard = Lizard.made(design, cards)
-  lizard.leave_drawing()
-  tab = open_with([lizard])
+pub fn open_and_win(cards: [Card], design: Design = newt) -> BrowserTab {
+  tab = open_with([unsolved_lizard(design, cards)])
   tab.press_in("Timeline", "end")
   expect tab.is_visible("It regrows!")
   tab
@@ -160,13 +149,4 @@ pub fn paint(tab: BrowserTab, brush: Str, from: (Int, Int), to: (Int, Int)? = no
   }
 
   tab.pointer_up()
-}
-
-// The newt under another name, with room for six cards, once it has been won with two.
-pub fn solved_newt(name: Str = "Newt") -> Lizard {
-  design = Design { ..newt, name, allowance: Allowance { ..newt.allowance, cards: 6 } }
-  var lizard = Lizard.made(design, newt_cards[..2])
-  lizard.leave_drawing()
-  lizard.record_win(newt_cards[..2])
-  lizard
 }

@@ -1,9 +1,11 @@
 import test_tabs { BrowserTab, css, wait }
 import ./helpers {
-  card_count, click_in_dish, is_in_window, made_newt, medals, open_game, open_with, paint, reload,
-  save_of, shared_address, solved_newt, verdict,
+  card_count, click_in_dish, is_in_window, medals, open_game, open_with, paint, reload, save_of,
+  shared_address, verdict,
 }
-import ./rules/helpers as samples { drawing_of, newt }
+import ./rules/helpers as samples {
+  drawing_of, newt, newt_cards, padded_newt, solved_newt, unsolved_lizard,
+}
 
 with test_tabs
 
@@ -50,7 +52,7 @@ test "a newt is drawn, limited and solved, and keeps its star after a reload" {
 
 test "a second cut keeps the medal, and a longer head costs it" {
   set_time_limit(120s)
-  tab = open_with([made_newt()])
+  tab = open_with([padded_newt()])
   for button in ["Edit", "Add a cut"] { tab.click(button) }
   tab.type("Cut 2", "tail tip")
   tab.click("Play it")
@@ -69,7 +71,7 @@ test "a second cut keeps the medal, and a longer head costs it" {
 
 test "forbidden cards wait under Earlier stacks until they're allowed again" {
   set_time_limit(120s)
-  tab = open_with([made_newt()])
+  tab = open_with([padded_newt()])
   for button in ["Edit", "pink", "Play it", "Give it up"] { tab.click(button) }
   expect card_count(tab) == "0 of 4" and medals(tab) == ""
   tab.click("Earlier stacks")
@@ -86,7 +88,7 @@ test "forbidden cards wait under Earlier stacks until they're allowed again" {
 }
 
 test "a change that's undone before leaving costs nothing, and Undo leaves the name alone" {
-  tab = open_with([made_newt()])
+  tab = open_with([padded_newt()])
   for button in ["Edit", "yellow"] { tab.click(button) }
   tab.type("Name", "Eft")
   expect medals(tab) == "" and tab.has_text(css(".standing"), "Your solution no longer wins it.")
@@ -117,7 +119,7 @@ test "a draft lists all that's wrong, can't be played, and outlasts a reload" {
 }
 
 test "the form keeps to a name of 1 to 30 characters, green, and one to five cuts" {
-  tab = open_with([made_newt()])
+  tab = open_with([padded_newt()])
   tab.click("Edit")
   tab.type("Name", each("", "n".repeat(31)[..]))
   expect tab.texts(css("[role=alert]"))
@@ -134,7 +136,7 @@ test "the form keeps to a name of 1 to 30 characters, green, and one to five cut
 
 test "a tab that's playing follows another's drawing, down to a smaller dish" {
   set_time_limit(120s)
-  drawer = open_with([made_newt()])
+  drawer = open_with([padded_newt()])
   player = open_game()
   player.press_in("Timeline", "end")
   click_in_dish(player, (6, 3), 5, 1)
@@ -150,7 +152,7 @@ test "a tab that's playing follows another's drawing, down to a smaller dish" {
 
 test "two tabs draw on one lizard, and neither can undo the other's stroke" {
   set_time_limit(120s)
-  one = open_with([made_newt()])
+  one = open_with([padded_newt()])
   other = open_game()
   for tab in [one, other] { tab.click("Edit") }
   paint(one, "head", (4, 0))
@@ -164,10 +166,10 @@ test "two tabs draw on one lizard, and neither can undo the other's stroke" {
 
 test "whatever a tab does first after missing an edit, it wins nothing and the edit stays" {
   set_time_limit(180s)
-  var longer = lengthened(made_newt())
-  longer.give_up(samples.newt_cards)
+  var longer = lengthened(padded_newt())
+  longer.give_up(newt_cards)
   longer.leave_drawing()
-  tab = open_with([made_newt(is_solved: false)])
+  tab = open_with([unsolved_lizard(newt, newt_cards)])
   move = each("win", "paint", "rename")
   if move != "win" { tab.click("Edit") }
   tab.store(:local, "lizards", save_of([longer]), is_heard: false)
@@ -188,7 +190,7 @@ test "whatever a tab does first after missing an edit, it wins nothing and the e
 }
 
 test "Ctrl+Z in the name's field doesn't take back a stroke" {
-  tab = open_with([made_newt()])
+  tab = open_with([padded_newt()])
   tab.click("Edit")
   paint(tab, "head", (4, 0))
   tab.press_in("Name", "ctrl+z")
@@ -222,7 +224,7 @@ test "a save from before there were own lizards loses nothing as they come and g
 
 test "random clicking on an own lizard breaks nothing" {
   set_time_limit(180s)
-  tab = open_with([made_newt(), made_newt()])
+  tab = open_with([padded_newt(), padded_newt()])
   tab.click(each("Edit", "Run the test"))
   tab.run_random_steps(60)
 }

@@ -4,6 +4,7 @@ import ./dish { Color, Dish, Square }
 import ./design { Design }
 import ./drawing { Drawing }
 import ./level { Allowance }
+import ./lizard { Lizard }
 import ./notation { read_card }
 import ./silhouette { Part }
 
@@ -50,6 +51,28 @@ pub const idle_in_turn: List<Card> = [
   "???/GB?/??? become B",
   "???/?B?/??? become P",
 ].map(read_card)
+
+// A lizard that its maker has finished drawing, with these cards on show.
+pub fn unsolved_lizard(design: Design, cards: [Card]) -> Lizard {
+  var lizard = Lizard.made(design, cards)
+  lizard.leave_drawing()
+  lizard
+}
+
+pub fn solved_lizard(design: Design, cards: [Card]) -> Lizard {
+  var lizard = unsolved_lizard(design, cards)
+  lizard.record_win(cards)
+  lizard
+}
+
+// It has room for six cards, and was won with two.
+pub fn solved_newt(name: Str = "Newt") -> Lizard {
+  design = Design { ..newt, name, allowance: Allowance { ..newt.allowance, cards: 6 } }
+  solved_lizard(design, newt_cards[..2])
+}
+
+// It has room for four cards, and was won with three, so its solution can be beaten.
+pub fn padded_newt() -> Lizard { solved_lizard(newt, newt_cards) }
 
 // These pictures ask for little, since a picture that's wholly random almost never matches.
 pub fn random_cards(edit rng: random.Rng) -> List<Card> {

@@ -1,4 +1,4 @@
-import ./helpers { drawing_of, newt, newt_cards }
+import ./helpers { drawing_of, newt, newt_cards, padded_newt }
 import ./level { Allowance }
 
 const long_newt = Design { ..newt, drawing: drawing_of("ut#hh", 2, 0) }
@@ -6,13 +6,6 @@ const long_newt = Design { ..newt, drawing: drawing_of("ut#hh", 2, 0) }
 const newt_without_pink = Design {
   ..newt,
   allowance: Allowance { cards: 4, colors: [:green, :yellow, :blue] },
-}
-
-fn solved_newt() -> Lizard {
-  var lizard = Lizard.made(newt, newt_cards)
-  lizard.leave_drawing()
-  lizard.record_win(newt_cards)
-  lizard
 }
 
 // The maker says yes, if they're asked.
@@ -24,7 +17,7 @@ fn edited(take lizard: Lizard, design: Design) -> Lizard {
 }
 
 test "the maker's shortest winning stack is the solution, and a tie keeps the first" {
-  var lizard = solved_newt()
+  var lizard = padded_newt()
   for cards in [newt_cards + [newt_cards[2]], newt_cards.reversed(), newt_cards[..1]] {
     lizard.record_win(cards)
     expect lizard.solution() == newt_cards
@@ -35,18 +28,18 @@ test "the maker's shortest winning stack is the solution, and a tie keeps the fi
 }
 
 test "a solution that still passes outlasts an edit" {
-  lizard = edited(solved_newt(), Design { ..newt, name: "Eft", injuries: [:tail, :tail_tip] })
+  lizard = edited(padded_newt(), Design { ..newt, name: "Eft", injuries: [:tail, :tail_tip] })
   expect lizard.medal() == :starred and lizard.earlier_stacks.is_empty()
 }
 
 test "a solution that fails is set aside, and the cards on show stay" {
-  lizard = edited(solved_newt(), each(long_newt, Design { ..newt, injuries: [:upper_hind_leg] }))
+  lizard = edited(padded_newt(), each(long_newt, Design { ..newt, injuries: [:upper_hind_leg] }))
   expect lizard.medal() == :unsolved and lizard.solution() is none
   expect lizard.earlier_stacks == [newt_cards] and lizard.cards == newt_cards
 }
 
 test "forbidden cards are set aside whole, and a solution that's still allowed stays" {
-  var lizard = solved_newt()
+  var lizard = padded_newt()
   lizard.record_win(newt_cards[..2])
   limit = Design { ..newt, allowance: Allowance { ..newt.allowance, cards: 2 } }
   lizard = edited(lizard, each(newt_without_pink, limit))
@@ -55,24 +48,24 @@ test "forbidden cards are set aside whole, and a solution that's still allowed s
 }
 
 test "a change that's taken back before leaving hides the medal, but costs nothing" {
-  var lizard = solved_newt()
+  var lizard = padded_newt()
   slip = each(long_newt, newt_without_pink)
   lizard.redraw(newt, slip)
   expect lizard.medal() == :unsolved
-  expect edited(lizard, newt) == solved_newt()
+  expect edited(lizard, newt) == padded_newt()
 }
 
 test "a medal that's at risk outlasts leaving, and a yes about some other solution" {
-  var lizard = solved_newt()
+  var lizard = padded_newt()
   lizard.give_up(newt_cards)
   lizard.redraw(newt, each(long_newt, newt_without_pink))
   lizard.give_up(newt_cards[..2])
   lizard.leave_drawing()
-  expect edited(lizard, newt) == solved_newt()
+  expect edited(lizard, newt) == padded_newt()
 }
 
 test "a tab that missed an edit can't win, redraw or save forbidden cards" {
-  var lizard = edited(solved_newt(), Design { ..newt_without_pink, drawing: long_newt.drawing })
+  var lizard = edited(padded_newt(), Design { ..newt_without_pink, drawing: long_newt.drawing })
   before = copy lizard
   lizard.record_win(newt_cards[..2])
   lizard.redraw(newt, long_newt)

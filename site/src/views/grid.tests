@@ -1,5 +1,6 @@
 import test_tabs { BoundingBox, BrowserTab, css, wait }
-import ../helpers { open_game, open_with, paint, pixel_in_dish, point_in_grid, reload, solved_newt }
+import ../helpers { open_game, open_with, paint, pixel_in_dish, point_in_grid, reload }
+import ../rules/helpers as samples { solved_newt }
 
 with test_tabs
 

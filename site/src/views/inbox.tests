@@ -1,12 +1,12 @@
 import json
 import test_tabs { BrowserTab, css, open_blank_tab, open_tab, wait }
 import ../helpers {
-  card_count, click_in_dish, friend_at, made_newt, medals, open_game, open_with, paint, reload,
-  save_of, shared_address, solved_newt, verdict,
+  card_count, click_in_dish, friend_at, medals, open_game, open_with, paint, reload, save_of,
+  shared_address, verdict,
 }
 import ../rules/collection { Collection }
 import ../rules/design { Design }
-import ../rules/helpers as samples { drawing_of, newt, newt_cards }
+import ../rules/helpers as samples { drawing_of, newt, newt_cards, padded_newt, solved_newt }
 import ../rules/level { Allowance }
 import ../rules/link { spell }
 import ../rules/lizard { Lizard }
@@ -18,7 +18,7 @@ fn own_names(tab: BrowserTab) -> List<Text> { tab.texts(css(".levels .name"))[9.
 
 test "a friend starts with nothing, earns a medal and a star, and comes back to them by the link" {
   set_time_limit(120s)
-  address = shared_address(open_with([made_newt()]))
+  address = shared_address(open_with([padded_newt()]))
   friend = friend_at(address)
   expect friend.texts(css(".story h2")) == ["Newt"] and friend.address() == "/"
   expect card_count(friend) == "0 of 4"
@@ -41,7 +41,7 @@ test "a friend starts with nothing, earns a medal and a star, and comes back to 
 }
 
 test "a received lizard is passed on unchanged, and only a copy of it can be edited" {
-  address = shared_address(open_with([made_newt()]))
+  address = shared_address(open_with([padded_newt()]))
   friend = friend_at(address)
   expect shared_address(friend) == address and not friend.is_visible("Edit")
   for button in ["Copy", "Play it"] { friend.click(button) }
@@ -51,7 +51,7 @@ test "a received lizard is passed on unchanged, and only a copy of it can be edi
 
 test "a changed lizard arrives as a second one, and old links outlast the maker's edits" {
   set_time_limit(120s)
-  maker = open_with([made_newt()])
+  maker = open_with([padded_newt()])
   first = shared_address(maker)
   for button in ["Edit", "Add a cut"] { maker.click(button) }
   maker.type("Cut 2", "tail tip")
@@ -98,7 +98,7 @@ test "a bad link is refused in plain words, and changes nothing" {
       "Its lizard breaks the rules. The drawing is larger than 14 by 7.",
     ),
   )
-  first = open_with([made_newt()])
+  first = open_with([padded_newt()])
   before = save_in(first)
   tab = open_tab("/#{link}")
   expect tab.texts(css("[role=alert] p")) == ["That link wasn't opened. {words}"]
@@ -191,7 +191,7 @@ test "whichever saves land last, links lose no lizard, and nothing that another 
 
 test "received lizards keep their order and their cards among those that are made later" {
   set_time_limit(120s)
-  tab = open_with([made_newt()])
+  tab = open_with([padded_newt()])
   for name in ["Olm", "Eft", "Olm"] { tab.visit(link_to(name)) }
   expect own_names(tab) == ["Newt", "Olm", "Eft"]
   for button in ["Add a card", "Draw a lizard"] { tab.click(button) }

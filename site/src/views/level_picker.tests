@@ -1,7 +1,7 @@
 import test_tabs { css, wait }
-import ../helpers { is_in_window, made_newt, open_with, paint }
+import ../helpers { is_in_window, open_with, paint }
 import ../rules/design { Design }
-import ../rules/helpers as samples { newt, newt_cards }
+import ../rules/helpers as samples { newt, newt_cards, padded_newt, solved_lizard }
 import ../rules/level { Injury }
 import ../rules/levels { levels }
 import ../rules/lizard { Lizard }
@@ -17,16 +17,12 @@ fn giant() -> Lizard {
     injuries: List.filled(5, Injury.lower_front_leg),
   }
 
-  cards = levels[8].solution + List.filled(5, levels[8].solution[0])
-  var lizard = Lizard.made(design, cards)
-  lizard.leave_drawing()
-  lizard.record_win(cards)
-  lizard
+  solved_lizard(design, levels[8].solution + List.filled(5, levels[8].solution[0]))
 }
 
 test "the picker tells made, received and draft lizards apart" {
   tab = open_with([
-    made_newt(),
+    padded_newt(),
     Lizard.received(Puzzle(newt, newt_cards)),
     Lizard.made(Design.blank(), []),
   ])
@@ -68,7 +64,7 @@ test "thirty lizards fit a laptop and a phone, with the open one in view" {
 }
 
 test "the longest list of a draft's problems fits a laptop" {
-  tab = open_with([made_newt()])
+  tab = open_with([padded_newt()])
   tab.resize(1280, 720)
   for button in ["Edit", "Add a cut", "Add a cut", "Add a cut", "Add a cut"] { tab.click(button) }
   paint(tab, "head", (0, 0), (3, 0))

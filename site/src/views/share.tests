@@ -1,12 +1,12 @@
 import test_tabs { css, wait }
-import ../helpers { made_newt, medals, open_game, open_with, paint, reload, solved_newt }
-import ../rules/helpers as samples { newt, newt_cards }
+import ../helpers { medals, open_game, open_with, paint, reload }
+import ../rules/helpers as samples { newt, newt_cards, solved_newt, unsolved_lizard }
 import ../rules/link { read_link }
 
 with test_tabs
 
 test "a lizard is shared once it's solved, by a link to this page that can be copied" {
-  tab = open_with([made_newt(is_solved: false)])
+  tab = open_with([unsolved_lizard(newt, newt_cards)])
   tab.click("Share")
   expect tab.has_text(css("dialog"), "Solve it first.") and not tab.is_visible("Copy the link")
   tab.click("Close")

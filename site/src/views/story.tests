@@ -1,8 +1,8 @@
 import test_tabs { BrowserTab, css, wait }
 import ../helpers {
-  card_count, click_square, made_newt, medals, open_game, open_with, paint, reload, save_of,
-  solved_newt, verdict,
+  card_count, click_square, medals, open_game, open_with, paint, reload, save_of, verdict,
 }
+import ../rules/helpers as samples { newt, newt_cards, padded_newt, solved_newt, unsolved_lizard }
 
 with test_tabs
 
@@ -36,7 +36,7 @@ test "a copy of the chameleon has its cards but no medal, and nothing done to it
 }
 
 test "a deletion can be declined, and another tab that has the lizard open lets go of it" {
-  one = open_with([made_newt(is_solved: false), made_newt()])
+  one = open_with([unsolved_lizard(newt, newt_cards), padded_newt()])
   other = open_game()
   if each(true, false) { other.click("Edit") }
   for button in ["Delete", "Keep it"] { one.click(button) }
@@ -65,8 +65,8 @@ test "whatever is open about a lizard closes with its deletion, and no answer re
   // With an earlier stack, the hatchling has all that a dialog or a menu could turn to.
   for button in ["Hatchling", "Hint", "The whole solution", "Start over"] { tab.click(button) }
   progress = tab.stored(:local, "progress")
-  var newt = solved_newt()
-  newt.set_aside(copy newt.cards[..1])
+  var doomed = solved_newt()
+  doomed.set_aside(copy doomed.cards[..1])
   without_newt = save_of([solved_newt("Eft")])
   var strays = List<Text>()
   for (opener, answer) in [
@@ -78,7 +78,7 @@ test "whatever is open about a lizard closes with its deletion, and no answer re
     ("Play it", "Give it up"),
     ("Copy", "Give it up"),
   ] {
-    tab.store(:local, "lizards", save_of([solved_newt("Eft"), newt]))
+    tab.store(:local, "lizards", save_of([solved_newt("Eft"), doomed]))
     tab.click(css(".levels .name", text: "Newt"))
     if answer == "Give it up" {
       tab.click("Edit")

@@ -2,12 +2,15 @@ import json
 import test_tabs { BrowserTab, css, wait }
 import ../helpers {
   card_count, click_in_dish, click_square, finish_hatchling, friend_at, idle_labels, medals,
-  open_game, reload, shared_address, solved_newt, verdict, won_newt,
+  open_and_win, open_game, reload, shared_address, verdict,
 }
 import ../rules/card { Card }
 import ../rules/collection { Collection }
 import ../rules/dish { Square }
-import ../rules/helpers as samples { card_a, card_b, guarded_cards, idle_in_turn, pink_dies }
+import ../rules/helpers as samples {
+  card_a, card_b, guarded_cards, idle_in_turn, pink_dies, solved_newt,
+}
+import ../rules/levels { levels }
 import ../rules/notation { read_card }
 import ../rules/progress { Progress }
 import ../rules/snip { snip_at }
@@ -151,7 +154,7 @@ test "one Undo brings the idle card back and leaves the star, and nothing is set
 test "a maker's target, hint and new links follow the shorter stack, and a friend's target stays" {
   set_time_limit(120s)
   (padded, short) = ([pink_dies, card_a, pink_dies, card_b], [card_a, card_b].map(read_card))
-  maker = won_newt(padded.map(read_card))
+  maker = open_and_win(padded.map(read_card))
   expect maker.is_visible("★ for 4 cards") and idle_labels(maker) == ["1: Idle", "3: Idle"]
   old_address = shared_address(maker)
   maker.click("Remove 2 idle cards")
@@ -186,7 +189,7 @@ test "the button keeps a card that heals or recolors, and an idle one that the w
     ([card_a, card_b, "???/?B?/??? become P"].map(read_card), "???/?G?/??? die"),
     (guarded_cards, pink_dies),
   )
-  tab = won_newt(kept + [read_card(extra)])
+  tab = open_and_win(kept + [read_card(extra)])
   tab.click("Remove 1 idle card")
   expect saved_newt_cards(tab) == kept and tab.is_visible("★ for {kept.size} cards")
   expect tab.is_visible("It regrows!") and tab.count(css(".clear")) == 0
@@ -216,7 +219,7 @@ test "a full stack is cleared by the keyboard, and the button fits a laptop and 
 
 test "a card that only the player's own cut uses is idle, and the win returns without it" {
   // The second card regrows the trunk, which the test never cuts.
-  tab = won_newt([card_a, "???/?Y_/??? divide .../..G/...", card_b].map(read_card))
+  tab = open_and_win([card_a, "???/?Y_/??? divide .../..G/...", card_b].map(read_card))
   tab.click("Take the scissors")
   click_in_dish(tab, (6, 3), 3, 1)
   wait(5s)
@@ -240,7 +243,7 @@ test "a tab that missed another's edit doesn't clear its own cards over it" {
 
 test "a double click removes just the card that was labeled idle, and a later click the next" {
   set_time_limit(120s)
-  tab = won_newt(idle_in_turn, solved_newt().design)
+  tab = open_and_win(idle_in_turn, solved_newt().design)
   expect idle_labels(tab) == ["4: Idle"]
   tab.double_click("Remove 1 idle card")
   expect saved_newt_cards(tab) == idle_in_turn[..3] + idle_in_turn[4..]
