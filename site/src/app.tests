@@ -1,11 +1,11 @@
-import json
 import test_tabs { BrowserTab, becomes_true, css, wait }
-import ./rules/levels { levels }
+import ./rules/levels { komodo }
 import ./rules/notation { read_card }
-import ./rules/progress { Progress }
 import ./rules/design { Design }
 import ./rules/helpers as samples { idle_in_turn, solved_newt }
-import ./helpers { click_square, finish_hatchling, open_and_win, open_game, verdict }
+import ./helpers {
+  click_square, finish_hatchling, open_and_win, open_game, open_level_with, verdict,
+}
 
 with test_tabs
 
@@ -126,18 +126,12 @@ test "a stack that floods the largest dish and never settles can be played and i
     "???/?Y?/??? divide .G./G.Y/..G",
     "???/?B?/??? die",
   ].map(read_card)
-  var progress = Progress()
-  progress.open_level = "komodo"
   idle = List.filled(10, read_card("???/?Y?/??P die mirrored"))
-  progress.set_cards(levels[8], [], idle + restless)
-  tab = open_game()
-  tab.store(:local, "progress", json.encode(progress))
-  tab.reload()
-  tab.set_frame_rate(4)
+  tab = open_level_with(komodo, idle + restless)
   tab.click("Run the test")
   wait(13s)
   expect verdict(tab) == "It's still changing after 60 generations."
-  click_square(tab, 8, 3, 3)
+  click_square(tab, komodo, 3, 3)
   expect tab.texts(css(".events span")).last() == "The first cell"
   tab.click("Remove card 1")
   expect tab.texts(css(".events span")).last() == "The first cell"

@@ -1,9 +1,11 @@
 import test_tabs { BrowserTab, css, wait }
 import ./helpers {
   card_count, finish_hatchling, medals, open_game, open_hatchling_with, open_with, reload,
-  save_hatchling, verdict,
+  save_cards, save_of, verdict,
 }
-import ./rules/helpers as samples { newt, newt_cards, padded_newt, unsolved_lizard }
+import ./rules/helpers as samples { newt, newt_cards, padded_newt, solved_newt, unsolved_lizard }
+import ./rules/levels { hatchling }
+import ./rules/notation { read_card }
 
 with test_tabs
 
@@ -69,6 +71,15 @@ test "a save that's damaged, or names an unknown level, gives a fresh start" {
   tab.store(:local, "progress", each("[oops", `{"open_level":"basilisk"}`))
   tab.reload()
   expect tab.texts(css(".story h2")) == ["Hatchling"] and tab.texts(css(".count")) == ["2 of 4"]
+}
+
+test "an older save, which names the open lizard itself, opens on that lizard" {
+  (id, name) = each(("komodo", "Komodo dragon"), ("own-1", "Newt"))
+  tab = open_game()
+  tab.store(:local, "lizards", save_of([solved_newt()]))
+  tab.store(:local, "progress", `{"open_level":"` + id + `"}`)
+  reload(tab)
+  expect tab.texts(css(".story h2")) == [name]
 }
 
 fn saved_records(tab: BrowserTab) -> Text {
@@ -161,7 +172,7 @@ test "however another tab rearranges the cards, an edit that began on one change
 
   order = each("G P", "G Y P", "G P Y")
   theirs = order.words().list().map(letter => "???/?{letter}?/??? die")
-  save_hatchling(tab, theirs.map(card => card[..]))
+  save_cards(tab, hatchling, theirs.map(card => read_card(card)))
   wait(250ms)
   if is_dragging { tab.press("space") } else if tab.is_visible("Any cell") { tab.click("Any cell") }
   shown = List.filled_by(theirs.size, i => {

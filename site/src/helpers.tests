@@ -4,7 +4,8 @@ import ./rules/card { Card }
 import ./rules/collection { Collection }
 import ./rules/design { Design }
 import ./rules/helpers { newt, unsolved_lizard }
-import ./rules/levels { levels }
+import ./rules/level { Level }
+import ./rules/levels { hatchling }
 import ./rules/lizard { Lizard }
 import ./rules/notation { read_card }
 import ./rules/progress { Progress }
@@ -16,19 +17,27 @@ pub fn open_game() -> BrowserTab {
 }
 
 // The page hears this as another tab's save.
-pub fn save_hatchling(tab: BrowserTab, cards: [Str]) {
+pub fn save_cards(tab: BrowserTab, level: Level, cards: [Card]) {
   var progress = Progress()
-  progress.set_cards(levels[0], levels[0].given, cards.map(read_card))
+  progress.set_cards(level, level.given, cards)
   tab.store(:local, "progress", json.encode(progress))
 }
 
-// Opens the game as a player left it, with these cards on the first level.
-pub fn open_hatchling_with(cards: [Str]) -> BrowserTab {
+fn reload_at(tab: BrowserTab, id: Text) {
+  tab.store(:local, "open_level", json.encode(id))
+  reload(tab)
+}
+
+// Opens the game as a player left it, on one of the nine with these cards.
+pub fn open_level_with(level: Level, cards: [Card]) -> BrowserTab {
   tab = open_game()
-  save_hatchling(tab, cards)
-  tab.reload()
-  tab.set_frame_rate(4)
+  save_cards(tab, level, cards)
+  reload_at(tab, level.id)
   tab
+}
+
+pub fn open_hatchling_with(cards: [Str]) -> BrowserTab {
+  open_level_with(hatchling, cards.map(read_card))
 }
 
 pub fn save_of(lizards: [Lizard]) -> Text {
@@ -41,8 +50,7 @@ pub fn save_of(lizards: [Lizard]) -> Text {
 pub fn open_with(lizards: [Lizard]) -> BrowserTab {
   tab = open_game()
   tab.store(:local, "lizards", save_of(lizards))
-  tab.store(:local, "progress", `{"open_level":"own-` + "{lizards.size}" + `"}`)
-  reload(tab)
+  reload_at(tab, "own-{lizards.size}")
   tab
 }
 
@@ -100,12 +108,12 @@ pub fn finish_hatchling(tab: BrowserTab) {
   tab.click("A pink daughter")
 }
 
-fn size_of(level: Int) -> (Int, Int) {
-  dish = levels[level].silhouette.start
+fn size_of(level: Level) -> (Int, Int) {
+  dish = level.silhouette.start
   (dish.rows[0].size, dish.rows.size)
 }
 
-pub fn pixel_of(tab: BrowserTab, level: Int, column: F64, row: F64) -> (F64, F64) {
+pub fn pixel_of(tab: BrowserTab, level: Level, column: F64, row: F64) -> (F64, F64) {
   pixel_in_dish(tab, size_of(level), column, row)
 }
 
@@ -120,7 +128,7 @@ pub fn pixel_in_dish(tab: BrowserTab, size: (Int, Int), column: F64, row: F64) -
   )
 }
 
-pub fn click_square(tab: BrowserTab, level: Int, column: Int, row: Int) {
+pub fn click_square(tab: BrowserTab, level: Level, column: Int, row: Int) {
   click_in_dish(tab, size_of(level), column, row)
 }
 

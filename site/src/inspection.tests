@@ -1,26 +1,14 @@
-import json
 import test_tabs { BrowserTab, css, wait }
-import ./helpers { click_square, open_game, pixel_of }
+import ./helpers { click_square, open_game, open_level_with, pixel_of }
 import ./rules/card { Card }
-import ./rules/levels { levels }
+import ./rules/level { Level }
+import ./rules/levels { chameleon, hatchling, komodo, skink }
 import ./rules/notation { read_card }
-import ./rules/progress { Progress }
 
 with test_tabs
 
-const hatchling = 0
-const chameleon = 2
-const skink = 4
-const komodo = 8
-
-fn open_at_end(level: Int, cards: [Card]) -> BrowserTab {
-  var progress = Progress()
-  progress.open_level = levels[level].id
-  progress.set_cards(levels[level], levels[level].given, cards)
-  tab = open_game()
-  tab.store(:local, "progress", json.encode(progress))
-  tab.reload()
-  tab.set_frame_rate(4)
+fn open_at_end(level: Level, cards: [Card]) -> BrowserTab {
+  tab = open_level_with(level, cards)
   tab.press_in("Timeline", "end")
   tab
 }
@@ -30,7 +18,7 @@ fn explanation(tab: BrowserTab) -> Text { tab.texts(css(".explanation")).join("\
 fn clues(tab: BrowserTab) -> List<Text> { tab.texts(css(".clue .rank")) }
 
 test "the chameleon's missing tail names its stump, and the card that spoiled it" {
-  tab = open_at_end(chameleon, levels[chameleon].given)
+  tab = open_at_end(chameleon, chameleon.given)
   for (x, y) in [(1, 1), (1, 2), (2, 3), (3, 3)] {
     click_square(tab, chameleon, x, y)
     grown = if x == 3 {
@@ -47,7 +35,7 @@ test "the chameleon's missing tail names its stump, and the card that spoiled it
 }
 
 test "a gap whose stump is explained isn't also said to have no neighbor" {
-  tab = open_at_end(chameleon, levels[chameleon].given)
+  tab = open_at_end(chameleon, chameleon.given)
   click_square(tab, chameleon, 1, 1)
   expect tab.texts(css(".summary p")) == [explanation(tab)]
   click_square(tab, chameleon, 3, 3)
@@ -55,7 +43,7 @@ test "a gap whose stump is explained isn't also said to have no neighbor" {
 }
 
 test "a leg that won't heal names the one neighbor that's in the way" {
-  tab = open_at_end(chameleon, levels[chameleon].given[1..])
+  tab = open_at_end(chameleon, chameleon.given[1..])
   click_square(tab, chameleon, 7, 3)
   expect explanation(tab)
     == "The stump is ringed, at column 8, row 3. From there, card 1 grew the cell that was here. "
@@ -64,10 +52,7 @@ test "a leg that won't heal names the one neighbor that's in the way" {
 }
 
 test "a stump that obeys another card names it" {
-  tab = open_at_end(
-    chameleon,
-    [read_card("?P?/?Y?/??? divide .../.../...")] + levels[chameleon].solution,
-  )
+  tab = open_at_end(chameleon, [read_card("?P?/?Y?/??? divide .../.../...")] + chameleon.solution)
   click_square(tab, chameleon, 7, 3)
   expect explanation(tab)
     == "The stump is ringed, at column 8, row 3. From there, card 2 grew the cell that was here. "
@@ -116,7 +101,7 @@ test "a cell that keeps dying is about to be sent again, and is explained only w
 }
 
 test "the keyboard alone can make a cut, and hear why it didn't heal" {
-  tab = open_at_end(hatchling, levels[hatchling].solution)
+  tab = open_at_end(hatchling, hatchling.solution)
   tab.press_in("Take the scissors", "enter")
   tab.press_in(css(".dish"), "left")
   tab.press("enter")
@@ -129,7 +114,7 @@ test "the keyboard alone can make a cut, and hear why it didn't heal" {
 }
 
 test "a player's own cut can leave a stump that was born the wrong color" {
-  tab = open_at_end(chameleon, levels[chameleon].solution)
+  tab = open_at_end(chameleon, chameleon.solution)
   tab.click("Take the scissors")
   click_square(tab, chameleon, 6, 2)
   tab.press_in("Timeline", "end")
@@ -142,7 +127,7 @@ test "a player's own cut can leave a stump that was born the wrong color" {
 
 test "an explanation comes before the history, and fits across a laptop or a phone" {
   (width, height) = each((1280, 720), (360, 740))
-  tab = open_at_end(chameleon, levels[chameleon].given)
+  tab = open_at_end(chameleon, chameleon.given)
   click_square(tab, chameleon, 1, 1)
   tab.resize(width, height)
   box = tab.bounding_box(css(".explanation"))
@@ -153,7 +138,7 @@ test "an explanation comes before the history, and fits across a laptop or a pho
 }
 
 test "the cards that explain a gap have a label of their own, and the trace's others keep theirs" {
-  tab = open_at_end(chameleon, levels[chameleon].given)
+  tab = open_at_end(chameleon, chameleon.given)
   click_square(tab, chameleon, 1, 1)
   (clue, traced) = ("Explains the gap", "Led to this square")
   expect tab.texts(css(".blame")) == [clue, traced, clue, traced, traced, traced, traced]
@@ -173,7 +158,7 @@ fn ringed_columns(tab: BrowserTab) -> List<Int> {
 
 test "the stump is ringed on the dish for as long as its gap is inspected" {
   set_time_limit(120s)
-  tab = open_at_end(chameleon, levels[chameleon].given)
+  tab = open_at_end(chameleon, chameleon.given)
   click_square(tab, chameleon, 1, 1)
   expect ringed_columns(tab) == [4]
   tab.click("Remove card 1")

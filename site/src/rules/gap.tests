@@ -1,13 +1,9 @@
 import ./card { Difference, Wanted }
 import ./level { Level }
-import ./levels { levels }
+import ./levels { chameleon, hatchling, skink }
 import ./notation { read_card }
 import ./reason { Mismatch }
 import ./trial { Trial }
-
-const hatchling = levels[0]
-const chameleon = levels[2]
-const skink = levels[4]
 
 // Columns and rows count from 1, as they do for the player.
 fn at(column: Int, row: Int) -> Square { Square { x: column - 1, y: row - 1 } }

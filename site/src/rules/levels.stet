@@ -15,7 +15,7 @@ pub const levels: List<Level> = [
   komodo,
 ]
 
-const hatchling = Level {
+pub const hatchling = Level {
   id: "hatchling",
   name: "Hatchling",
   story: "Two cards have grown most of a lizard from the green cell, but its tail is a stump. "
@@ -37,7 +37,7 @@ const hatchling = Level {
   ].map(read_card),
 }
 
-const slow_worm = Level {
+pub const slow_worm = Level {
   id: "slow_worm",
   name: "Slow worm",
   story: "This lizard has no legs, and you have only three colors. Cells of one color will "
@@ -59,7 +59,7 @@ const slow_worm = Level {
   ].map(read_card),
 }
 
-const chameleon = Level {
+pub const chameleon = Level {
   id: "chameleon",
   name: "Chameleon",
   story: "Someone left these cards on the bench. They grow a perfect chameleon that can't "
@@ -92,7 +92,7 @@ const chameleon = Level {
   ].map(read_card),
 }
 
-const egg = Level {
+pub const egg = Level {
   id: "egg",
   name: "Egg",
   story: "The first cell is only the yolk, and it lies outside the body. It has to start the "
@@ -117,7 +117,7 @@ const egg = Level {
   ].map(read_card),
 }
 
-const skink = Level {
+pub const skink = Level {
   id: "skink",
   name: "Skink",
   story: "Cards can now be mirrored. A mirrored card also works upside down, so one card can "
@@ -141,7 +141,7 @@ const skink = Level {
   ].map(read_card),
 }
 
-const anole = Level {
+pub const anole = Level {
   id: "anole",
   name: "Green anole",
   story: "It's green from nose to tail. With just one color, all that a cell can go by is the "
@@ -162,7 +162,7 @@ const anole = Level {
   ].map(read_card),
 }
 
-const gecko = Level {
+pub const gecko = Level {
   id: "gecko",
   name: "Gecko",
   story: "A gecko has a long spine and sticky feet, and it drops its tail at the first sign of "
@@ -188,7 +188,7 @@ const gecko = Level {
   ].map(read_card),
 }
 
-const thorny_devil = Level {
+pub const thorny_devil = Level {
   id: "thorny_devil",
   name: "Thorny devil",
   story: "This one is broad and spiky, so its cells will compete for the same squares. The "
@@ -216,7 +216,7 @@ const thorny_devil = Level {
   ].map(read_card),
 }
 
-const komodo = Level {
+pub const komodo = Level {
   id: "komodo",
   name: "Komodo dragon",
   story: "The largest lizard alive takes thirty-eight cells. The last cut takes its tail and "

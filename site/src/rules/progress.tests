@@ -1,4 +1,4 @@
-import ./levels { levels }
+import ./levels { chameleon, hatchling, levels, thorny_devil }
 import ./notation { read_card }
 import ./silhouette { Silhouette }
 
@@ -32,7 +32,7 @@ test "spare cards cost the star, and one more than is allowed costs the medal" {
 }
 
 test "a trial that passed with fewer cuts, another shape or a forbidden card earns nothing" {
-  level = levels[0]
+  level = hatchling
   trial = each(
     Trial(level.solution, level.silhouette, level.cuts()[..1]),
     Trial([], Silhouette("O"), level.cuts()),
@@ -51,21 +51,21 @@ test "medals are read from a save of either version, and written back the same" 
 }
 
 test "a stack that's shorter than our solution earns a star too" {
-  chameleon = [
+  chameleon_cards = [
     "???/?B_/?_? divide .../Y../...",
     "_??/?B?/??? divide .../.../B.Y",
     "???/?G?/??? divide B.B/P.P/P.P",
     "???/?Y?/?_? divide P../..B/...",
     "???/?P?/??? divide .Y./.../...",
   ]
-  thorny_devil = [
+  devil_cards = [
     "?_?/YGB/??? divide Y.Y/G.G/G.G mirrored",
     "???/*G?/*?? divide Y../B.G/Y.. mirrored",
     "??*/?Y?/??* divide .../G../...",
     "_??/?Y_/??_ divide ..B/.../B.. mirrored",
     "???/?G?/??? divide .../Y.B/... mirrored",
   ]
-  for (level, cards) in [(levels[2], chameleon), (levels[7], thorny_devil)] {
+  for (level, cards) in [(chameleon, chameleon_cards), (thorny_devil, devil_cards)] {
     expect cards.size < level.par()
     expect medal_for(level, trial_of(level, cards.map(read_card))) == :starred
   }

@@ -1,5 +1,6 @@
 import test_tabs { BrowserTab, css }
 import ../helpers { click_square, open_game }
+import ../rules/levels { skink }
 
 with test_tabs
 
@@ -33,13 +34,13 @@ test "each tile of a card is drawn where its square lies on the dish" {
     expect offset_of(tab, "Card 1: {side} daughter", ".then") == (dx, dy)
     tab.click("Card 1: {side} daughter")
     tab.click("A blue daughter")
-    click_square(tab, 4, 4 + dx, 3 + dy)
+    click_square(tab, skink, 4 + dx, 3 + dy)
     expect tab.texts(css(".events span")) == ["Born blue by card 1", "The first cell"]
 
     // The daughter is the first cell's only neighbor, so only that tile can spoil the match.
     tab.click("Card 1: {side} neighbor")
     tab.click("Empty")
-    click_square(tab, 4, 4, 3)
+    click_square(tab, skink, 4, 3)
     expect tab.is_visible("No card matches it, so it rests.")
     tab.click("Undo")
     tab.click("Undo")

@@ -2,6 +2,7 @@ import test_tabs { BrowserTab, TestColor, css, wait }
 import ../helpers {
   click_square, finish_hatchling, open_game, open_hatchling_with, pixel_of, verdict,
 }
+import ../rules/levels { hatchling }
 
 with test_tabs
 
@@ -13,7 +14,7 @@ fn drawn_rows(tab: BrowserTab, at_centers: Bool = false) -> List<Text> {
       .filled_by(8, column => {
         is_slim = row != 2 or column == 1
         offset = if at_centers { 0.0 } else if is_slim { 0.11 } else { 0.2 }
-        (x, y) = pixel_of(tab, 0, F64(column) + offset, F64(row))
+        (x, y) = pixel_of(tab, hatchling, F64(column) + offset, F64(row))
         color = tab.color_at(css("canvas"), x, y)
         match (color.r, color.g, color.b) {
           (0x8f, 0xdc, 0x5a) => "G"
@@ -43,10 +44,10 @@ test "the canvas shows each cell's color, the silhouette and what's missing from
 
 test "a thread runs from a clicked foot to its parent, and not to the cell that it touches" {
   tab = open_game()
-  click_square(tab, 0, 5, 1)
+  click_square(tab, hatchling, 5, 1)
   wait(1s)
   for (column, is_on_thread) in [(4.3, true), (5.0, false)] {
-    (x, y) = pixel_of(tab, 0, column, 1.7)
+    (x, y) = pixel_of(tab, hatchling, column, 1.7)
     color = tab.color_at(css("canvas"), x, y)
     expect ((color.r, color.g, color.b) == (0xff, 0xfb, 0xe8)) == is_on_thread
   }
@@ -76,8 +77,8 @@ fn drawn_mark(paint_at: fn(F64, F64) -> (Int, Int, Int)) -> Text {
 fn drawn_marks(tab: BrowserTab) -> List<Text> {
   tab.resize(1920, 1200)  // At this size even a dot covers whole pixels, wherever it falls.
   wait(1s)
-  (left, top) = pixel_of(tab, 0, 0.0, 0.0)
-  side = pixel_of(tab, 0, 1.0, 0.0).0 - left
+  (left, top) = pixel_of(tab, hatchling, 0.0, 0.0)
+  side = pixel_of(tab, hatchling, 1.0, 0.0).0 - left
   var rows = List<Text>.filled(5, "")
   for row, edit signs in rows {
     for column in 0..8 {
@@ -105,7 +106,7 @@ test "extra, missing and restless squares each have their own mark" {
   tab = open_hatchling_with(unruly)
   tab.set_reduced_motion(each(false, true))
   expect drawn_marks(tab) == ["........", "....x!..", ".!!..~!.", "...!.!..", "........"]
-  click_square(tab, 0, 5, 2)
+  click_square(tab, hatchling, 5, 2)
   expect tab.texts(css(".inspector h3")) == ["This square won't hold still"]
 }
 
@@ -116,7 +117,7 @@ test "competing births are starred until one of them has won" {
   expect drawn_marks(tab) == ["........", "........", "........", "........", "........"]
   tab.click("Step back")
   expect drawn_marks(tab) == ["........", "...*....", "........", "........", "........"]
-  click_square(tab, 0, 3, 1)
+  click_square(tab, hatchling, 3, 1)
   expect tab.texts(css(".inspector h3")) == ["Births are competing here"]
   expect tab.is_visible("Next: born blue by card 3, beating card 4's yellow.")
 }
@@ -154,7 +155,7 @@ test "asking for less motion while a cut tail drifts away leaves no tail behind"
 // A line of pixels just above the spine, from the tip of the tail to the hind legs.
 fn tail_pixels(tab: BrowserTab) -> List<TestColor> {
   wait(500ms)
-  ((from, y), (to, _)) = (pixel_of(tab, 0, 0.5, 1.85), pixel_of(tab, 0, 3.5, 1.85))
+  ((from, y), (to, _)) = (pixel_of(tab, hatchling, 0.5, 1.85), pixel_of(tab, hatchling, 3.5, 1.85))
   List.filled_by(40, i => tab.color_at(css("canvas"), from + (to - from) * F64(i) / 40.0, y))
 }
 
@@ -183,7 +184,7 @@ test "with no cards there's an invitation, and no mark or failure until there's 
   tab = open_hatchling_with([])
   expect drawn_marks(tab) == ["........", "........", "........", "........", "........"]
   tab.click("Run the test")
-  click_square(tab, 0, 5, 2)
+  click_square(tab, hatchling, 5, 2)
   expect verdict(tab) == "Add a card, and see what the green cell grows into."
   expect tab.count(css(".failed")) == 0 and tab.texts(css(".inspector h3")) == ["An empty square"]
   tab.click("Add a card")

@@ -2,7 +2,7 @@ import json
 import test_tabs { css, wait }
 import ../helpers { open_game, open_hatchling_with }
 import ../rules/card { Card }
-import ../rules/levels { levels }
+import ../rules/levels { hatchling, levels }
 
 with test_tabs
 
@@ -72,7 +72,6 @@ test "bringing a stack back keeps the one on show, and none is listed twice" {
 
 test "every stack that a player has swapped away is still saved once Undo has forgotten it" {
   set_time_limit(120s)
-  level = levels[0]
   tab = open_game()
   swaps: List<List<Text>> = [
     ["Hint", "All but its last card"],
@@ -92,7 +91,7 @@ test "every stack that a player has swapped away is still saved once Undo has fo
 
   wait(250ms)
   expect tab.is_disabled("Undo")
-  for i, dealt in [level.given[..], level.solution[..2], level.solution[..]] {
+  for i, dealt in [hatchling.given[..], hatchling.solution[..2], hatchling.solution[..]] {
     var own: List<Card> = copy dealt
     own[i].action = :die
     expect (tab.stored(:local, "progress") else "").contains(json.encode(own))

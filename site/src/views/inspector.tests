@@ -2,6 +2,7 @@ import test_tabs { css, wait }
 import ../helpers {
   click_square, finish_hatchling, open_game, open_hatchling_with, pixel_of, verdict,
 }
+import ../rules/levels { chameleon, hatchling, komodo }
 
 with test_tabs
 
@@ -10,7 +11,7 @@ test "clicking a wrong cell shows the cards that produced it, and no others" {
   tab.click("Add a card")
   tab.click("Card 3: upper left daughter")
   tab.click("A blue daughter")
-  click_square(tab, 0, 2, 1)
+  click_square(tab, hatchling, 2, 1)
   expect tab.is_visible("This cell is outside the shape")
   expect tab.texts(css(".events span"))
     == ["Born blue by card 3", "Born yellow by card 1", "The first cell"]
@@ -27,10 +28,10 @@ test "the chameleon's stump tells which card spoiled it" {
   tab = open_game()
   tab.click("Chameleon")
   tab.press_in("Timeline", "end")
-  click_square(tab, 2, 3, 3)
+  click_square(tab, chameleon, 3, 3)
   expect tab.is_visible("A cell is missing here")
     and tab.texts(css(".events span"))[0] == "Snipped off"
-  click_square(tab, 2, 4, 2)
+  click_square(tab, chameleon, 4, 2)
   expect tab.texts(css(".events span"))[0] == "Turned pink by card 1"
   tab.click("Hatchling")
   expect tab.count(css(".events")) == 0
@@ -38,7 +39,7 @@ test "the chameleon's stump tells which card spoiled it" {
 
 test "a card that's made from a cell has its neighbors, and goes above the card that it obeyed" {
   tab = open_game()
-  click_square(tab, 0, 5, 2)
+  click_square(tab, hatchling, 5, 2)
   expect tab.is_visible("It now obeys card 2.")
   tab.click("Make a card from it")
   expect ["left", "top", "upper right"].flat_map(side => tab.texts("Card 2: {side} neighbor"))
@@ -60,7 +61,7 @@ test "clicking a cell pauses a test that's running" {
   tab = open_game()
   finish_hatchling(tab)
   tab.click("Run the test")
-  click_square(tab, 0, 4, 2)
+  click_square(tab, hatchling, 4, 2)
   wait(2s)
   expect verdict(tab) == "One living cell." and tab.is_visible("Resume")
 }
@@ -69,7 +70,7 @@ test "a trace runs back through a cut and a regrowth, and blames each card on th
   tab = open_game()
   tab.click("Chameleon")
   tab.press_in("Timeline", "end")
-  click_square(tab, 2, 1, 1)
+  click_square(tab, chameleon, 1, 1)
   expect tab.texts(css(".events span")) == [
     "Snipped off",
     "Born pink by card 4",
@@ -83,7 +84,7 @@ test "a trace runs back through a cut and a regrowth, and blames each card on th
   expect tab.texts(css(".events small"))[..3]
     == ["Here · cut 2 · generation 0", "Here · cut 1 · generation 1", "Ancestor · generation 5"]
   expect tab.texts(css(".blamed .rank")) == ["2", "3", "4", "5", "6", "7"]
-  click_square(tab, 2, 4, 2)
+  click_square(tab, chameleon, 4, 2)
   expect tab.texts(css(".blamed .rank")) == ["1", "2", "6"]
 }
 
@@ -91,7 +92,7 @@ test "the card that killed a cell is blamed for the gap" {
   tab = open_game()
   tab.type("Card 2: action", "Die")
   tab.type("Timeline", "2")
-  click_square(tab, 0, 5, 2)
+  click_square(tab, hatchling, 5, 2)
   expect tab.texts(css(".events span"))
     == ["Killed by card 2", "Born pink by card 1", "The first cell"]
   expect tab.texts(css(".blamed .rank")) == ["1", "2"]
@@ -101,7 +102,7 @@ test "a square of a large dish isn't looked up in a smaller one" {
   tab = open_game()
   tab.click("Komodo dragon")
   tab.click("Add a card")
-  click_square(tab, 8, 14, 4)
+  click_square(tab, komodo, 14, 4)
   expect tab.texts(css(".inspector h3")) == ["A cell is missing here"]
   tab.click("Hatchling")
   expect tab.count(css(".inspector h3")) == 0 and tab.count(css(".invitation")) == 1
@@ -113,13 +114,13 @@ test "two cards that sent the same color are both blamed, and the thread follows
     "???/?Y?/??? divide ..B/.../...",
     "???/?P?/??? divide B../.../...",
   ])
-  click_square(tab, 0, 4, 1)
+  click_square(tab, hatchling, 4, 1)
   expect tab.texts(css(".events span"))
     == ["Born blue by card 2; card 3 sent blue too", "Born yellow by card 1", "The first cell"]
   expect tab.texts(css(".blamed .rank")) == ["1", "2", "3"]
   wait(1s)
   for (column, is_on_thread) in [(3.3, true), (4.7, false)] {
-    (x, y) = pixel_of(tab, 0, column, 1.7)
+    (x, y) = pixel_of(tab, hatchling, column, 1.7)
     color = tab.color_at(css("canvas"), x, y)
     expect ((color.r, color.g, color.b) == (0xff, 0xfb, 0xe8)) == is_on_thread
   }

@@ -3,7 +3,7 @@ import ../helpers { is_in_window, open_with, paint }
 import ../rules/design { Design }
 import ../rules/helpers as samples { newt, newt_cards, padded_newt, solved_lizard }
 import ../rules/level { Injury }
-import ../rules/levels { levels }
+import ../rules/levels { komodo, levels }
 import ../rules/lizard { Lizard }
 import ../rules/puzzle { Puzzle }
 
@@ -12,12 +12,12 @@ with test_tabs
 // The largest that a lizard gets, with the widest name and the longest list of stages.
 fn giant() -> Lizard {
   design = Design {
-    ..Design.of(levels[8]),
+    ..Design.of(komodo),
     name: "W".repeat(30),
     injuries: List.filled(5, Injury.lower_front_leg),
   }
 
-  solved_lizard(design, levels[8].solution + List.filled(5, levels[8].solution[0]))
+  solved_lizard(design, komodo.solution + List.filled(5, komodo.solution[0]))
 }
 
 test "the picker tells made, received and draft lizards apart" {

@@ -3,6 +3,7 @@ import ../helpers {
   card_count, click_square, medals, open_game, open_with, paint, reload, save_of, verdict,
 }
 import ../rules/helpers as samples { newt, newt_cards, padded_newt, solved_newt, unsolved_lizard }
+import ../rules/levels { chameleon }
 
 with test_tabs
 
@@ -23,7 +24,7 @@ test "a copy of the chameleon has its cards but no medal, and nothing done to it
   expect tab.count(css(".stages .passed")) == 4
   expect verdict(tab) == "The lower hind leg didn't heal: 3 cells outside the shape."
   for (column, row) in [(4, 3), (5, 2), (5, 4)] {
-    click_square(tab, 2, column - 1, row - 1)
+    click_square(tab, chameleon, column - 1, row - 1)
     expect tab.texts(css(".inspector h3")) == ["This cell is outside the shape"]
     expect tab.count(css(".blamed")) > 0
   }

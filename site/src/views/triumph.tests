@@ -10,7 +10,8 @@ import ../rules/dish { Square }
 import ../rules/helpers as samples {
   card_a, card_b, guarded_cards, idle_in_turn, pink_dies, solved_newt,
 }
-import ../rules/levels { levels }
+import ../rules/level { Level }
+import ../rules/levels { hatchling, komodo, skink }
 import ../rules/notation { read_card }
 import ../rules/progress { Progress }
 import ../rules/snip { snip_at }
@@ -28,11 +29,11 @@ fn holding_scissors() -> BrowserTab {
 
 test "a winner can snip again and again, and a wound that's too deep costs nothing" {
   tab = holding_scissors()
-  click_square(tab, 0, 4, 2)
+  click_square(tab, hatchling, 4, 2)
   wait(3s)
   expect verdict(tab) == "The chosen piece didn't heal: 5 cells missing."
   expect tab.texts(css(".medal")) == ["★"]
-  click_square(tab, 0, 2, 2)
+  click_square(tab, hatchling, 2, 2)
   wait(3s)
   expect verdict(tab) == "The chosen piece grew back, cell for cell."
 }
@@ -47,16 +48,16 @@ test "the keyboard can snip too" {
 test "clicks inspect again once the scissors are down, the cards change or the test restarts" {
   tab = holding_scissors()
   tab.click(each("Put the scissors down", "Add a card", "Run the test"))
-  click_square(tab, 0, 2, 2)
+  click_square(tab, hatchling, 2, 2)
   expect tab.texts(css(".inspector h3")).size == 1 and tab.count(css(".stages li")) == 3
   expect tab.is_visible("Close the inspector")
 }
 
 test "a gap that a player's own cut has left shows its cards when it's clicked" {
   tab = holding_scissors()
-  click_square(tab, 0, 4, 2)
+  click_square(tab, hatchling, 4, 2)
   wait(3s)
-  click_square(tab, 0, 6, 2)
+  click_square(tab, hatchling, 6, 2)
   expect verdict(tab) == "The chosen piece didn't heal: 5 cells missing."
   expect tab.texts(css(".events span"))
     == ["Snipped off", "Born blue by card 2", "Born pink by card 1", "The first cell"]
@@ -64,7 +65,7 @@ test "a gap that a player's own cut has left shows its cards when it's clicked" 
 
 test "every wrong square can be traced, whether or not the player still holds the scissors" {
   set_time_limit(120s)
-  (skink, middle) = (levels[4], Square { x: 4, y: 3 })
+  middle = Square { x: 4, y: 3 }
   cut = snip_at(skink.silhouette, middle) else panic("the middle is in the body")
   ending = Trial(skink.solution, skink.silhouette, skink.cuts() + [cut]).stages[4].last()
   wrong = ending.squares().filter(square => skink.silhouette.fault_at(ending, square) is not none)
@@ -73,11 +74,11 @@ test "every wrong square can be traced, whether or not the player still holds th
   for button in ["Skink", "Hint", "The whole solution"] { tab.click(button) }
   tab.press_in("Timeline", "end")
   tab.click("Take the scissors")
-  click_square(tab, 4, middle.x, middle.y)
+  click_square(tab, skink, middle.x, middle.y)
   tab.press_in("Timeline", "end")
   if each(true, false) { tab.click("Put the scissors down") }
   for square in wrong {
-    click_square(tab, 4, square.x, square.y)
+    click_square(tab, skink, square.x, square.y)
     is_gap = ending.at(square) is none
     expect tab.texts(css(".inspector h3"))
       == [if is_gap { "A cell is missing here" } else { "This cell is outside the shape" }]
@@ -104,8 +105,8 @@ test "the inspector offers a cut just where Enter would make one" {
 }
 
 // The page's own claim ties the cards on show to the saved ones, so these read the save.
-fn saved_cards(tab: BrowserTab, level: Int) -> List<Card> {
-  json.decode<Progress>(tab.stored(:local, "progress") else "").cards_for(levels[level])
+fn saved_cards(tab: BrowserTab, level: Level) -> List<Card> {
+  json.decode<Progress>(tab.stored(:local, "progress") else "").cards_for(level)
 }
 
 fn saved_newt_cards(tab: BrowserTab) -> List<Card> {
@@ -138,7 +139,7 @@ test "removing an idle card earns the star at once, and both outlast a reload" {
   expect medals(tab) == "★" and tab.count(css(".idle, .clear")) == 0
   reload(tab)
   expect medals(tab) == "★" and card_count(tab) == "3 of 4"
-  expect saved_cards(tab, 0) == levels[0].solution
+  expect saved_cards(tab, hatchling) == hatchling.solution
 }
 
 test "one Undo brings the idle card back and leaves the star, and nothing is set aside" {
@@ -146,7 +147,7 @@ test "one Undo brings the idle card back and leaves the star, and nothing is set
   tab.press_in("Timeline", "end")
   tab.click("Remove 1 idle card")
   tab.click("Undo")
-  expect saved_cards(tab, 0) == levels[0].solution + [read_card("???/?G?/??? die")]
+  expect saved_cards(tab, hatchling) == hatchling.solution + [read_card("???/?G?/??? die")]
   expect medals(tab) == "★" and not tab.is_visible("Earlier stacks")
   expect tab.is_visible("Remove 1 idle card")
 }
@@ -211,7 +212,7 @@ test "a full stack is cleared by the keyboard, and the button fits a laptop and 
   box = tab.bounding_box(if width == 1280 { css(".triumph") } else { css(".clear") })
   expect box.y >= 0.0 and box.y + box.height <= F64(height)
   tab.press("enter")
-  expect saved_cards(tab, 8) == levels[8].solution and medals(tab) == "★"
+  expect saved_cards(tab, komodo) == komodo.solution and medals(tab) == "★"
   expect tab.is_focused(css(".inspector"))
   tab.press("ctrl+z")
   expect card_count(tab) == "14 of 14"
@@ -238,7 +239,7 @@ test "a tab that missed another's edit doesn't clear its own cards over it" {
   tab.store(:local, "progress", theirs, is_heard: false)
   tab.click("Remove 1 idle card")
   reload(tab)
-  expect saved_cards(tab, 0) == levels[0].solution[1..] + [read_card("???/?G?/??? die")]
+  expect saved_cards(tab, hatchling) == hatchling.solution[1..] + [read_card("???/?G?/??? die")]
 }
 
 test "a double click removes just the card that was labeled idle, and a later click the next" {
