@@ -4,7 +4,7 @@ import ./rules/notation { read_card }
 import ./rules/design { Design }
 import ./rules/helpers as samples { idle_in_turn, solved_newt }
 import ./helpers {
-  click_square, finish_hatchling, open_and_win, open_game, open_level_with, verdict,
+  card_count, click_square, finish_hatchling, open_and_win, open_game, open_level_with, verdict,
 }
 
 with test_tabs
@@ -25,11 +25,11 @@ test "a card can be added, edited, removed and brought back" {
   tab.type("Card 3: action", "Recolor")
   expect tab.texts("Card 3: new color") == ["A green cell"]
   tab.click("Remove card 1")
-  expect tab.texts(css(".count")) == ["2 of 4"] and tab.texts("Card 2: top neighbor") == ["Empty"]
+  expect card_count(tab) == "2 of 4" and tab.texts("Card 2: top neighbor") == ["Empty"]
   tab.click("Undo")
-  expect tab.texts(css(".count")) == ["3 of 4"] and tab.texts("Card 3: top neighbor") == ["Empty"]
+  expect card_count(tab) == "3 of 4" and tab.texts("Card 3: top neighbor") == ["Empty"]
   tab.click("Redo")
-  expect tab.texts(css(".count")) == ["2 of 4"]
+  expect card_count(tab) == "2 of 4"
 }
 
 test "a full stack takes no more, and Undo doesn't reach into another level" {
@@ -38,7 +38,7 @@ test "a full stack takes no more, and Undo doesn't reach into another level" {
   tab.click("Add a card")
   expect tab.is_disabled("The stack is full")
   tab.click("Gecko")
-  expect tab.is_disabled("Undo") and tab.texts(css(".count")) == ["0 of 10"]
+  expect tab.is_disabled("Undo") and card_count(tab) == "0 of 10"
 }
 
 test "the test grows a lizard from one cell, cuts it twice and watches it heal" {

@@ -1,7 +1,7 @@
 import test_tabs { BrowserTab, css, wait }
 import ./helpers {
   card_count, finish_hatchling, medals, open_game, open_hatchling_with, open_with, reload,
-  save_cards, save_of, verdict,
+  save_cards, save_of, take_solution, verdict,
 }
 import ./rules/helpers as samples { newt, newt_cards, padded_newt, solved_newt, unsolved_lizard }
 import ./rules/levels { hatchling }
@@ -13,12 +13,12 @@ test "a level is won only when the last wound has been seen to heal" {
   tab = open_game()
   finish_hatchling(tab)
   tab.type("Timeline", "7")
-  expect not tab.is_visible("It regrows!") and tab.count(css(".medal")) == 0
+  expect not tab.is_visible("It regrows!") and medals(tab) == ""
   tab.click("Resume")
   wait(2s)
-  expect tab.is_visible("It regrows!") and tab.texts(css(".medal")) == ["★"]
+  expect tab.is_visible("It regrows!") and medals(tab) == "★"
   tab.click("Next: Slow worm")
-  expect not tab.is_visible("It regrows!") and tab.texts(css(".medal")) == ["★"]
+  expect not tab.is_visible("It regrows!") and medals(tab) == "★"
 }
 
 test "a wound that doesn't heal wins nothing" {
@@ -26,7 +26,7 @@ test "a wound that doesn't heal wins nothing" {
   tab.click("Chameleon")
   tab.click("Remove card 1")
   tab.press_in("Timeline", "end")
-  expect verdict(tab).starts_with("The front leg didn't heal") and tab.count(css(".medal")) == 0
+  expect verdict(tab).starts_with("The front leg didn't heal") and medals(tab) == ""
 }
 
 test "a star takes a short stack, and a longer one doesn't lose it" {
@@ -35,10 +35,10 @@ test "a star takes a short stack, and a longer one doesn't lose it" {
   tab.click("Add a card")
   tab.press_in("Timeline", "end")
   expect tab.is_visible("It passed the test with 4 cards. Do it with 3 for a star.")
-  expect tab.texts(css(".medal")) == ["✓"]
+  expect medals(tab) == "✓"
   tab.click("Undo")
   tab.click("Redo")
-  expect tab.texts(css(".medal")) == ["★"]
+  expect medals(tab) == "★"
 }
 
 test "each level's cards, and the open level, outlast a reload" {
@@ -47,14 +47,14 @@ test "each level's cards, and the open level, outlast a reload" {
   tab.click("Skink")
   tab.click("Add a card")
   tab.click("Mirror card 1")
-  tab.reload()
+  reload(tab)
   expect tab.attribute("Mirror card 1", "aria-pressed") == "true"
   tab.click("Hatchling")
   expect tab.texts("Card 3: left daughter") == ["A pink daughter"]
   tab.click("Start over")
-  expect tab.texts(css(".count")) == ["2 of 4"]
+  expect card_count(tab) == "2 of 4"
   tab.click("Undo")
-  expect tab.texts(css(".count")) == ["3 of 4"]
+  expect card_count(tab) == "3 of 4"
 }
 
 test "two tabs build on each other's cards, and neither can undo the other's" {
@@ -63,14 +63,14 @@ test "two tabs build on each other's cards, and neither can undo the other's" {
   wait(1s)
   other.click("Add a card")
   wait(1s)
-  expect one.texts(css(".count")) == ["4 of 4"] and one.is_disabled("Undo")
+  expect card_count(one) == "4 of 4" and one.is_disabled("Undo")
 }
 
 test "a save that's damaged, or names an unknown level, gives a fresh start" {
   tab = open_game()
   tab.store(:local, "progress", each("[oops", `{"open_level":"basilisk"}`))
-  tab.reload()
-  expect tab.texts(css(".story h2")) == ["Hatchling"] and tab.texts(css(".count")) == ["2 of 4"]
+  reload(tab)
+  expect tab.texts(css(".story h2")) == ["Hatchling"] and card_count(tab) == "2 of 4"
 }
 
 test "an older save, which names the open lizard itself, opens on that lizard" {
@@ -94,7 +94,7 @@ test "breaking a stack that has won, or leaving for another lizard, sets no reco
   expect saved_records(tab) == `{"hatchling":4}}`
   tab.click(each("Remove card 3", "Start over", "Slow worm"))
   wait(1s)
-  expect saved_records(tab) == `{"hatchling":4}}` and tab.texts(css(".medal")) == ["✓"]
+  expect saved_records(tab) == `{"hatchling":4}}` and medals(tab) == "✓"
 }
 
 test "two tabs that play different lizards at once each keep the other's medal" {
@@ -102,14 +102,12 @@ test "two tabs that play different lizards at once each keep the other's medal" 
   (one, other) = (open_game(), open_game())
   finish_hatchling(one)
   other.click("Skink")
-  other.click("Hint")
-  other.click("The whole solution")
+  take_solution(other)
   one.click("Run the test")
   other.click("Run the test")
   wait(15s)
   for tab in [one, other] {
-    expect saved_records(tab) == `{"hatchling":3,"skink":4}}`
-      and tab.texts(css(".medal")) == ["★", "★"]
+    expect saved_records(tab) == `{"hatchling":3,"skink":4}}` and medals(tab) == "★★"
   }
 }
 
@@ -120,9 +118,9 @@ test "a tab that missed another's new card doesn't save over it" {
   tab.click("Remove card 3")
   tab.store(:local, "progress", theirs, is_heard: false)
   tab.type("Card 1: action", "Die")
-  expect tab.texts(css(".count")) == ["3 of 4"]
-  tab.reload()
-  expect tab.texts(css(".count")) == ["3 of 4"]
+  expect card_count(tab) == "3 of 4"
+  reload(tab)
+  expect card_count(tab) == "3 of 4"
 }
 
 test "whatever a tab does first after missing a save, the newer cards stay" {
@@ -136,18 +134,18 @@ test "whatever a tab does first after missing a save, the newer cards stay" {
   tab.click("Undo")
   tab.store(:local, "progress", theirs, is_heard: false)
   tab.click(each("Add a card", "Remove card 1", "Undo", "Redo", "Start over", "Skink"))
-  tab.reload()
+  reload(tab)
   tab.click("Hatchling")
-  expect tab.texts(css(".count")) == ["3 of 4"]
+  expect card_count(tab) == "3 of 4"
   expect tab.texts("Card 3: left daughter") == ["A pink daughter"]
 }
 
 test "a saved card that the level doesn't allow is left out, and the rest can still be edited" {
   tab = open_hatchling_with(["???/?G?/??? die mirrored", "???/?Y?/??? die"])
-  expect tab.texts(css(".count")) == ["1 of 4"]
+  expect card_count(tab) == "1 of 4"
   tab.click("Add a card")
-  tab.reload()
-  expect tab.texts(css(".count")) == ["2 of 4"]
+  reload(tab)
+  expect card_count(tab) == "2 of 4"
 }
 
 test "a menu closes when another tab removes its card" {

@@ -85,6 +85,16 @@ pub fn medals(tab: BrowserTab) -> Text { tab.texts(css(".medal")).join("") }
 
 pub fn card_count(tab: BrowserTab) -> Text { tab.texts(css(".count")).join("") }
 
+pub fn own_names(tab: BrowserTab) -> List<Text> { tab.texts(css(".levels .name"))[9..] }
+
+pub fn earlier_stacks(tab: BrowserTab) -> List<Text> {
+  if not tab.is_visible("Earlier stacks") { return [] }
+  tab.click("Earlier stacks")
+  listed = tab.texts(css("[role=menuitem]"))
+  tab.press("escape")
+  listed
+}
+
 // Each label comes after its card's number.
 pub fn idle_labels(tab: BrowserTab) -> List<Text> {
   (numbers, labels) = (tab.texts(css(".idle + .rank")), tab.texts(css(".idle")))
@@ -99,6 +109,10 @@ pub fn is_in_window(tab: BrowserTab, target: Str, width: Int, height: Int) -> Bo
     and box.x + box.width <= F64(width)
     and 0.0 <= box.y
     and box.y + box.height <= F64(height)
+}
+
+pub fn take_solution(tab: BrowserTab) {
+  for button in ["Hint", "The whole solution"] { tab.click(button) }
 }
 
 // Adds the card that the first level lacks.

@@ -1,21 +1,13 @@
 import test_tabs { BrowserTab, css, wait }
 import ./helpers {
-  card_count, click_in_dish, is_in_window, medals, open_game, open_with, paint, reload, save_of,
-  shared_address, verdict,
+  card_count, click_in_dish, earlier_stacks, is_in_window, medals, open_game, open_with, own_names,
+  paint, reload, save_of, shared_address, verdict,
 }
 import ./rules/helpers as samples {
   drawing_of, newt, newt_cards, padded_newt, solved_newt, unsolved_lizard,
 }
 
 with test_tabs
-
-fn earlier_stacks(tab: BrowserTab) -> List<Text> {
-  if not tab.is_visible("Earlier stacks") { return [] }
-  tab.click("Earlier stacks")
-  listed = tab.texts(css("[role=menuitem]"))
-  tab.press("escape")
-  listed
-}
 
 fn lengthened(take lizard: Lizard) -> Lizard {
   lizard.redraw(copy lizard.design, Design { ..lizard.design, drawing: drawing_of("ut#hh", 2, 0) })
@@ -270,7 +262,7 @@ test "Copy, Draw and a second tab ask too, and so does a lower limit, but a new 
   tab = open_with([solved_newt()])
   lengthen_head(tab)
   for button in ["Copy", "Keep drawing", "Draw a lizard", "Keep drawing"] { tab.click(button) }
-  expect tab.texts(css(".levels .name"))[9..] == ["Newt"]
+  expect own_names(tab) == ["Newt"]
   other = open_game()
   for button in ["Gecko", "Keep drawing"] { other.click(button) }
   for button in ["Undo", "Play it"] { tab.click(button) }
@@ -291,7 +283,7 @@ test "a yes lets Copy and Draw go on" {
   )
   tab = open_with([lengthened(solved_newt())])
   for step in [button, "Give it up"] { tab.click(step) }
-  expect tab.texts(css(".levels .name"))[9..].join(", ") == "Newt, {name}" and tab.is_visible(dish)
+  expect own_names(tab).join(", ") == "Newt, {name}" and tab.is_visible(dish)
   tab.click(css(".levels .name", text: "Newt"))
   expect tab.is_visible("Not solved yet")
 }
@@ -326,7 +318,7 @@ test "a link or a deletion doesn't ask about the medal, and the link leaves the 
   link = shared_address(tab)
   lengthen_head(tab)
   tab.visit(link)
-  expect tab.count(css("dialog")) == 0 and tab.is_visible("0 of 6")
+  expect tab.count(css("dialog")) == 0 and card_count(tab) == "0 of 6"
   tab.click(css(".levels > :nth-child(10)"))
   expect tab.is_visible("The dish is 7 by 3.") and tab.count(css(".risk")) == 1
   for button in ["Delete", "Delete it"] { tab.click(button) }

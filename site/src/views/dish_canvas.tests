@@ -1,6 +1,6 @@
 import test_tabs { BrowserTab, TestColor, css, wait }
 import ../helpers {
-  click_square, finish_hatchling, open_game, open_hatchling_with, pixel_of, verdict,
+  click_square, finish_hatchling, open_game, open_hatchling_with, pixel_of, reload, verdict,
 }
 import ../rules/levels { hatchling }
 
@@ -172,8 +172,7 @@ test "with less motion, a frame looks the same whatever was moving before" {
   wait(delay)
   tab.set_reduced_motion(true)
   interrupted = tail_pixels(tab)
-  tab.reload()
-  tab.set_frame_rate(4)
+  reload(tab)
   tab.type("Timeline", "2")
   tab.type("Timeline", position)
   expect interrupted == tail_pixels(tab)

@@ -1,6 +1,8 @@
 import json
 import test_tabs { css, wait }
-import ../helpers { open_game, open_hatchling_with }
+import ../helpers {
+  card_count, earlier_stacks, medals, open_game, open_hatchling_with, reload, take_solution,
+}
 import ../rules/card { Card }
 import ../rules/levels { hatchling, levels }
 
@@ -20,17 +22,16 @@ test "each level's solution wins a star, needs its last card and has none that's
     }
   }
 
-  expect tab.texts(css(".medal")).join("") == "★★★★★★★★★"
+  expect medals(tab) == "★★★★★★★★★"
 }
 
 test "the keys for Undo and Redo swap between a player's cards and a solution" {
   tab = open_game()
-  tab.click("Hint")
-  tab.click("The whole solution")
+  take_solution(tab)
   tab.press("ctrl+z")
-  expect tab.texts(css(".count")) == ["2 of 4"]
+  expect card_count(tab) == "2 of 4"
   tab.press("ctrl+shift+z")
-  expect tab.texts(css(".count")) == ["3 of 4"]
+  expect card_count(tab) == "3 of 4"
 }
 
 test "the rules open and close" {
@@ -43,15 +44,13 @@ test "the rules open and close" {
 
 test "a player who looks at the solution and goes on to the next lizard keeps their own cards" {
   tab = open_hatchling_with(["???/?G?/??? become P"])
-  tab.click("Hint")
-  tab.click("The whole solution")
+  take_solution(tab)
   tab.click("Slow worm")
   expect not tab.is_visible("Earlier stacks")
   tab.click("Hatchling")
   tab.click("Earlier stacks")
   tab.click("Bring back stack 1 (1 card)")
-  expect tab.texts(css(".count")) == ["1 of 4"]
-    and tab.texts("Card 1: new color") == ["A pink cell"]
+  expect card_count(tab) == "1 of 4" and tab.texts("Card 1: new color") == ["A pink cell"]
 }
 
 test "bringing a stack back keeps the one on show, and none is listed twice" {
@@ -65,9 +64,7 @@ test "bringing a stack back keeps the one on show, and none is listed twice" {
 
   tab.resize(320, 740)
   expect not tab.overflows_horizontally(css("html"))
-  tab.click("Earlier stacks")
-  expect tab.texts(css("[role=menuitem]"))
-    == ["Bring back stack 1 (1 card)", "Bring back stack 2 (3 cards)"]
+  expect earlier_stacks(tab) == ["Bring back stack 1 (1 card)", "Bring back stack 2 (3 cards)"]
 }
 
 test "every stack that a player has swapped away is still saved once Undo has forgotten it" {
@@ -85,7 +82,7 @@ test "every stack that a player has swapped away is still saved once Undo has fo
 
   match each("another lizard", "a reload", "another tab") {
     "another lizard" => tab.click("Skink")
-    "a reload" => tab.reload()
+    "a reload" => reload(tab)
     else => open_game().click("Add a card")
   }
 

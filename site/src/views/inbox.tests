@@ -1,8 +1,8 @@
 import json
 import test_tabs { BrowserTab, css, open_blank_tab, open_tab, wait }
 import ../helpers {
-  card_count, click_in_dish, friend_at, medals, open_game, open_with, paint, reload, save_of,
-  shared_address, verdict,
+  card_count, click_in_dish, friend_at, medals, open_game, open_with, own_names, paint, reload,
+  save_of, shared_address, take_solution, verdict,
 }
 import ../rules/collection { Collection }
 import ../rules/design { Design }
@@ -14,8 +14,6 @@ import ../rules/puzzle { Puzzle }
 
 with test_tabs
 
-fn own_names(tab: BrowserTab) -> List<Text> { tab.texts(css(".levels .name"))[9..] }
-
 test "a friend starts with nothing, earns a medal and a star, and comes back to them by the link" {
   set_time_limit(120s)
   address = shared_address(open_with([padded_newt()]))
@@ -24,10 +22,8 @@ test "a friend starts with nothing, earns a medal and a star, and comes back to 
   expect card_count(friend) == "0 of 4"
     and medals(friend) == ""
     and friend.count(css(".failed")) == 0
-  for button in ["Hint", "The whole solution", "Add a card", "Card 4: color", "A pink cell"] {
-    friend.click(button)
-  }
-
+  take_solution(friend)
+  for button in ["Add a card", "Card 4: color", "A pink cell"] { friend.click(button) }
   friend.type("Card 4: action", "Die")
   friend.press_in("Timeline", "end")
   expect medals(friend) == "✓"
@@ -62,7 +58,7 @@ test "a changed lizard arrives as a second one, and old links outlast the maker'
   for button in ["Play it", "Give it up", "Share"] { maker.click(button) }
   expect maker.has_text(css("dialog"), "Solve it first.")
   friend = friend_at(first)
-  for button in ["Hint", "The whole solution"] { friend.click(button) }
+  take_solution(friend)
   friend.press_in("Timeline", "end")
   friend.visit(second)
   expect own_names(friend) == ["Newt", "Newt"] and medals(friend) == "★"
@@ -111,10 +107,9 @@ test "the largest lizard reaches a friend with its name letter for letter" {
   set_time_limit(180s)
   name = `<b>Zoë</b> & "Rex" #1? 100% 🦎`
   maker = open_game()
-  for button in ["Komodo dragon", "Hint", "The whole solution", "Copy", "Add a cut", "Add a cut"] {
-    maker.click(button)
-  }
-
+  maker.click("Komodo dragon")
+  take_solution(maker)
+  for button in ["Copy", "Add a cut", "Add a cut"] { maker.click(button) }
   maker.type("Name", name)
   expect maker.is_visible("The dish is 16 by 9.")
   maker.click("Play it")

@@ -1,5 +1,5 @@
 import test_tabs { css, wait }
-import ../helpers { medals, open_game, open_with, paint, reload }
+import ../helpers { medals, open_game, open_with, own_names, paint, reload }
 import ../rules/helpers as samples { newt, newt_cards, solved_newt, unsolved_lizard }
 import ../rules/link { read_link }
 
@@ -35,7 +35,7 @@ test "Share and the question about a medal close when another tab deletes their 
   for button in ["Delete", "Delete it"] { other.click(button) }
   wait(250ms)
   expect tab.count(css("dialog")) == 0
-  expect tab.texts(css(".levels .name"))[9..] == ["Eft"] and medals(tab) == "★"
+  expect own_names(tab) == ["Eft"] and medals(tab) == "★"
 }
 
 test "Share stays open, with the same link, when another lizard is deleted" {

@@ -1,18 +1,18 @@
 import test_tabs { BrowserTab, css, wait }
 import ../helpers {
-  card_count, click_square, medals, open_game, open_with, paint, reload, save_of, verdict,
+  card_count, click_square, medals, open_game, open_with, own_names, paint, reload, save_of,
+  take_solution, verdict,
 }
 import ../rules/helpers as samples { newt, newt_cards, padded_newt, solved_newt, unsolved_lizard }
 import ../rules/levels { chameleon }
 
 with test_tabs
 
-fn own_names(tab: BrowserTab) -> List<Text> { tab.texts(css(".levels .name"))[9..] }
-
 test "a copy of the chameleon has its cards but no medal, and nothing done to it reaches the original" {
   set_time_limit(120s)
   tab = open_game()
-  for button in ["Chameleon", "Hint", "The whole solution"] { tab.click(button) }
+  tab.click("Chameleon")
+  take_solution(tab)
   tab.press_in("Timeline", "end")
   expect not tab.is_visible("Edit") and not tab.is_visible("Delete")
   for button in ["Copy", "Add a cut"] { tab.click(button) }
@@ -52,7 +52,8 @@ test "a deletion can be declined, and another tab that has the lizard open lets 
 
 test "winning the last of the nine invites the player to draw" {
   tab = open_game()
-  for button in ["Komodo dragon", "Hint", "The whole solution"] { tab.click(button) }
+  tab.click("Komodo dragon")
+  take_solution(tab)
   tab.press_in("Timeline", "end")
   tab.click("Draw your own")
   expect own_names(tab) == ["My lizard"] and tab.is_visible("It has no trunk.")
@@ -64,7 +65,9 @@ test "whatever is open about a lizard closes with its deletion, and no answer re
   tab = open_with([solved_newt("Eft")])
 
   // With an earlier stack, the hatchling has all that a dialog or a menu could turn to.
-  for button in ["Hatchling", "Hint", "The whole solution", "Start over"] { tab.click(button) }
+  tab.click("Hatchling")
+  take_solution(tab)
+  tab.click("Start over")
   progress = tab.stored(:local, "progress")
   var doomed = solved_newt()
   doomed.set_aside(copy doomed.cards[..1])

@@ -2,7 +2,7 @@ import json
 import test_tabs { BrowserTab, css, wait }
 import ../helpers {
   card_count, click_in_dish, click_square, finish_hatchling, friend_at, idle_labels, medals,
-  open_and_win, open_game, reload, shared_address, verdict,
+  open_and_win, open_game, reload, shared_address, take_solution, verdict,
 }
 import ../rules/card { Card }
 import ../rules/collection { Collection }
@@ -32,7 +32,7 @@ test "a winner can snip again and again, and a wound that's too deep costs nothi
   click_square(tab, hatchling, 4, 2)
   wait(3s)
   expect verdict(tab) == "The chosen piece didn't heal: 5 cells missing."
-  expect tab.texts(css(".medal")) == ["★"]
+  expect medals(tab) == "★"
   click_square(tab, hatchling, 2, 2)
   wait(3s)
   expect verdict(tab) == "The chosen piece grew back, cell for cell."
@@ -71,7 +71,8 @@ test "every wrong square can be traced, whether or not the player still holds th
   wrong = ending.squares().filter(square => skink.silhouette.fault_at(ending, square) is not none)
   expect wrong.size == 12
   tab = open_game()
-  for button in ["Skink", "Hint", "The whole solution"] { tab.click(button) }
+  tab.click("Skink")
+  take_solution(tab)
   tab.press_in("Timeline", "end")
   tab.click("Take the scissors")
   click_square(tab, skink, middle.x, middle.y)
@@ -113,10 +114,6 @@ fn saved_newt_cards(tab: BrowserTab) -> List<Card> {
   lizards = json.decode<Collection>(tab.stored(:local, "lizards") else "").lizards.values()
   expect lizards.size == 1
   lizards[0].cards
-}
-
-fn take_solution(tab: BrowserTab) {
-  for button in ["Hint", "The whole solution"] { tab.click(button) }
 }
 
 // The hint's solution, and a fourth card on which green dies.
