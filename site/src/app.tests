@@ -4,7 +4,8 @@ import ./rules/notation { read_card }
 import ./rules/design { Design }
 import ./rules/helpers as samples { idle_in_turn, solved_newt }
 import ./helpers {
-  card_count, click_square, finish_hatchling, open_and_win, open_game, open_level_with, verdict,
+  card_count, click_square, finish_hatchling, open_and_win, open_game, open_level_with,
+  take_solution, verdict,
 }
 
 with test_tabs
@@ -30,6 +31,15 @@ test "a card can be added, edited, removed and brought back" {
   expect card_count(tab) == "3 of 4" and tab.texts("Card 3: top neighbor") == ["Empty"]
   tab.click("Redo")
   expect card_count(tab) == "2 of 4"
+}
+
+test "the keys for Undo and Redo swap between a player's cards and a solution" {
+  tab = open_game()
+  take_solution(tab)
+  tab.press("ctrl+z")
+  expect card_count(tab) == "2 of 4"
+  tab.press("ctrl+shift+z")
+  expect card_count(tab) == "3 of 4"
 }
 
 test "a full stack takes no more, and Undo doesn't reach into another level" {

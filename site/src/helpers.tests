@@ -40,6 +40,12 @@ pub fn open_hatchling_with(cards: [Str]) -> BrowserTab {
   open_level_with(hatchling, cards.map(read_card))
 }
 
+pub type Save = Map<Text, Text>
+
+pub fn save_in(tab: BrowserTab) -> Save {
+  Map.of(tab.stored_keys(:local), key => (key, tab.stored(:local, key) else ""))
+}
+
 pub fn save_of(lizards: [Lizard]) -> Text {
   var collection = Collection()
   for lizard in lizards { _ = collection.add(lizard) }

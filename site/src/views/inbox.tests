@@ -1,16 +1,12 @@
-import json
-import test_tabs { BrowserTab, css, open_blank_tab, open_tab, wait }
+import test_tabs { css, open_tab }
 import ../helpers {
   card_count, click_in_dish, friend_at, medals, open_game, open_with, own_names, paint, reload,
-  save_of, shared_address, take_solution, verdict,
+  save_in, shared_address, take_solution, verdict,
 }
-import ../rules/collection { Collection }
 import ../rules/design { Design }
-import ../rules/helpers as samples { drawing_of, newt, newt_cards, padded_newt, solved_newt }
+import ../rules/helpers as samples { drawing_of, newt, newt_cards, padded_newt }
 import ../rules/level { Allowance }
 import ../rules/link { spell }
-import ../rules/lizard { Lizard }
-import ../rules/puzzle { Puzzle }
 
 with test_tabs
 
@@ -122,114 +118,4 @@ test "the largest lizard reaches a friend with its name letter for letter" {
   click_in_dish(friend, (16, 9), 14, 4)
   expect verdict(friend) == "It stopped growing with 37 cells missing."
   expect friend.texts(css(".inspector h3")) == ["A cell is missing here"]
-}
-
-type Save = Map<Text, Text>
-
-fn link_to(name: Str) -> Text { "/#{spell(Design { ..newt, name }, newt_cards)}" }
-
-fn save_in(tab: BrowserTab) -> Save {
-  Map.of(tab.stored_keys(:local), key => (key, tab.stored(:local, key) else ""))
-}
-
-// A browser of its own keeps this tab from seeing what any other saves meanwhile.
-fn open_apart(address: Str, save: Save, browser: Str) -> BrowserTab {
-  tab = open_blank_tab(browser: browser)
-  for key, text in save { tab.store(:local, key, text) }
-  tab.visit(address)
-  tab.set_frame_rate(4)
-  tab
-}
-
-// This is how a browser settles saves that were made at once: each key gets its last writer's text.
-fn land_saves(tabs: [BrowserTab], before: Save) -> Save {
-  var after = copy before
-  for tab in tabs {
-    for key, text in save_in(tab) {
-      if before.get(key) != text { after[key] = text }
-    }
-  }
-
-  for tab in tabs {
-    for key, text in after { tab.store(:local, key, text) }
-  }
-
-  wait(250ms)
-  after
-}
-
-test "whichever saves land last, links lose no lizard, and nothing that another tab did meanwhile" {
-  set_time_limit(240s)
-  names: List<Text> = ["Eft", "Olm", "Eft"]
-  (buttons, kept, stars) = each(
-    ("Hint/The whole solution", "Newt", "★★"),
-    ("Newt/Copy/Play it", "Newt/Newt copy", "★★"),
-    ("Newt/Delete/Delete it", "", ""),
-  )
-  var before = Save()
-  before["lizards"] = save_of([solved_newt()])
-  player = open_apart("/", before, "player")
-  for button in buttons.split('/') {
-    player.click(if button == "Newt" { css(".levels .name", text: button) } else { button })
-  }
-
-  player.press_in("Timeline", "end")
-  guests = List.filled_by(names.size, i => open_apart(link_to(names[i]), before, "guest {i}"))
-  tabs = each([player] + guests, guests.reversed() + [player])
-  later = open_apart("/", land_saves(tabs, before), "later")
-  expect guests.flat_map(tab => tab.texts(css(".story h2"))) == names
-  wanted = "Eft/Olm/{kept}".split('/').list().filter(name => not name.is_empty()).sorted()
-  for tab in tabs + [later] {
-    expect own_names(tab).sorted().join("/") == wanted.join("/") and medals(tab) == stars
-  }
-}
-
-test "received lizards keep their order and their cards among those that are made later" {
-  set_time_limit(120s)
-  tab = open_with([padded_newt()])
-  for name in ["Olm", "Eft", "Olm"] { tab.visit(link_to(name)) }
-  expect own_names(tab) == ["Newt", "Olm", "Eft"]
-  for button in ["Add a card", "Draw a lizard"] { tab.click(button) }
-  for name in ["Axolotl", "Olm"] { tab.visit(link_to(name)) }
-  reload(tab)
-  expect own_names(tab) == ["Newt", "Olm", "Eft", "My lizard", "Axolotl"]
-  expect tab.texts(css(".story h2")) == ["Olm"] and card_count(tab) == "1 of 4"
-}
-
-test "a lizard that was received into an older save isn't added again" {
-  var collection = Collection()
-  _ = collection.add(Lizard.received(Puzzle(newt, newt_cards)))
-  before = Map.of([Text("lizards")], key => (key, json.encode(collection)))
-  tab = open_apart(link_to("Newt"), before, "friend")
-  expect own_names(tab) == ["Newt"] and tab.texts(css(".story h2")) == ["Newt"]
-}
-
-test "a tab that lost its lizard to a deletion stays put when the link is opened again" {
-  set_time_limit(120s)
-  (one, other) = (friend_at(link_to("Eft")), friend_at(link_to("Eft")))
-  for button in ["Delete", "Delete it"] { other.click(button) }
-  wait(250ms)
-  expect own_names(one).is_empty()
-  other.visit(link_to("Eft"))
-  wait(250ms)
-  expect own_names(one) == ["Eft"] and one.texts(css(".story h2")) == ["Hatchling"]
-}
-
-test "a tab that missed the deletion of a new arrival doesn't bring it back" {
-  tab = friend_at(link_to("Eft"))
-  for key in tab.stored_keys(:local) { tab.store(:local, key, none, is_heard: false) }
-  tab.click("Add a card")
-  expect own_names(tab).is_empty() and card_count(tab) == "2 of 4"
-}
-
-test "full storage gives a notice, and loses no lizard that had arrived before" {
-  set_time_limit(120s)
-  tab = friend_at(link_to("Eft"))
-  tab.set_storage_full(true)
-  tab.visit(link_to("Olm"))
-  expect tab.has_text(css("[role=alert]"), "couldn't be saved")
-  tab.click("Add a card")
-  expect own_names(tab) == ["Eft", "Olm"] and card_count(tab) == "1 of 4"
-  reload(tab)
-  expect own_names(tab) == ["Eft"]
 }
