@@ -6,6 +6,7 @@ import ./rules/design { Design }
 import ./rules/helpers { newt, unsolved_lizard }
 import ./rules/level { Level }
 import ./rules/levels { hatchling }
+import ./rules/link { spell }
 import ./rules/lizard { Lizard }
 import ./rules/notation { read_card }
 import ./rules/progress { Progress }
@@ -79,6 +80,11 @@ pub fn shared_address(tab: BrowserTab) -> Text {
   expect link.size < 2000
   tab.click("Close")
   "/#{link.cut('#').1 else ""}"
+}
+
+// The address that Share would give for a solved lizard, without opening it.
+pub fn address_of(lizard: Lizard) -> Text {
+  "/#{spell(lizard.design, lizard.solution() else panic("it's solved"))}"
 }
 
 pub fn friend_at(address: Str) -> BrowserTab {

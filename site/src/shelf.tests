@@ -1,16 +1,17 @@
 import json
 import test_tabs { BrowserTab, css, open_blank_tab, wait }
 import ./helpers {
-  Save, card_count, friend_at, medals, open_with, own_names, reload, save_in, save_of,
+  Save, address_of, card_count, friend_at, medals, open_with, own_names, reload, save_in, save_of,
 }
 import ./rules/design { Design }
-import ./rules/helpers as samples { newt, newt_cards, padded_newt, solved_newt }
-import ./rules/link { spell }
+import ./rules/helpers as samples { newt, newt_cards, padded_newt, solved_lizard, solved_newt }
 import ./rules/lizard { Lizard }
 
 with test_tabs
 
-fn link_to(name: Str) -> Text { "/#{spell(Design { ..newt, name }, newt_cards)}" }
+fn link_to(name: Str) -> Text {
+  address_of(solved_lizard(Design { ..newt, name }, newt_cards))
+}
 
 // A browser of its own keeps this tab from seeing what any other saves meanwhile.
 fn open_apart(address: Str, save: Save, browser: Str) -> BrowserTab {
@@ -112,4 +113,29 @@ test "full storage gives a notice, and loses no lizard that had arrived before" 
   expect own_names(tab) == ["Eft", "Olm"] and card_count(tab) == "1 of 4"
   reload(tab)
   expect own_names(tab) == ["Eft"]
+}
+
+test "a damaged arrival hides no other, and its link brings it back at the end of the row" {
+  set_time_limit(120s)
+  eft = address_of(solved_newt("Eft"))
+  tab = friend_at(eft)
+  tab.visit(address_of(solved_newt("Olm")))
+  tab.store(:local, "arrival/{eft["/#".size..]}", "[oops", is_heard: false)
+  reload(tab)
+  expect own_names(tab) == ["Olm"]
+  tab.visit(eft)
+  reload(tab)
+  expect own_names(tab) == ["Olm", "Eft"] and tab.texts(css(".story h2")) == ["Eft"]
+}
+
+test "a link doesn't replace another lizard that an edited save holds under its id" {
+  set_time_limit(120s)
+  eft = address_of(solved_newt("Eft"))
+  var before = Save()
+  before["lizards"] = save_of([solved_newt()]).replace("own-1", eft["/#".size..])
+  tab = open_apart(eft, before, "friend")
+  expect own_names(tab) == ["Newt", "Eft"] and tab.texts(css(".story h2")) == ["Eft"]
+  expect save_in(tab).has("arrival/own-2") and save_in(tab)["lizards"] == before["lizards"]
+  tab.visit(eft)
+  expect own_names(tab) == ["Newt", "Eft"] and medals(tab) == "★"
 }

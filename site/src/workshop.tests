@@ -181,6 +181,20 @@ test "whatever a tab does first after missing an edit, it wins nothing and the e
   expect tab.stored(:local, "lizards") == save_of([longer])
 }
 
+test "on the drawing board, the keys for Undo and Redo reach the drawing and never the cards" {
+  set_time_limit(120s)
+  tab = open_with([solved_newt()])
+  for button in ["Remove card 2", "Edit", "Add a cut"] { tab.click(button) }
+  for (keys, cuts) in [("ctrl+z", 1), ("ctrl+z", 1), ("ctrl+shift+z", 2)] {
+    tab.press(keys)
+    expect tab.count(css(".cut")) == cuts
+  }
+
+  tab.click("Play it")
+  expect card_count(tab) == "1 of 6" and medals(tab) == "★"
+  expect tab.is_disabled("Undo") and tab.is_disabled("Redo")
+}
+
 test "Ctrl+Z in the name's field doesn't take back a stroke" {
   tab = open_with([padded_newt()])
   tab.click("Edit")

@@ -119,3 +119,24 @@ test "the largest lizard reaches a friend with its name letter for letter" {
   expect verdict(friend) == "It stopped growing with 37 cells missing."
   expect friend.texts(css(".inspector h3")) == ["A cell is missing here"]
 }
+
+test "the gecko's cuts have short names, and a copy's or a received one's have full names" {
+  set_time_limit(120s)
+  short: List<Text> = ["Grow", "Heal the tail", "Heal the hind leg", "Heal the front leg"]
+  full: List<Text> = [
+    "Grow",
+    "Heal the tail",
+    "Heal the upper hind leg",
+    "Heal the lower front leg",
+  ]
+  tab = open_game()
+  tab.click("Gecko")
+  expect tab.texts(css(".stages li")) == short
+  address = shared_address(tab)
+  for button in ["Copy", "Play it"] { tab.click(button) }
+  expect tab.texts(css(".stages li")) == full and tab.is_visible("Edit")
+  tab.visit(address)
+  expect own_names(tab) == ["Gecko copy", "Gecko"] and tab.texts(css(".stages li")) == full
+  expect tab.is_visible("★ for 6 cards") and card_count(tab) == "0 of 10"
+  expect not tab.is_visible("Edit")
+}

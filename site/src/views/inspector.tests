@@ -125,3 +125,29 @@ test "two cards that sent the same color are both blamed, and the thread follows
     expect ((color.r, color.g, color.b) == (0xff, 0xfb, 0xe8)) == is_on_thread
   }
 }
+
+test "a first cell outside the body is found by the arrow keys, and by a copy" {
+  tab = open_game()
+  tab.click("Egg")
+  tab.press_in(css(".dish"), "left")
+  expect tab.texts(css(".summary h3, .summary p"))
+    == ["A green cell", "No card matches it, so it rests."]
+  expect tab.texts(css(".events span")) == ["The first cell"]
+  tab.click("Add a card")
+  expect tab.texts(css(".summary h3")) == ["This cell is outside the shape"]
+  tab.click("Copy")
+  expect tab.texts(css(".position")) == ["Column 8, row 5: empty, with the first cell"]
+  expect tab.is_visible("The dish is 10 by 6.")
+}
+
+test "an empty square outside the shape gets one sentence about its neighbors" {
+  tab = open_game()
+  for (column, row, sentence) in [
+    (1, 1, "No cell is next to it."),
+    (3, 2, "No card matches the cells next to it."),
+    (5, 2, "The cells next to it obey card 1 and card 2, and send no daughter here."),
+  ] {
+    click_square(tab, hatchling, column - 1, row - 1)
+    expect tab.texts(css(".summary h3, .summary p")) == ["An empty square", sentence]
+  }
+}

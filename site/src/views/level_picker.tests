@@ -1,7 +1,7 @@
 import test_tabs { css, wait }
-import ../helpers { is_in_window, open_with, paint }
+import ../helpers { is_in_window, medals, open_with, paint }
 import ../rules/design { Design }
-import ../rules/helpers as samples { newt, newt_cards, padded_newt, solved_lizard }
+import ../rules/helpers as samples { newt, newt_cards, padded_newt, solved_lizard, solved_newt }
 import ../rules/level { Injury }
 import ../rules/levels { komodo, levels }
 import ../rules/lizard { Lizard }
@@ -70,4 +70,21 @@ test "the longest list of a draft's problems fits a laptop" {
   paint(tab, "head", (0, 0), (3, 0))
   paint(tab, "head", (9, 3))
   expect tab.count(css(".problems li")) == 8 and is_in_window(tab, css(".outcome"), 1280, 720)
+}
+
+test "leaving a drawing by the arrow keys asks about the medal, and a no keeps the board open" {
+  set_time_limit(120s)
+  tab = open_with([solved_newt()])
+  tab.click("Edit")
+  paint(tab, "head", (4, 0))
+  newt_tab = css(".levels > :nth-child(10)")
+  tab.press_in(newt_tab, "left")
+  expect tab.has_text(css("dialog"), "Give up the medal for Newt?")
+  tab.press("escape")
+  expect tab.count(css("dialog")) == 0 and tab.is_visible("The dish is 7 by 3.")
+  tab.press_in(newt_tab, "left")
+  tab.click("Give it up")
+  expect tab.texts(css(".story h2")) == ["Komodo dragon"] and medals(tab) == ""
+  tab.click(newt_tab)
+  expect tab.is_visible("Not solved yet")
 }

@@ -1,12 +1,14 @@
 import json
 import test_tabs { css, wait }
 import ../helpers {
-  card_count, click_in_dish, earlier_stacks, idle_labels, open_and_win, open_game,
+  address_of, card_count, click_in_dish, earlier_stacks, idle_labels, open_and_win, open_game,
   open_hatchling_with, reload, take_solution,
 }
 import ../rules/card { Card }
 import ../rules/design { Design }
-import ../rules/helpers as samples { card_a, card_b, drawing_of, guarded_cards, newt, pink_dies }
+import ../rules/helpers as samples {
+  card_a, card_b, drawing_of, guarded_cards, newt, pink_dies, solved_newt,
+}
 import ../rules/levels { hatchling }
 import ../rules/notation { read_card }
 
@@ -96,4 +98,14 @@ test "every stack that a player has swapped away is still saved once Undo has fo
     own[i].action = :die
     expect (tab.stored(:local, "progress") else "").contains(json.encode(own))
   }
+}
+
+test "an empty stack is set aside on a level that starts with cards, and not on an own lizard" {
+  set_time_limit(120s)
+  tab = open_game()
+  for button in ["Remove card 2", "Remove card 1", "Start over"] { tab.click(button) }
+  expect card_count(tab) == "2 of 4" and earlier_stacks(tab) == ["Bring back stack 1 (0 cards)"]
+  tab.visit(address_of(solved_newt()))
+  take_solution(tab)
+  expect card_count(tab) == "2 of 6" and earlier_stacks(tab).is_empty()
 }
