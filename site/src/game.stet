@@ -1,10 +1,11 @@
 // The level that's open, and the cards that the player has written for it.
 import storage
 import extra/undo
-import ./rules/progress { Progress }
 import ./inspection
+import ./nine
 import ./playback
 import ./shelf
+import ./work
 import ./workshop
 import ./rules/card { Card, first_match, portrait }
 import ./rules/design { Design }
@@ -15,15 +16,12 @@ import ./rules/lizard { Lizard }
 import ./rules/puzzle { Puzzle }
 import ./rules/stack { Stack }
 
-live saved = storage.slot("progress", Progress(), on.outside_change: follow_other_tab())
-pub live progress = @saved.value
-
 pub live lizards = shelf.collection.lizards
 
 // This has a key of its own, so that opening a link can't save over another tab's cards or medals.
 live last_opened = storage.slot("open_level", Text(""))
 
-var open_id: Text = @last_opened.found else @progress.open_level
+var open_id: Text = @last_opened.found else nine.progress.open_level
 
 // This is none while one of the nine is open.
 pub live lizard: Lizard? = @lizards.get(@open_id)
@@ -33,47 +31,26 @@ pub live level: Level =
 
 pub live design: Design = @lizard?.design else Design.of(@level)
 
-live saved_cards: List<Card> = if @lizard is some(lizard) {
-  Stack(@level.allowance, lizard.cards).cards()
-} else {
-  @progress.cards_for(@level)
-}
-
-pub live earlier_stacks: List<List<Card>> =
-  @lizard?.earlier_stacks else @progress.earlier_stacks_for(@level)
-
 // The design that the stack, the playback and the inspector were set up for.
 var loaded_design: Design? = @lizard?.design
 
 // Views that remember something about a lizard are keyed by this, so that they start over with it.
 pub var loads = 0
 
-pub var stack = Stack(@level.allowance, @saved_cards)
+pub var stack = Stack(@level.allowance, work.cards)
 pub var history = undo.History<Stack>.new()
 pub live cards = @stack.cards()
 
 tested claim @stack.allowance == @level.allowance
 
 // The cards on show are the ones that the player will find at their next visit.
-tested claim @cards == @saved_cards
+tested claim @cards == work.cards
 
 // A deleted lizard gets its id back if its link is opened again, which mustn't turn this tab to it.
 task let_go_of_deleted_lizard {
   run while @open_id != @level.id
 
   @open_id = @level.id
-}
-
-task record_win {
-  run while playback.is_won
-  restart on @cards
-
-  (solved, trial) = (@level, playback.level_film.trial)
-  if @lizard is none {
-    @saved.change(it => it.record_win(solved, trial))
-  } else {
-    change_lizard(lizard => lizard.record_win(trial.cards))
-  }
 }
 
 pub action open_level(id: Text) {
@@ -110,15 +87,15 @@ pub fn follow_other_tab() {
     return load()
   }
 
-  if @saved_cards == @cards { return }
-  @stack.replace(@saved_cards)
+  if work.cards == @cards { return }
+  @stack.replace(work.cards)
   start_afresh()
 }
 
 pub fn load() {
   @loads += 1
   @loaded_design = @lizard?.design
-  @stack = Stack(@level.allowance, @saved_cards)
+  @stack = Stack(@level.allowance, work.cards)
   start_afresh()
 }
 
@@ -178,20 +155,9 @@ fn change_stack(change: pure fn(edit Stack), is_swap: Bool = false) {
   if changed != @stack { use_stack(changed, is_swap) }
 }
 
-// If another tab got there first, the save keeps that tab's cards, and this one follows it.
 fn use_stack(changed: Stack, is_swap: Bool = false) {
-  (edited, seen) = (@level, @cards)
+  seen = copy @cards
   playback.show_end_of(playback.frame.stage)
   @stack = changed
-  if @lizard is none {
-    @saved.change(it => {
-      if is_swap { it.set_aside(edited, seen) }
-      it.set_cards(edited, seen, changed.cards())
-    })
-  } else {
-    change_lizard(lizard => {
-      if is_swap { lizard.set_aside(seen) }
-      lizard.set_cards(seen, changed.cards())
-    })
-  }
+  work.save(if is_swap { :swapped(seen, @cards) } else { :edited(seen, @cards) })
 }

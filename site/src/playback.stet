@@ -1,5 +1,6 @@
 // The trial of the current cards, and which moment of it is on show.
 import ./game
+import ./work
 import ./rules/dish { Square }
 import ./rules/film { Film, Frame }
 import ./rules/idle { Idle, find_idle }
@@ -67,6 +68,13 @@ task play {
   }
 
   @mode = :idle
+}
+
+task record_win {
+  run while @is_won
+  restart on game.cards
+
+  work.save(:won(@level_film.trial))
 }
 
 // A whole body is held for long enough to see it keep still, and a long stage hurries along.

@@ -2,6 +2,7 @@ import browser
 import icons { Icon }
 import widgets/tabs
 import ../game
+import ../nine
 import ../rules/levels { levels }
 import ../rules/lizard { Lizard }
 import ../rules/progress { Medal }
@@ -36,7 +37,7 @@ pub view LevelPicker() {
       if game.lizards.get(id) is some(lizard) {
         <OwnLabel lizard={lizard}/>
       } else if levels.first_where(level => level.id == id) is some(level) {
-        <Label name={level.name} silhouette={level.silhouette} medal={game.progress.medal(level)}/>
+        <Label name={level.name} silhouette={level.silhouette} medal={nine.progress.medal(level)}/>
       }
     }
   </tabs.Tabs>

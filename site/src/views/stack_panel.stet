@@ -6,6 +6,7 @@ import ../game
 import ../inspection
 import ../playback
 import ../rules/stack { Entry }
+import ../work
 import ./card_editor { CardEditor }
 import ./tiles { Swatch }
 
@@ -71,7 +72,7 @@ pub view StackPanel() {
 }
 
 view EarlierStacks() {
-  stacks = game.earlier_stacks
+  stacks = work.earlier_stacks
 
   if stacks.is_empty() { return }
 
