@@ -7,6 +7,7 @@ import ./views/help { HowToPlay }
 import ./views/inspector { Inspector }
 import ./views/transport { Stages, Transport }
 import ./views/stack_panel { StackPanel }
+import ./desk
 import ./game
 import ./rules/lizard { Lizard }
 import ./workshop
@@ -32,8 +33,8 @@ var listener = shortcuts.Listener()
 
 fn press(event: KeyEvent) {
   match @listener.press(event, commands) else return {
-    :undo => if workshop.is_open { workshop.undo_change() } else { game.undo_change() }
-    :redo => if workshop.is_open { workshop.redo_change() } else { game.redo_change() }
+    :undo => if workshop.is_open { workshop.undo_change() } else { desk.undo_change() }
+    :redo => if workshop.is_open { workshop.redo_change() } else { desk.redo_change() }
   }
 }
 

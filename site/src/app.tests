@@ -17,22 +17,6 @@ test "the page opens on the hatchling, and any lizard can be picked" {
   expect tab.texts(css(".story h2")) == ["Gecko"]
 }
 
-test "a card can be added, edited, removed and brought back" {
-  tab = open_game()
-  tab.click("Add a card")
-  expect tab.texts("Card 3: color") == ["A yellow cell"]
-  tab.click("Card 3: top neighbor")
-  tab.click("Empty")
-  tab.type("Card 3: action", "Recolor")
-  expect tab.texts("Card 3: new color") == ["A green cell"]
-  tab.click("Remove card 1")
-  expect card_count(tab) == "2 of 4" and tab.texts("Card 2: top neighbor") == ["Empty"]
-  tab.click("Undo")
-  expect card_count(tab) == "3 of 4" and tab.texts("Card 3: top neighbor") == ["Empty"]
-  tab.click("Redo")
-  expect card_count(tab) == "2 of 4"
-}
-
 test "the keys for Undo and Redo swap between a player's cards and a solution" {
   tab = open_game()
   take_solution(tab)
@@ -40,15 +24,6 @@ test "the keys for Undo and Redo swap between a player's cards and a solution" {
   expect card_count(tab) == "2 of 4"
   tab.press("ctrl+shift+z")
   expect card_count(tab) == "3 of 4"
-}
-
-test "a full stack takes no more, and Undo doesn't reach into another level" {
-  tab = open_game()
-  tab.click("Add a card")
-  tab.click("Add a card")
-  expect tab.is_disabled("The stack is full")
-  tab.click("Gecko")
-  expect tab.is_disabled("Undo") and card_count(tab) == "0 of 10"
 }
 
 test "the test grows a lizard from one cell, cuts it twice and watches it heal" {

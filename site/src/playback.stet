@@ -1,4 +1,5 @@
 // The trial of the current cards, and which moment of it is on show.
+import ./desk
 import ./game
 import ./work
 import ./rules/dish { Square }
@@ -9,18 +10,18 @@ import ./rules/marks { Mark, marks_on }
 import ./rules/trial { Cut, Trial }
 
 // Only the level's own cuts decide a win. The player may then add one more, just to see.
-pub live level_film = Film(Trial(game.cards, game.level.silhouette, game.level.cuts()))
+pub live level_film = Film(Trial(desk.cards, game.level.silhouette, game.level.cuts()))
 var own_cut: Cut? = none
 pub live cuts = if @own_cut is some(cut) { game.level.cuts() + [cut] } else { game.level.cuts() }
 
 pub live film = if @own_cut is none {
   @level_film
 } else {
-  Film(Trial(game.cards, game.level.silhouette, @cuts))
+  Film(Trial(desk.cards, game.level.silhouette, @cuts))
 }
 
 // The proofs stop at the page's vars, so this is checked after every event of every page test.
-tested claim @film.trial.cards == game.cards
+tested claim @film.trial.cards == desk.cards
   and @film.trial.silhouette == game.level.silhouette
   and @film.trial.cuts == @cuts
   and @film.frames[..@level_film.frames.size] == @level_film.frames
@@ -43,14 +44,14 @@ pub live position: Int = match @playhead {
 
 pub live frame = @film.frames[@position]
 pub live is_won = @level_film.is_won_at(@position)
-pub live idle_cards = if @is_won { find_idle(game.stack, @level_film.trial) } else { Idle {} }
+pub live idle_cards = if @is_won { find_idle(desk.stack, @level_film.trial) } else { Idle {} }
 
 // A player who has no cards yet has got nothing wrong.
-pub live has_begun = not game.cards.is_empty()
+pub live has_begun = not desk.cards.is_empty()
 pub live has_failed = @has_begun and @frame.outcome is some(outcome) and outcome != :whole
 
 pub live marks: List<(Square, Mark)> = if @has_begun {
-  marks_on(game.cards, game.level.silhouette, @frame)
+  marks_on(desk.cards, game.level.silhouette, @frame)
 } else {
   []
 }
@@ -72,7 +73,7 @@ task play {
 
 task record_win {
   run while @is_won
-  restart on game.cards
+  restart on desk.cards
 
   work.save(:won(@level_film.trial))
 }

@@ -1,6 +1,7 @@
 // The drawing board, and the changes that are made on it to the open lizard.
 import extra/undo
 import widgets/dialog
+import ./desk
 import ./game
 import ./rules/card { Card }
 import ./rules/design { Design }
@@ -40,7 +41,7 @@ pub action start_copy() {
 
   // Leaving may find that another tab has deleted the lizard, and then there's nothing to copy.
   id = copy game.level.id
-  if await leave() and game.level.id == id { start(game.design.copied(), game.cards) }
+  if await leave() and game.level.id == id { start(game.design.copied(), desk.cards) }
 }
 
 pub action play() {
@@ -56,7 +57,7 @@ fn start(design: Design, cards: [Card]) {
 
 pub fn enter() {
   @is_editing = true
-  game.load()
+  desk.set_up()
 }
 
 // Returns false if the board stays open. It tries before it asks, since the newest save decides
@@ -65,7 +66,7 @@ pub fn leave() -> Bool {
   while @is_open {
     game.change_lizard(lizard => lizard.leave_drawing())
     lapsed = copy @lapsed_win else {
-      game.load()
+      desk.set_up()
       break
     }
 

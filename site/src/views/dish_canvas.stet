@@ -2,6 +2,7 @@ import browser
 import ../canvas/layout { Layout }
 import ../canvas/scene { Scene, Sight }
 import ../canvas/shapes { Pen }
+import ../desk
 import ../game
 import ../inspection
 import ../playback
@@ -43,7 +44,7 @@ pub view DishCanvas() {
     on.keydown.escape={inspection.deselect()}
   >
     <canvas
-      key={game.loads}
+      key={desk.setups}
       role="presentation"
       on.click={click(event)}
       on.mount={await animate(element)}

@@ -1,6 +1,7 @@
 // The rules of the game, and the hint for a level.
 import icons { Icon }
 import widgets/dialog
+import ../desk
 import ../game
 import ../rules/stage { patience }
 import ./tiles { Swatch }
@@ -67,7 +68,7 @@ pub view Hint() {
   var is_open = false
 
   fn deal(count: Int) {
-    game.replace_cards(game.level.solution[..count])
+    desk.replace_cards(game.level.solution[..count])
     @is_open = false
   }
 

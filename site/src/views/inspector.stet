@@ -1,6 +1,6 @@
 // Tells the story of the square that was clicked.
 import icons { Icon }
-import ../game
+import ../desk
 import ../inspection
 import ../playback
 import ../rules/dish { Square }
@@ -26,8 +26,8 @@ pub view Inspector() {
 
 view Report(square: Square) {
   color = playback.frame.dish.at(square)
-  prospect = outlook(game.cards, playback.frame.dish, square)
-  paragraphs = inspection.gap.map(gap => explanation(gap, game.cards, square)) else []
+  prospect = outlook(desk.cards, playback.frame.dish, square)
+  paragraphs = inspection.gap.map(gap => explanation(gap, desk.cards, square)) else []
   has_stump = inspection.gap?.stump_square() is not none
   is_needless = paragraphs.has(prospect) or (has_stump and prospect == no_neighbors)
 
@@ -42,7 +42,7 @@ view Report(square: Square) {
       <button class="primary small" on.click={inspection.snip(square)}>"Cut here (Enter)"</button>
     }
     if color is not none {
-      <button class="small" disabled={game.stack.is_full()} on.click={game.add_card_for(square)}>
+      <button class="small" disabled={desk.stack.is_full()} on.click={desk.add_card_for(square)}>
         "Make a card from it"
       </button>
     }

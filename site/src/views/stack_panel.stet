@@ -2,6 +2,7 @@
 import icons { Icon }
 import extra/sortable { Sortable }
 import widgets/menus
+import ../desk
 import ../game
 import ../inspection
 import ../playback
@@ -14,14 +15,14 @@ pub view StackPanel() {
   <section class="stack-panel" aria-label="Rule cards">
     <header>
       <h2>"Rule cards"</h2>
-      <span class="count muted">"{game.cards.size} of {game.level.allowance.cards}"</span>
+      <span class="count muted">"{desk.cards.size} of {game.level.allowance.cards}"</span>
       <EarlierStacks key={game.level.id}/>
       <button
         class="ghost icon"
         aria-label="Undo"
         data-tip="Undo"
-        disabled={not game.history.can_undo()}
-        on.click={game.undo_change()}
+        disabled={not desk.history.can_undo()}
+        on.click={desk.undo_change()}
       >
         <Icon name={icons.undo_2}/>
       </button>
@@ -29,8 +30,8 @@ pub view StackPanel() {
         class="ghost icon"
         aria-label="Redo"
         data-tip="Redo"
-        disabled={not game.history.can_redo()}
-        on.click={game.redo_change()}
+        disabled={not desk.history.can_redo()}
+        on.click={desk.redo_change()}
       >
         <Icon name={icons.redo_2}/>
       </button>
@@ -38,8 +39,8 @@ pub view StackPanel() {
         class="ghost icon"
         aria-label="Start over"
         data-tip="Start over"
-        disabled={game.cards == game.level.given}
-        on.click={game.replace_cards(game.level.given)}
+        disabled={desk.cards == game.level.given}
+        on.click={desk.replace_cards(game.level.given)}
       >
         <Icon name={icons.eraser}/>
       </button>
@@ -47,22 +48,22 @@ pub view StackPanel() {
     <Priority/>
     <div class="cards" id="cards" tabindex="-1">
       <Sortable
-        key={game.loads}
-        items={game.stack.entries}
+        key={desk.setups}
+        items={desk.stack.entries}
         id={entry => entry.id}
         name={entry => "{entry.card.color.name} card"}
         label="Cards"
         by_handle_only
-        on.move={game.move_card(value.id, value.to.index)}
+        on.move={desk.move_card(value.id, value.to.index)}
       >
         view row(entry) { <Row entry={entry}/> }
       </Sortable>
-      if game.cards.is_empty() {
+      if desk.cards.is_empty() {
         <p class="empty">"With no cards, the green cell just sits there."</p>
       }
     </div>
-    <button class="add" disabled={game.stack.is_full()} on.click={game.add_card()}>
-      if game.stack.is_full() {
+    <button class="add" disabled={desk.stack.is_full()} on.click={desk.add_card()}>
+      if desk.stack.is_full() {
         "The stack is full"
       } else {
         <Icon name={icons.plus}/> "Add a card"
@@ -81,7 +82,7 @@ view EarlierStacks() {
     for i, cards in stacks key i {
       is_allowed = game.level.allowance.permits_all(cards)
       size = cards.size.with_noun("card", "cards")
-      <menus.MenuItem disabled={not is_allowed} on.click={game.replace_cards(cards)}>
+      <menus.MenuItem disabled={not is_allowed} on.click={desk.replace_cards(cards)}>
         if is_allowed {
           "Bring back stack {i + 1} ({size})"
         } else {
@@ -108,7 +109,7 @@ view Priority() {
 }
 
 view Row(entry: Entry) {
-  position = game.stack.position_of(entry.id) else return
+  position = desk.stack.position_of(entry.id) else return
 
   is_blamed = inspection.events.any(event => event.cause.cards().has(position))
   is_clue = inspection.gap is some(gap) and gap.names(position)
@@ -128,8 +129,8 @@ view Row(entry: Entry) {
       card={entry.card}
       number={position + 1}
       allowance={game.level.allowance}
-      on.rewrite={game.rewrite_card(entry.id, value)}
-      on.remove={game.remove_card(entry.id)}
+      on.rewrite={desk.rewrite_card(entry.id, value)}
+      on.remove={desk.remove_card(entry.id)}
     />
   </div>
 }

@@ -1,12 +1,13 @@
 // What's shown once every wound has healed.
 import icons { Icon }
+import ../desk
 import ../game
 import ../playback
 import ../rules/levels { levels }
 import ../workshop
 
 pub view Triumph() {
-  (used, par) = (game.cards.size, game.level.par())
+  (used, par) = (desk.cards.size, game.level.par())
   spare = playback.idle_cards.spare.size
   following = levels.find_where(level => level.id == game.level.id).map(place => place + 1)
 
@@ -19,7 +20,7 @@ pub view Triumph() {
           // half.
           <button
             class="small clear"
-            on.click={if event.click_count <= 1 { game.remove_idle_cards() }}
+            on.click={if event.click_count <= 1 { desk.remove_idle_cards() }}
           >
             "Remove {spare.with_noun("idle card", "idle cards")}"
           </button>
