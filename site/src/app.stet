@@ -9,6 +9,7 @@ import ./views/transport { Stages, Transport }
 import ./views/stack_panel { StackPanel }
 import ./desk
 import ./game
+import ./navigation
 import ./rules/lizard { Lizard }
 import ./workshop
 import ./views/drawing_board { DrawingBoard }
@@ -18,7 +19,7 @@ import ./views/dish_canvas { DishCanvas }
 import ./views/level_picker { LevelPicker }
 
 // No lizard is deleted without asking, and no medal is taken for good.
-claim before game.delete_lizard(_) { dialog.confirm returned true }
+claim before navigation.delete_lizard(_) { dialog.confirm returned true }
 claim before workshop.give_up(_) { dialog.confirm returned true }
 claim never uses Lizard.give_up except [workshop.give_up]
 
@@ -44,7 +45,7 @@ view Page() {
       <h1>"The Lizard " <em>"That Regrows"</em></h1>
       <LevelPicker/>
       <div class="actions">
-        <button class="small" aria-label="Draw a lizard" on.click={workshop.start_blank()}>
+        <button class="small" aria-label="Draw a lizard" on.click={navigation.start_blank()}>
           <Icon name={icons.paintbrush}/><span class="wide-only">"Draw"</span>
         </button>
         <HowToPlay/>

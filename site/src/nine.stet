@@ -1,9 +1,9 @@
 // Keeps the player's work on the nine in the browser, as shelf.stet keeps their own lizards.
 import storage
-import ./game
+import ./navigation
 import ./rules/progress { Progress }
 
-live saved = storage.slot("progress", Progress(), on.outside_change: game.follow_other_tab())
+live saved = storage.slot("progress", Progress(), on.outside_change: navigation.follow_other_tab())
 
 pub live progress = @saved.value
 

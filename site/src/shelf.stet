@@ -5,18 +5,19 @@
 // the player next changes any of them.
 import json
 import storage
-import ./game
+import ./navigation
 import ./rules/collection { Arrival, Collection }
 import ./rules/puzzle { Puzzle }
 
 const arrival_prefix = "arrival/"
 
-live saved = storage.slot("lizards", Collection(), on.outside_change: game.follow_other_tab())
+live saved = storage.slot("lizards", Collection(), on.outside_change: navigation.follow_other_tab())
 live other_tabs = storage.watch(arrival_prefix, on.outside_change: follow_arrivals())
 
 var arrivals = read_arrivals()
 
-pub live collection = @saved.value.with_arrivals(@arrivals)
+live collection = @saved.value.with_arrivals(@arrivals)
+pub live lizards = @collection.lizards
 
 fn read_arrivals() -> List<Arrival> {
   Storage.keys(:local)
@@ -29,7 +30,7 @@ fn read_arrivals() -> List<Arrival> {
 fn follow_arrivals() {
   @arrivals = read_arrivals()
   @saved.read_again()
-  game.follow_other_tab()
+  navigation.follow_other_tab()
 }
 
 // Returns the id of the lizard, which is added unless it has been received before.
@@ -37,7 +38,7 @@ pub fn receive(puzzle: Puzzle) -> Text {
   follow_arrivals()
   var grown = copy @collection
   id = grown.receive(puzzle)
-  if @collection.lizards.has(id) { return id }
+  if @lizards.has(id) { return id }
   arrival = Arrival { id, lizard: grown.lizards[id], place: (@arrivals.last()?.place else 0) + 1 }
   if Storage.set(:local, arrival_prefix + id, json.encode(arrival)) {
     @arrivals.push(arrival)
@@ -64,6 +65,6 @@ pub fn change<R: Owned>(make_change: pure fn(edit Collection) -> R) -> R {
   }
 
   @arrivals = read_arrivals()
-  if has_missed_some { game.follow_other_tab() }
+  if has_missed_some { navigation.follow_other_tab() }
   answer
 }

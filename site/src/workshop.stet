@@ -7,13 +7,13 @@ import ./rules/card { Card }
 import ./rules/design { Design }
 import ./rules/dish { Square }
 import ./rules/drawing { Brush, Drawing }
-import ./rules/lizard { Lizard }
 
-var is_editing = false
+// This tab has chosen to draw, so the board stays until the player leaves it.
+var is_held_open = false
 
 // A draft has nothing else to show, and nor does a lizard that another tab is drawing.
 pub live is_open = game.lizard is some(lizard)
-  and (@is_editing or lizard.is_being_drawn or not lizard.design.is_playable())
+  and (@is_held_open or lizard.is_being_drawn or not lizard.design.is_playable())
 
 pub live lapsed_win: List<Card>? = game.lizard?.lapsed_win()
 
@@ -30,18 +30,21 @@ pub live is_in_stroke = @stroke is not none
 // the grid could scroll under the pointer.
 pub live drawing = @stroke?.drawing else game.design.drawing
 
-pub action start_blank() {
-  skip if running
-
-  if await leave() { start(Design.blank(), []) }
+// Setting up the desk stops any test that's running there, and ends Undo for the cards.
+pub fn open() {
+  @is_held_open = true
+  desk.set_up()
 }
 
-pub action start_copy() {
-  skip if running
+// Unlike `leave`, this saves nothing and asks nothing, so the drawing can be finished later.
+pub fn close() {
+  @is_held_open = false
+  reset_stroke_and_undo()
+}
 
-  // Leaving may find that another tab has deleted the lizard, and then there's nothing to copy.
-  id = copy game.level.id
-  if await leave() and game.level.id == id { start(game.design.copied(), desk.cards) }
+pub fn reset_stroke_and_undo() {
+  @stroke = none
+  @history.clear()
 }
 
 pub action play() {
@@ -50,22 +53,13 @@ pub action play() {
   _ = await leave()
 }
 
-fn start(design: Design, cards: [Card]) {
-  game.add_lizard(Lizard.made(design, cards))
-  @is_editing = true
-}
-
-pub fn enter() {
-  @is_editing = true
-  desk.set_up()
-}
-
 // Returns false if the board stays open. It tries before it asks, since the newest save decides
 // whether a medal would go, and this tab may have missed that.
 pub fn leave() -> Bool {
   while @is_open {
     game.change_lizard(lizard => lizard.leave_drawing())
     lapsed = copy @lapsed_win else {
+      // Leaving may have set aside cards that the new limits forbid.
       desk.set_up()
       break
     }
@@ -101,16 +95,6 @@ fn ask_to_give_up(lapsed: List<Card>) -> Bool {
 }
 
 fn give_up(lapsed: List<Card>) { game.change_lizard(lizard => lizard.give_up(lapsed)) }
-
-pub fn close() {
-  @is_editing = false
-  forget_changes()
-}
-
-pub fn forget_changes() {
-  @stroke = none
-  @history.clear()
-}
 
 pub fn pick_brush(brush: Brush) { @brush = brush }
 
@@ -159,6 +143,12 @@ fn save(changed: Design) {
   seen = copy game.design
   if changed == seen { return }
   game.change_lizard(lizard => lizard.redraw(seen, changed))
-  if game.design != changed { forget_changes() }
-  enter()
+  if game.design != changed { reset_stroke_and_undo() }
+
+  // The board may have opened by itself, for a draft or for another tab's drawing. Now that this
+  // tab has drawn too, it stays even if the other tab leaves.
+  @is_held_open = true
+
+  // The desk would otherwise keep the old limits, and take this change for another tab's.
+  desk.set_up()
 }

@@ -3,6 +3,7 @@ import ./helpers {
   card_count, click_in_dish, earlier_stacks, is_in_window, medals, open_game, open_with, own_names,
   paint, reload, save_of, shared_address, verdict,
 }
+import ./rules/lizard { Lizard }
 import ./rules/helpers as samples {
   drawing_of, newt, newt_cards, padded_newt, solved_newt, unsolved_lizard,
 }
@@ -154,6 +155,20 @@ test "two tabs draw on one lizard, and neither can undo the other's stroke" {
   expect one.is_visible("The dish is 7 by 4.") and one.is_disabled("Undo")
   other.click("Undo")
   expect other.is_visible("The dish is 7 by 3.") and other.is_disabled("Undo")
+}
+
+test "a board that opened for another tab's drawing outlasts it only if this tab has drawn too" {
+  set_time_limit(120s)
+  drawer = open_with([solved_newt()])
+  other = open_game()
+  for button in ["Edit", "Add a cut"] { drawer.click(button) }
+  wait(1s)
+  has_drawn = each(true, false)
+  if has_drawn { other.click("Add a cut") }
+  wait(1s)
+  drawer.click("Play it")
+  wait(1s)
+  expect other.is_visible("Play it") == has_drawn and other.is_visible("Edit") != has_drawn
 }
 
 test "whatever a tab does first after missing an edit, it wins nothing and the edit stays" {

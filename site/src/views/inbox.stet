@@ -1,7 +1,7 @@
 // Opens the link that the page was given, or says why it won't.
 import icons { Icon }
 import router
-import ../game
+import ../navigation
 import ../rules/link { link_prefix, read_link }
 import ../rules/puzzle { Refusal }
 
@@ -21,7 +21,7 @@ task open_link {
   }
 
   @refusal = none
-  game.receive(puzzle)
+  navigation.receive(puzzle)
 }
 
 pub view RefusedLink() {

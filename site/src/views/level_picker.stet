@@ -2,13 +2,15 @@ import browser
 import icons { Icon }
 import widgets/tabs
 import ../game
+import ../navigation
 import ../nine
 import ../rules/levels { levels }
 import ../rules/lizard { Lizard }
 import ../rules/progress { Medal }
 import ../rules/silhouette { Silhouette }
+import ../shelf
 
-live ids = levels.map(level => level.id) + game.lizards.keys()
+live ids = levels.map(level => level.id) + shelf.lizards.keys()
 
 // The row may be longer than the window. Only it is scrolled, so the page stays where it is.
 task keep_open_level_in_view {
@@ -31,10 +33,10 @@ pub view LevelPicker() {
     aria-label="Lizards"
     items={@ids}
     selected={game.level.id}
-    on.select={game.open_level(value)}
+    on.select={navigation.open_level(value)}
   >
     view label(id) {
-      if game.lizards.get(id) is some(lizard) {
+      if shelf.lizards.get(id) is some(lizard) {
         <OwnLabel lizard={lizard}/>
       } else if levels.first_where(level => level.id == id) is some(level) {
         <Label name={level.name} silhouette={level.silhouette} medal={nine.progress.medal(level)}/>

@@ -2,6 +2,7 @@
 import icons { Icon }
 import widgets/dialog
 import ../game
+import ../navigation
 import ../workshop
 import ./help { Hint }
 import ./share { Share }
@@ -20,7 +21,7 @@ pub view Story() {
       if game.level.has_solution() { <Hint/> }
       <Share/>
       if game.lizard is some(lizard) and not lizard.is_received() {
-        <button class="ghost small" on.click={workshop.enter()}>
+        <button class="ghost small" on.click={workshop.open()}>
           <Icon name={icons.pencil}/>"Edit"
         </button>
       }
@@ -31,7 +32,11 @@ pub view Story() {
 }
 
 pub view CopyAndDelete() {
-  <button class="ghost small" data-tip="Draw your own from a copy" on.click={workshop.start_copy()}>
+  <button
+    class="ghost small"
+    data-tip="Draw your own from a copy"
+    on.click={navigation.start_copy()}
+  >
     <Icon name={icons.copy_plus}/>"Copy"
   </button>
   if game.lizard is not none {
@@ -62,5 +67,5 @@ fn delete_if_sure(id: Text, name: Text) {
     decline: "Keep it",
     is_destructive: true,
   )
-  if is_sure { game.delete_lizard(id) }
+  if is_sure { navigation.delete_lizard(id) }
 }

@@ -2,9 +2,9 @@
 import icons { Icon }
 import ../desk
 import ../game
+import ../navigation
 import ../playback
 import ../rules/levels { levels }
-import ../workshop
 
 pub view Triumph() {
   (used, par) = (desk.cards.size, game.level.par())
@@ -48,12 +48,12 @@ pub view Triumph() {
       if playback.has_scissors { "Put the scissors down" } else { "Take the scissors" }
     </button>
     if following is some(place) and levels.get(place) is some(next) {
-      <button class="primary" on.click={game.open_level(next.id)}>
+      <button class="primary" on.click={navigation.open_level(next.id)}>
         "Next: {next.name}"
         <Icon name={icons.arrow_right}/>
       </button>
     } else if following is not none {
-      <button class="primary" on.click={workshop.start_blank()}>
+      <button class="primary" on.click={navigation.start_blank()}>
         <Icon name={icons.paintbrush}/>"Draw your own"
       </button>
     }
