@@ -19,6 +19,8 @@ var arrivals = read_arrivals()
 live collection = @saved.value.with_arrivals(@arrivals)
 pub live lizards = @collection.lizards
 
+fn key_of(arrival: Arrival) -> Text { arrival_prefix + arrival.id }
+
 fn read_arrivals() -> List<Arrival> {
   Storage.keys(:local)
     .filter(key => key.starts_with(arrival_prefix))
@@ -36,13 +38,11 @@ fn follow_arrivals() {
 // Returns the id of the lizard, which is added unless it has been received before.
 pub fn receive(puzzle: Puzzle) -> Text {
   follow_arrivals()
-  var grown = copy @collection
-  id = grown.receive(puzzle)
-  if @lizards.has(id) { return id }
-  arrival = Arrival { id, lizard: grown.lizards[id], place: (@arrivals.last()?.place else 0) + 1 }
-  if Storage.set(:local, arrival_prefix + id, json.encode(arrival)) {
+  if @collection.find_received(puzzle) is some(id) { return id }
+  arrival = @collection.arrival_for(puzzle, (@arrivals.last()?.place else 0) + 1)
+  if Storage.set(:local, key_of(arrival), json.encode(arrival)) {
     @arrivals.push(arrival)
-    return id
+    return arrival.id
   }
 
   // There's no room for it. The slot holds it for this visit, and tells the player so.
@@ -52,19 +52,32 @@ pub fn receive(puzzle: Puzzle) -> Text {
 pub fn change<R: Owned>(make_change: pure fn(edit Collection) -> R) -> R {
   waiting = read_arrivals()
   has_missed_some = waiting != @arrivals
-  answer = @saved.change(it => {
+  answer = move_in_and_change(waiting, make_change)
+  clear_keys(waiting)
+
+  // The slot tells the page what it had missed under its own key, but knows nothing of arrivals.
+  if has_missed_some { navigation.follow_other_tab() }
+  answer
+}
+
+// The arrivals move in first, since the change may be to one of them.
+fn move_in_and_change<R: Owned>(
+  waiting: [Arrival],
+  make_change: pure fn(edit Collection) -> R,
+) -> R {
+  @saved.change(it => {
     it = it.with_arrivals(waiting)
     make_change(edit it)
   })
+}
 
-  for arrival in waiting {
+// If the save failed, an arrival's key is its only lasting copy, so that stays. A deleted one's key
+// goes even then, or the lizard would come straight back.
+fn clear_keys(moved_in: [Arrival]) {
+  for arrival in moved_in {
     is_deleted = not @saved.value.lizards.has(arrival.id)
-    if is_deleted or not @saved.has_failed {
-      _ = Storage.set(:local, arrival_prefix + arrival.id, none)
-    }
+    if is_deleted or not @saved.has_failed { _ = Storage.set(:local, key_of(arrival), none) }
   }
 
   @arrivals = read_arrivals()
-  if has_missed_some { navigation.follow_other_tab() }
-  answer
 }

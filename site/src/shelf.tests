@@ -139,3 +139,14 @@ test "a link doesn't replace another lizard that an edited save holds under its 
   tab.visit(eft)
   expect own_names(tab) == ["Newt", "Eft"] and medals(tab) == "★"
 }
+
+test "an arrival that's deleted while storage is full stays away, and the others stay" {
+  set_time_limit(120s)
+  tab = friend_at(link_to("Eft"))
+  tab.visit(link_to("Olm"))
+  tab.set_storage_full(true)
+  for button in ["Delete", "Delete it"] { tab.click(button) }
+  expect own_names(tab) == ["Eft"]
+  reload(tab)
+  expect own_names(tab) == ["Eft"]
+}

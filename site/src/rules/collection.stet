@@ -29,13 +29,40 @@ pub fn Collection.add(edit self, take lizard: Lizard) -> Text {
   claim not (old @lizards).has(result) and @lizards.get(result) == old lizard
   claim keeps_others(old self, self, result)
 
-  loop {
-    @last_number += 1
-    id = "own-{@last_number}"
-    if @lizards.has(id) { continue }
-    @lizards[id] = lizard
-    return id
+  @last_number = @next_number()
+  id = numbered_id(@last_number)
+  @lizards[id] = lizard
+  id
+}
+
+fn numbered_id(number: Int) -> Text { "own-{number}" }
+
+fn Collection.next_number(self) -> Int {
+  claim not @lizards.has(numbered_id(result))
+
+  var number = @last_number + 1
+  while @lizards.has(numbered_id(number)) { number += 1 }
+  number
+}
+
+// The id of the lizard that came by this puzzle's link, if it has been received before.
+pub fn Collection.find_received(self, puzzle: Puzzle) -> Text? {
+  claim (result is not none) == @lizards.any((_, earlier) => earlier.came_as(puzzle))
+  claim if result is some(id) { @lizards.get(id) is some(found) and found.came_as(puzzle) }
+
+  for id, lizard in @lizards {
+    if lizard.came_as(puzzle) { return id }
   }
+
+  none
+}
+
+// A new lizard's link is its id, so tabs that haven't heard from each other agree on that. Only an
+// edited save can hold a different lizard under it. That one mustn't be replaced, so this is then
+// none, and the new one is numbered like a made one.
+fn Collection.link_as_id(self, puzzle: Puzzle) -> Text? {
+  link = write_link(puzzle)
+  if @lizards.has(link) { none } else { link }
 }
 
 // Returns the id of the lizard, which is added unless it has been received before.
@@ -50,15 +77,19 @@ pub fn Collection.receive(edit self, puzzle: Puzzle) -> Text {
       and (result == write_link(puzzle) or (old @lizards).has(write_link(puzzle)))
   }
 
-  for id, lizard in @lizards {
-    if lizard.came_as(puzzle) { return id }
-  }
+  if @find_received(puzzle) is some(id) { return id }
+  id = @link_as_id(puzzle) else return @add(Lizard.received(puzzle))
+  @lizards[id] = Lizard.received(puzzle)
+  id
+}
 
-  // Its link is its id, so tabs that haven't heard from each other agree on that.
-  link = write_link(puzzle)
-  if @lizards.has(link) { return @add(Lizard.received(puzzle)) }
-  @lizards[link] = Lizard.received(puzzle)
-  link
+// What `receive` would add for a new lizard, to be saved apart from the others.
+pub fn Collection.arrival_for(self, puzzle: Puzzle, place: Int) -> Arrival {
+  claim not @lizards.has(result.id) and result.lizard == Lizard.received(puzzle)
+  claim result.id == write_link(puzzle) or @lizards.has(write_link(puzzle))
+
+  id = @link_as_id(puzzle) else numbered_id(@next_number())
+  Arrival { id, lizard: Lizard.received(puzzle), place }
 }
 
 pub fn Collection.with_arrivals(self, arrivals: [Arrival]) -> Collection {

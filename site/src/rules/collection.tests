@@ -26,3 +26,14 @@ test "a lizard is received once, and any difference in it or its solution makes 
   ids = puzzles.map(puzzle => collection.receive(puzzle))
   expect puzzles.map(puzzle => collection.receive(puzzle)) == ids and collection.lizards.size == 5
 }
+
+test "an arrival is what receiving would add, even if an edited save has taken its link as an id" {
+  puzzle = Puzzle(newt, newt_cards)
+  (taken, id) = each((Text("own-1"), write_link(puzzle)), (write_link(puzzle), Text("own-1")))
+  var collection = Collection()
+  collection.lizards[taken] = Lizard.made(newt, [])
+  arrival = collection.arrival_for(puzzle, 1)
+  with_arrival = collection.with_arrivals([arrival])
+  expect arrival.id == id and collection.receive(puzzle) == id
+  expect with_arrival.lizards == collection.lizards and collection.lizards.size == 2
+}

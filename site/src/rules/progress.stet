@@ -1,4 +1,4 @@
-// What's kept in the browser between visits.
+// The player's work on the nine: their cards, their earlier stacks and their records.
 import json { Json }
 import ./card { Card }
 import ./level { Level }
@@ -8,7 +8,8 @@ import ./trial { Trial }
 // The maps are keyed by a level's id. They're private, so that other files can only change them
 // through the methods here.
 pub type Progress {
-  pub open_level: Text = "",  // Only older saves have this, since it now has a key of its own.
+  // Only older saves have this, since it now has a key of its own.
+  pub readonly open_level: Text = "",
   stacks: Map<Text, List<Card>> = Map(),
   earlier_stacks: Map<Text, List<List<Card>>> = Map(),
   fewest_cards: Map<Text, Int> = Map(),
