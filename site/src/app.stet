@@ -55,10 +55,10 @@ view Page() {
     <main>
       <tabs.Panel id="levels" class="puzzle">
         if workshop.is_open {
-          <DrawingBoard key={game.level.id}/>
+          <DrawingBoard key={game.challenge.id}/>
         } else {
           // The key closes its dialogs when the lizard goes, so they never turn to another.
-          <Story key={game.level.id}/>
+          <Story key={game.challenge.id}/>
           <section class="bench" aria-label="Bench">
             <Stages/>
             <DishCanvas/>

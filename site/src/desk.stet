@@ -9,11 +9,11 @@ import ./rules/design { Design }
 import ./rules/dish { Square }
 import ./rules/stack { Stack }
 
-pub var stack = Stack(game.level.allowance, work.cards)
+pub var stack = Stack(game.challenge.allowance, work.cards)
 pub var history = undo.History<Stack>.new()
 pub live cards = @stack.cards()
 
-tested claim @stack.allowance == game.level.allowance
+tested claim @stack.allowance == game.challenge.allowance
 
 // The cards on show are the ones that the player will find at their next visit.
 tested claim @cards == work.cards
@@ -30,7 +30,7 @@ pub live is_outdated = game.lizard?.design != @design_at_setup
 pub fn set_up() {
   @setups += 1
   @design_at_setup = game.lizard?.design
-  @stack = Stack(game.level.allowance, work.cards)
+  @stack = Stack(game.challenge.allowance, work.cards)
   reset_undo_and_dish()
 }
 
@@ -54,7 +54,8 @@ pub fn replace_cards(others: [Card]) {
 
 // A new card is for a color that has none yet, since that's usually the one that needs it.
 pub fn add_card() {
-  color = game.level.allowance.colors.first_where(color => @cards.all(card => card.color != color))
+  color =
+    game.challenge.allowance.colors.first_where(color => @cards.all(card => card.color != color))
   card = Card { color: color else :green, picture: [:anything; 8], action: :divide([none; 8]) }
   insert_card(@cards.size, card)
 }

@@ -27,7 +27,7 @@ pub fn select(square: Square) {
 
 // The first press of an arrow key goes to the square where the lizard began.
 pub fn move_selection(direction: Direction) {
-  start = game.level.silhouette.start
+  start = game.challenge.silhouette.start
   select(
     @selected?.toward(direction)
       else start.squares().first_where(square => start.at(square) is not none)

@@ -31,7 +31,7 @@ pub fn follow_other_tab() {
 pub action open_level(id: Text) {
   skip if running
 
-  if id != game.level.id and await workshop.leave() { turn_to(id) }
+  if id != game.challenge.id and await workshop.leave() { turn_to(id) }
 }
 
 pub action start_blank() {
@@ -44,8 +44,8 @@ pub action start_copy() {
   skip if running
 
   // Leaving may find that another tab has deleted the lizard, and then there's nothing to copy.
-  id = copy game.level.id
-  if await workshop.leave() and game.level.id == id {
+  id = copy game.challenge.id
+  if await workshop.leave() and game.challenge.id == id {
     start_drawing(game.design.copied(), desk.cards)
   }
 }

@@ -10,19 +10,24 @@ import ./rules/marks { Mark, marks_on }
 import ./rules/trial { Cut, Trial }
 
 // Only the level's own cuts decide a win. The player may then add one more, just to see.
-pub live level_film = Film(Trial(desk.cards, game.level.silhouette, game.level.cuts()))
+pub live level_film = Film(Trial(desk.cards, game.challenge.silhouette, game.challenge.cuts))
 var own_cut: Cut? = none
-pub live cuts = if @own_cut is some(cut) { game.level.cuts() + [cut] } else { game.level.cuts() }
+
+pub live cuts = if @own_cut is some(cut) {
+  game.challenge.cuts + [cut]
+} else {
+  game.challenge.cuts
+}
 
 pub live film = if @own_cut is none {
   @level_film
 } else {
-  Film(Trial(desk.cards, game.level.silhouette, @cuts))
+  Film(Trial(desk.cards, game.challenge.silhouette, @cuts))
 }
 
 // The proofs stop at the page's vars, so this is checked after every event of every page test.
 tested claim @film.trial.cards == desk.cards
-  and @film.trial.silhouette == game.level.silhouette
+  and @film.trial.silhouette == game.challenge.silhouette
   and @film.trial.cuts == @cuts
   and @film.frames[..@level_film.frames.size] == @level_film.frames
 
@@ -51,7 +56,7 @@ pub live has_begun = not desk.cards.is_empty()
 pub live has_failed = @has_begun and @frame.outcome is some(outcome) and outcome != :whole
 
 pub live marks: List<(Square, Mark)> = if @has_begun {
-  marks_on(desk.cards, game.level.silhouette, @frame)
+  marks_on(desk.cards, game.challenge.silhouette, @frame)
 } else {
   []
 }
@@ -114,14 +119,14 @@ pub fn toggle_scissors() { @wants_scissors = not @wants_scissors }
 // A marked square is left for the inspector, as is any outside the shape.
 pub fn can_snip(square: Square) -> Bool {
   @has_scissors
-    and game.level.silhouette.parts.has(square)
+    and game.challenge.silhouette.parts.has(square)
     and @marks.all(((marked, _)) => marked != square)
 }
 
 // Each snip starts from the body that passed the trial, whatever the last one did to it.
 pub fn snip(square: Square) {
   if not can_snip(square) { return }
-  @own_cut = snip_at(game.level.silhouette, square) else panic("the square is in the shape")
+  @own_cut = snip_at(game.challenge.silhouette, square) else panic("the square is in the shape")
   @playhead = :at(@level_film.frames.size)
   @mode = :playing
 }

@@ -17,10 +17,9 @@ pub type Change =
   | swapped(seen: List<Card>, cards: List<Card>)
   | won(Trial)
 
-live saved = if game.lizard is some(lizard) {
-  on_lizard(lizard)
-} else {
-  on_level(nine.progress, game.level)
+live saved = match game.origin {
+  :built_in(level) => on_level(nine.progress, level)
+  :own(lizard) => on_lizard(lizard)
 }
 
 pub live cards = @saved.cards
@@ -28,11 +27,9 @@ pub live earlier_stacks = @saved.earlier_stacks
 
 // If another tab got there first, the save keeps that tab's cards, and this one follows it.
 pub fn save(change: Change) {
-  level = copy game.level
-  if game.lizard is none {
-    nine.change(progress => apply_to_level(edit progress, level, change))
-  } else {
-    game.change_lizard(lizard => apply_to_lizard(edit lizard, change))
+  match copy game.origin {
+    :built_in(level) => nine.change(progress => apply_to_level(edit progress, level, change))
+    :own(_) => game.change_lizard(lizard => apply_to_lizard(edit lizard, change))
   }
 }
 

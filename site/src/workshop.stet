@@ -82,7 +82,7 @@ pub fn leave() -> Bool {
 
 fn ask_to_give_up(lapsed: List<Card>) -> Bool {
   is_sure = await dialog.confirm(
-    "Give up the medal for {game.level.name}?",
+    "Give up the medal for {game.challenge.name}?",
     detail: "Your solution of {lapsed.size.with_noun("card", "cards")} no longer wins it. If you "
       + "leave the drawing, the medal goes, and so does Undo. That stack moves to Earlier stacks, "
       + "and you can't share the lizard until you solve it again.",

@@ -2,7 +2,7 @@
 import ./card { Card }
 import ./dish { Color, Square }
 import ./drawing { Drawing, grid_height, grid_width }
-import ./level { Allowance, Injury, Level, takes }
+import ./level { Allowance, Injury, Level, cuts_for, takes }
 import ./silhouette { Part }
 import ./snip { piece_around }
 import ./stack { is_allowed }
@@ -48,21 +48,6 @@ pub fn Design.allow(edit self, color: Color, is_allowed: Bool) {
   @allowance.colors = Color.all.filter(other => {
     if other == color { is_allowed } else { @allowance.colors.has(other) }
   })
-}
-
-// The puzzle alone, with no words about it and no solution.
-pub fn Design.level(self) -> Level {
-  Level {
-    id: "",
-    name: @name,
-    story: "",
-    hint: "",
-    silhouette: @drawing.silhouette(),
-    allowance: @allowance,
-    injuries: @injuries,
-    solution: [],
-    has_short_labels: false,
-  }
 }
 
 // The page never lets a maker choose the first five, but a link may hold anything.
@@ -181,12 +166,12 @@ pub fn Design.is_playable(self) -> Bool {
 
 // Nothing wins a draft.
 pub fn Design.is_won_by(self, cards: [Card]) -> Bool {
-  spec trial = Trial(cards, @drawing.silhouette(), @level().cuts())
+  spec trial = Trial(cards, @drawing.silhouette(), cuts_for(@drawing.silhouette(), @injuries))
   claim result == (@is_playable() and is_allowed(@allowance, cards) and trial.is_passed())
 
   if not @is_playable() or not @allowance.permits_all(cards) { return false }
-  level = @level()
-  level.is_solved_by(Trial(cards, level.silhouette, level.cuts()))
+  silhouette = @drawing.silhouette()
+  Trial(cards, silhouette, cuts_for(silhouette, @injuries)).is_passed()
 }
 
 pub fn Problem.words(self) -> Text {

@@ -2,13 +2,16 @@ import random
 import ./dish { Color }
 import ./growth { next_generation }
 import ./helpers { card_a, card_b, guarded_cards, newt, pink_dies, random_cards }
-import ./level { Allowance }
+import ./level { Allowance, cuts_for }
 import ./levels { levels }
 import ./notation { read_card }
 import ./silhouette { Silhouette }
 import ./trial { Cut }
 
-fn newt_trial(cards: [Card]) -> Trial { Trial(cards, newt.level().silhouette, newt.level().cuts()) }
+fn newt_trial(cards: [Card]) -> Trial {
+  silhouette = newt.drawing.silhouette()
+  Trial(cards, silhouette, cuts_for(silhouette, newt.injuries))
+}
 
 // The cards are numbered from 1, as they are on the page.
 fn idle_on_newt(cards: [Str]) -> List<Int> {

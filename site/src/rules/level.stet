@@ -42,7 +42,6 @@ pub fn Allowance.permits_all(self, stack: [Card]) -> Bool {
   stack.size <= @cards and stack.all(card => @permits(card))
 }
 
-// The nine only lose one hind leg and one front leg, so they go by the short labels.
 pub table Injury  | label: Str        | short_label: Str {
   tail_tip        | "tail tip"        | "tail tip"
   tail            | "tail"            | "tail"
@@ -65,8 +64,8 @@ pub table takes(injury: Injury, part: Part) -> Bool {
   _                | _                  => false
 }
 
-// A player's work is saved under `id`, so that mustn't change. A star takes a stack as short as
-// `solution`, so shortening that takes away stars that have been earned.
+// One of the nine. A player's work is saved under `id`, so that mustn't change. A star takes a
+// stack as short as `solution`, so shortening that takes away stars that have been earned.
 pub data Level {
   key id: Text,
   name: Text,
@@ -77,33 +76,44 @@ pub data Level {
   injuries: List<Injury>,
   given: List<Card> = [],
   solution: List<Card>,
-  has_short_labels: Bool = true,
 }
 
 pub fn Level.par(self) -> Int { @solution.size }
 
-// No lizard grows without cards, so an empty solution stands for one that hasn't been found.
-pub fn Level.has_solution(self) -> Bool { not @solution.is_empty() }
-
+// The nine only lose one hind leg and one front leg, so they go by the short labels.
 pub fn Level.cuts(self) -> List<Cut> {
-  claim result.size == @injuries.size
-  claim every i in 0..result.size {
+  claim are_cuts_for(@silhouette, @injuries, result)
+
+  cuts_for(@silhouette, @injuries, has_short_labels: true)
+}
+
+// Each cut takes all of the parts that are listed for its injury, and nothing else.
+spec fn are_cuts_for(silhouette: Silhouette, injuries: [Injury], cuts: [Cut]) -> Bool {
+  cuts.size == injuries.size and every i in 0..cuts.size {
     every square: Square {
-      result[i].squares.has(square)
-        == (@silhouette.parts.get(square) is some(part) and takes(@injuries[i], part))
+      cuts[i].squares.has(square)
+        == (silhouette.parts.get(square) is some(part) and takes(injuries[i], part))
     }
   }
+}
+
+pub fn cuts_for(
+  silhouette: Silhouette,
+  injuries: [Injury],
+  has_short_labels: Bool = false,
+) -> List<Cut> {
+  claim are_cuts_for(silhouette, injuries, result)
 
   // The game only ever cuts off a tail or legs.
   claim every cut in result {
     every square in cut.squares {
-      @silhouette.parts.get(square) is some(part) and part is not :head | :trunk
+      silhouette.parts.get(square) is some(part) and part is not :head | :trunk
     }
   }
 
-  @injuries.map(injury => Cut {
-    name: if @has_short_labels { injury.short_label } else { injury.label },
-    squares: @silhouette.parts.filter((_, part) => takes(injury, part)).keys(),
+  injuries.map(injury => Cut {
+    name: if has_short_labels { injury.short_label } else { injury.label },
+    squares: silhouette.parts.filter((_, part) => takes(injury, part)).keys(),
   })
 }
 

@@ -1,7 +1,7 @@
 import ./card { Card }
 import ./dish { Color, Direction }
 import ./film { Film }
-import ./level { Injury }
+import ./level { Injury, cuts_for }
 import ./stage { Outcome }
 import ./trial { Trial }
 
@@ -61,7 +61,7 @@ test "each level lists its colors in order of priority, since the page shows tha
 
 test "any one leg can be cut, and a level can say which" {
   legs: List<Injury> = [:upper_hind_leg, :upper_front_leg, :lower_hind_leg, :lower_front_leg]
-  cuts = Level { ..hatchling, injuries: legs, has_short_labels: false }.cuts()
+  cuts = cuts_for(hatchling.silhouette, legs)
   expect cuts.flat_map(cut => cut.squares.map(square => "{cut.name} {square.x},{square.y}"))
     == ["upper hind leg 3,1", "upper front leg 5,1", "lower hind leg 3,3", "lower front leg 5,3"]
   expect skink.cuts().map(cut => cut.name) == ["tail", "hind leg", "front leg"]

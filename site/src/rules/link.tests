@@ -11,8 +11,8 @@ fn link_for(design: Design, solution: [Card]) -> Text {
 test "each of the nine comes back from its link" {
   level = levels[each(0..levels.size)]
   puzzle = read_link(link_for(Design.of(level), level.solution))
-  received = puzzle.design.level()
-  expect received.name == level.name and received.silhouette == level.silhouette
+  received = puzzle.design
+  expect received.name == level.name and received.drawing.silhouette() == level.silhouette
   expect received.allowance == level.allowance and received.injuries == level.injuries
   expect puzzle.solution == level.solution
 }

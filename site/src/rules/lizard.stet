@@ -2,7 +2,6 @@
 import json { Json }
 import ./card { Card }
 import ./design { Design }
-import ./level { Level }
 import ./progress { Medal }
 import ./puzzle { Puzzle }
 import ./stack { is_allowed }
@@ -95,20 +94,6 @@ pub fn Lizard.medal(self) -> Medal {
 
   best = @standing_win() else return :unsolved
   if @sent_solution is some(sent) and best.size > sent.size { :solved } else { :starred }
-}
-
-pub fn Lizard.level(self, id: Str) -> Level {
-  Level {
-    ..@design.level(),
-    id,
-    story: if @is_received() {
-      "This one came by a link. Its maker has solved it, so it can be done."
-    } else {
-      "You drew this one. Your shortest winning stack is its solution, and sets its star."
-    },
-    hint: "It has been solved with {(@solution()?.size else 0).with_noun("card", "cards")}.",
-    solution: @solution() else [],
-  }
 }
 
 // `seen` is the stack that the player was looking at. Their tab may also have missed new limits.

@@ -1,3 +1,4 @@
+import ./challenge { Challenge }
 import ./helpers { drawing_of, newt, newt_cards, padded_newt }
 import ./level { Allowance }
 
@@ -24,7 +25,7 @@ test "the maker's shortest winning stack is the solution, and a tie keeps the fi
   }
 
   lizard.record_win(newt_cards[..2])
-  expect lizard.level("").par() == 2 and lizard.medal() == :starred
+  expect Challenge.of_lizard("", lizard).par() == 2 and lizard.medal() == :starred
 }
 
 test "a solution that still passes outlasts an edit" {
@@ -82,6 +83,6 @@ test "a received lizard keeps its design and its target, whatever the player doe
   expect lizard.medal() == :solved
   for size in [3, 2] {
     lizard.record_win(newt_cards[..size])
-    expect lizard.medal() == :starred and lizard.level("").par() == 3
+    expect lizard.medal() == :starred and Challenge.of_lizard("", lizard).par() == 3
   }
 }

@@ -61,7 +61,7 @@ fn click(event: PointerEvent) {
 
 fn animate(canvas: HTMLCanvasElement) {
   pen = canvas.get_context("2d") else return
-  var scene = Scene(game.level.silhouette)
+  var scene = Scene(game.challenge.silhouette)
   var last_time = await Window.next_frame()
   loop {
     now = await Window.next_frame()

@@ -3,6 +3,7 @@ import icons { Icon }
 import widgets/dialog
 import ../desk
 import ../game
+import ../rules/challenge { Solution }
 import ../rules/stage { patience }
 import ./tiles { Swatch }
 
@@ -64,11 +65,11 @@ view Rules() {
   </p>
 }
 
-pub view Hint() {
+pub view Hint(solution: Solution) {
   var is_open = false
 
   fn deal(count: Int) {
-    desk.replace_cards(game.level.solution[..count])
+    desk.replace_cards(solution.cards[..count])
     @is_open = false
   }
 
@@ -77,15 +78,15 @@ pub view Hint() {
   </button>
   if @is_open {
     <dialog.Dialog class="help" aria-label="A hint" on.close={@is_open = false}>
-      <h2>{game.level.name}</h2>
-      <p>{game.level.hint}</p>
+      <h2>{game.challenge.name}</h2>
+      <p>{solution.hint}</p>
       <p class="muted">
         "Still stuck? You can swap your cards for a solution's. Yours will be kept under "
         "Earlier stacks, beside Undo."
       </p>
       <footer>
-        <button on.click={deal(game.level.par() - 1)}>"All but its last card"</button>
-        <button on.click={deal(game.level.par())}>"The whole solution"</button>
+        <button on.click={deal(solution.cards.size - 1)}>"All but its last card"</button>
+        <button on.click={deal(solution.cards.size)}>"The whole solution"</button>
         <button class="primary" autofocus on.click={@is_open = false}>"Keep trying"</button>
       </footer>
     </dialog.Dialog>

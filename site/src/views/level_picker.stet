@@ -14,7 +14,7 @@ live ids = levels.map(level => level.id) + shelf.lizards.keys()
 
 // The row may be longer than the window. Only it is scrolled, so the page stays where it is.
 task keep_open_level_in_view {
-  restart on game.level.id
+  restart on game.challenge.id
 
   loop {
     await next_draw()
@@ -32,7 +32,7 @@ pub view LevelPicker() {
     class="levels"
     aria-label="Lizards"
     items={@ids}
-    selected={game.level.id}
+    selected={game.challenge.id}
     on.select={navigation.open_level(value)}
   >
     view label(id) {

@@ -14,8 +14,9 @@ pub view Share() {
   </button>
   if @is_open {
     <dialog.Dialog class="share" aria-label="Share this lizard" on.close={@is_open = false}>
-      <h2>"Share {game.level.name}"</h2>
-      if puzzle_to_share(game.design, game.level.solution) is some(puzzle) {
+      <h2>"Share {game.challenge.name}"</h2>
+      if game.challenge.solution is some(solution)
+          and puzzle_to_share(game.design, solution.cards) is some(puzzle) {
         <Link puzzle={puzzle} on.close={@is_open = false}/>
       } else {
         <p>"Solve it first. Only a lizard whose cards have passed the test can be shared."</p>

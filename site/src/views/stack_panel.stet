@@ -15,8 +15,8 @@ pub view StackPanel() {
   <section class="stack-panel" aria-label="Rule cards">
     <header>
       <h2>"Rule cards"</h2>
-      <span class="count muted">"{desk.cards.size} of {game.level.allowance.cards}"</span>
-      <EarlierStacks key={game.level.id}/>
+      <span class="count muted">"{desk.cards.size} of {game.challenge.allowance.cards}"</span>
+      <EarlierStacks key={game.challenge.id}/>
       <button
         class="ghost icon"
         aria-label="Undo"
@@ -39,8 +39,8 @@ pub view StackPanel() {
         class="ghost icon"
         aria-label="Start over"
         data-tip="Start over"
-        disabled={desk.cards == game.level.given}
-        on.click={desk.replace_cards(game.level.given)}
+        disabled={desk.cards == game.challenge.given}
+        on.click={desk.replace_cards(game.challenge.given)}
       >
         <Icon name={icons.eraser}/>
       </button>
@@ -80,7 +80,7 @@ view EarlierStacks() {
   <menus.Menu class="ghost icon" aria-label="Earlier stacks" data-tip="Earlier stacks">
     view label() { <Icon name={icons.archive_restore}/> }
     for i, cards in stacks key i {
-      is_allowed = game.level.allowance.permits_all(cards)
+      is_allowed = game.challenge.allowance.permits_all(cards)
       size = cards.size.with_noun("card", "cards")
       <menus.MenuItem disabled={not is_allowed} on.click={desk.replace_cards(cards)}>
         if is_allowed {
@@ -96,9 +96,9 @@ view EarlierStacks() {
 view Priority() {
   <p class="priority">
     "A cell obeys its first matching card. If births compete, the card nearer the top wins"
-    if game.level.allowance.colors.size > 1 {
+    if game.challenge.allowance.colors.size > 1 {
       ", and then "
-      for i, color in game.level.allowance.colors key color {
+      for i, color in game.challenge.allowance.colors key color {
         if i > 0 { " over " }
         <span role="img" aria-label={color.name}><Swatch shows={:colored(color)}/></span>
       }
@@ -128,7 +128,7 @@ view Row(entry: Entry) {
     <CardEditor
       card={entry.card}
       number={position + 1}
-      allowance={game.level.allowance}
+      allowance={game.challenge.allowance}
       on.rewrite={desk.rewrite_card(entry.id, value)}
       on.remove={desk.remove_card(entry.id)}
     />

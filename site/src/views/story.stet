@@ -9,16 +9,16 @@ import ./share { Share }
 
 pub view Story() {
   <div class="story">
-    <h2>{game.level.name}</h2>
+    <h2>{game.challenge.name}</h2>
     <span class="par muted">
-      if game.level.has_solution() {
-        "★ for {game.level.par().with_noun("card", "cards")}"
+      if game.challenge.par() is some(par) {
+        "★ for {par.with_noun("card", "cards")}"
       } else {
         "Not solved yet"
       }
     </span>
     <div class="actions">
-      if game.level.has_solution() { <Hint/> }
+      if game.challenge.solution is some(solution) { <Hint solution={solution}/> }
       <Share/>
       if game.lizard is some(lizard) and not lizard.is_received() {
         <button class="ghost small" on.click={workshop.open()}>
@@ -27,7 +27,7 @@ pub view Story() {
       }
       <CopyAndDelete/>
     </div>
-    <p>{game.level.story}</p>
+    <p>{game.challenge.story}</p>
   </div>
 }
 
@@ -55,8 +55,8 @@ action ask_to_delete() {
   skip if running
 
   // The question is withdrawn if the lizard goes, as when another tab deletes it.
-  (id, name) = (copy game.level.id, copy game.level.name)
-  await race(() => await delete_if_sure(id, name), () => await until game.level.id != id)
+  (id, name) = (copy game.challenge.id, copy game.challenge.name)
+  await race(() => await delete_if_sure(id, name), () => await until game.challenge.id != id)
 }
 
 fn delete_if_sure(id: Text, name: Text) {

@@ -40,7 +40,7 @@ view Stage(index: Int, name: Str) {
 pub view Transport() {
   <p class="verdict" class.failed={playback.has_failed} role="status">
     if playback.has_begun {
-      {verdict(playback.frame, game.level.silhouette, playback.cuts)}
+      {verdict(playback.frame, game.challenge.silhouette, playback.cuts)}
     } else {
       "Add a card, and see what the green cell grows into."
     }

@@ -7,9 +7,12 @@ import ../playback
 import ../rules/levels { levels }
 
 pub view Triumph() {
-  (used, par) = (desk.cards.size, game.level.par())
+  used = desk.cards.size
+
+  // A made lizard's first win is about to become its target.
+  par = game.challenge.par() else used
   spare = playback.idle_cards.spare.size
-  following = levels.find_where(level => level.id == game.level.id).map(place => place + 1)
+  following = levels.find_where(level => level.id == game.challenge.id).map(place => place + 1)
 
   <div class="triumph">
     <div role="status">
