@@ -27,12 +27,7 @@ pub fn select(square: Square) {
 
 // The first press of an arrow key goes to the square where the lizard began.
 pub fn move_selection(direction: Direction) {
-  start = game.challenge.silhouette.start
-  select(
-    @selected?.toward(direction)
-      else start.squares().first_where(square => start.at(square) is not none)
-      else return
-  )
+  select(@selected?.toward(direction) else game.challenge.silhouette.first_cell())
 }
 
 pub fn deselect() { @selected = none }

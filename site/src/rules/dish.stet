@@ -87,11 +87,22 @@ pub fn Dish.refilled(self, content: pure fn(Square) -> Color?) -> Dish {
 pub fn Dish.squares(self) -> List<Square> {
   claim every square: Square { result.has(square) == @has(square) }
 
+  squares_of(@rows)
+}
+
+spec fn is_within<T>(rows: [List<T>], square: Square) -> Bool {
+  0 <= square.y < rows.size and 0 <= square.x < rows[square.y].size
+}
+
+// Every square that the rows have, in reading order.
+pub fn squares_of<T>(rows: [List<T>]) -> List<Square> {
+  claim every square: Square { result.has(square) == is_within(rows, square) }
+
   var squares = List<Square>()
-  for y, row in @rows {
+  for y, row in rows {
     for x in 0..row.size {
       invariant every square: Square {
-        squares.has(square) == (@has(square) and (square.y, square.x) < (y, x))
+        squares.has(square) == (is_within(rows, square) and (square.y, square.x) < (y, x))
       }
 
       squares.push(Square { x, y })

@@ -1,5 +1,5 @@
 // A lizard's body, as a player paints it.
-import ./dish { Color, Dish, Square }
+import ./dish { Color, Dish, Square, squares_of }
 import ./silhouette { Part, Silhouette }
 
 pub const grid_width = 14
@@ -22,8 +22,7 @@ pub fn Drawing.blank() -> Drawing {
 pub fn Drawing.of(silhouette: Silhouette) -> Drawing {
   dish = silhouette.start
   (left, top) = ((grid_width - dish.rows[0].size) / 2, (grid_height - dish.rows.size) / 2)
-  first = dish.squares().first_where(square => dish.at(square) is not none)
-    else panic("a lizard starts from a cell")
+  first = silhouette.first_cell()
   Drawing {
     rows: rows_of(grid_width, grid_height, square => {
       silhouette.parts.get(Square { x: square.x - left, y: square.y - top })
@@ -52,8 +51,7 @@ pub fn Drawing.fits_grid(self) -> Bool {
 pub fn Drawing.body(self) -> List<Square> {
   claim every square: Square { result.has(square) == (@at(square) is not none) }
 
-  shape = Dish { rows: @rows.map(row => List.filled(row.size, none)) }
-  shape.squares().filter(square => @at(square) is not none)
+  squares_of(@rows).filter(square => @at(square) is not none)
 }
 
 // The eraser takes only paint, so there's always a first cell.

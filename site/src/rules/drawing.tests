@@ -60,3 +60,7 @@ test "painting agrees with a plain map of squares" (dabs: List<(Brush, Column, R
   expect drawing.fits_grid() and drawing.cropped().silhouette() == silhouette
   expect Drawing.of(silhouette).cropped() == drawing.cropped()
 }
+
+test "the body is listed in reading order, even from rows of different lengths" {
+  expect drawing_of(".h//t.#", 0, 0).body().map(it => (it.x, it.y)) == [(1, 0), (0, 2), (2, 2)]
+}

@@ -42,6 +42,7 @@ pub fn Allowance.permits_all(self, stack: [Card]) -> Bool {
   stack.size <= @cards and stack.all(card => @permits(card))
 }
 
+// Saves and links hold these names. An upper leg is a left one in Part, which says why.
 pub table Injury  | label: Str        | short_label: Str {
   tail_tip        | "tail tip"        | "tail tip"
   tail            | "tail"            | "tail"

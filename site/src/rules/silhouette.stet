@@ -2,6 +2,9 @@
 import ./dish { Color, Dish, Square }
 
 // The parts say where the scissors cut and how a cell is drawn. The cells can't see them.
+//
+// A lizard is seen from above with its head to the right, so its left legs are the ones that Injury
+// and the page call upper. Saves and links hold these names, so they have to stay.
 pub table Part    | letter: u8 | label: Str {
   head            | 'h'        | "head"
   trunk           | '#'        | "trunk"
@@ -36,6 +39,11 @@ pub fn Silhouette.new(drawing: Str) -> Silhouette {
 
 fn read_part(letter: u8) -> Part? {
   if letter == 'O' { Part.trunk } else { Part.all.first_where(part => part.letter == letter) }
+}
+
+pub fn Silhouette.first_cell(self) -> Square {
+  @start.squares().first_where(square => @start.at(square) is not none)
+    else panic("a lizard starts from a cell")
 }
 
 pub type Fault = extra | missing

@@ -15,3 +15,8 @@ test "a silhouette is filled by cells of any color, with none missing and none t
   lopsided = dish_of("G..../..B../.....")
   expect (silhouette.count(lopsided, :missing), silhouette.count(lopsided, :extra)) == (2, 1)
 }
+
+test "the first cell is found inside the body or outside it" {
+  expect Silhouette("tOh").first_cell() == Square { x: 2, y: 1 }
+  expect Silhouette("t#h\n..o").first_cell() == Square { x: 3, y: 2 }
+}

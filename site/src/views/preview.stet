@@ -48,7 +48,7 @@ fn grown(silhouette: Silhouette) -> Sight {
     marks: [],
     doomed: [],
     wound: [],
-    selected: start.squares().first_where(square => start.at(square) is not none),
+    selected: silhouette.first_cell(),
     ancestry: [],
     stump: none,
   }
