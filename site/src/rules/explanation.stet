@@ -1,8 +1,52 @@
-// What the page says about a missing square.
+// What the page says about a square: what it is, how it came to be, and why a cell is missing.
 import ./card { Card, Difference, Wanted }
 import ./dish { Color, Square }
 import ./gap { Coloring, Gap, Lead }
+import ./lineage { Cause }
+import ./marks { Mark }
+import ./outlook { Outlook }
 import ./reason { Chance, Mismatch }
+
+const no_neighbors = "No cell is next to it."
+
+pub fn heading(mark: Mark?, color: Color?) -> Text {
+  match (mark, color) {
+    (some(:missing), _) => "A cell is missing here"
+    (some(:extra), _) => "This cell is outside the shape"
+    (some(:restless), _) => "This square won't hold still"
+    (some(:contested), _) => "Births are competing here"
+    (none, some(shown)) => "A {shown.name} cell"
+    (none, none) => "An empty square"
+  }
+}
+
+pub fn cause_words(cause: Cause) -> Text {
+  match cause {
+    :first_cell => "The first cell"
+    :born(birth, beaten, seconders) => {
+      rivals = Set.of(beaten.map(rival => "card {rival.card + 1}'s {rival.color.name}"))
+      contest = if beaten.is_empty() { "" } else { ", beating {rivals.keys().join(" and ")}" }
+      others = card_names(seconders)
+      support = if seconders.is_empty() { "" } else { "; {others} sent {birth.color.name} too" }
+      "Born {birth.color.name} by card {birth.card + 1}{contest}{support}"
+    }
+    :turned(card, color) => "Turned {color.name} by card {card + 1}"
+    :died(card) => "Killed by card {card + 1}"
+    :cut_off => "Snipped off"
+  }
+}
+
+pub fn outlook_words(outlook: Outlook) -> Text {
+  match outlook {
+    :changes(cause) => "Next: {cause_words(cause).lower_ascii()}."
+    :obeys(card) => "It now obeys card {card + 1}."
+    :rests => "No card matches it, so it rests."
+    :alone => no_neighbors
+    :neighbors_rest => "No card matches the cells next to it."
+    :neighbors_obey(cards) =>
+      "The cells next to it obey {card_names(cards)}, and send no daughter here."
+  }
+}
 
 // There's a paragraph for the stump, or one for each card of each neighbor.
 pub fn explanation(gap: Gap, cards: [Card], square: Square) -> List<Text> {
@@ -19,9 +63,9 @@ pub fn explanation(gap: Gap, cards: [Card], square: Square) -> List<Text> {
       "Only {color.name} lives next to this square, and no card for that color sends a daughter here.",
     ]
     :no_card(colors) => [
-      "Its neighbors are {names(colors)}, and no card for those colors sends a daughter here.",
+      "Its neighbors are {color_names(colors)}, and no card for those colors sends a daughter here.",
     ]
-    :alone => ["No cell is next to it."]
+    :alone => [no_neighbors]
   }
 }
 
@@ -97,7 +141,9 @@ fn side(cell: Square, neighbor: Square) -> Text {
   }
 }
 
-fn names(colors: [Color]) -> Text {
+fn card_names(cards: [Size]) -> Text { cards.map(card => "card {card + 1}").join(" and ") }
+
+fn color_names(colors: [Color]) -> Text {
   last = colors.size - 1
   "{colors[..last].map(color => color.name).join(", ")} and {colors[last].name}"
 }

@@ -1,6 +1,6 @@
 // Traces a square back to the first cell, to show which cards made it what it is.
 import ./card { Card, first_match }
-import ./dish { Color, Direction, Dish, Square }
+import ./dish { Color, Dish, Square }
 import ./film { Film, one_step_apart }
 import ./growth { Birth, births_in, fate, winner }
 
@@ -218,41 +218,4 @@ fn explain_change(film: Film, position: Size, square: Square) -> Event {
   if film.frames[position].is_fresh_wound() { return Event { position, square, cause: :cut_off } }
   before = film.frames[position - 1].dish
   Event { position, square, cause: coming_change(film.trial.cards, before, square) else never }
-}
-
-pub fn Cause.words(self) -> Text {
-  match self {
-    :first_cell => "The first cell"
-    :born(birth, beaten, seconders) => {
-      rivals = Set.of(beaten.map(rival => "card {rival.card + 1}'s {rival.color.name}"))
-      contest = if beaten.is_empty() { "" } else { ", beating {rivals.keys().join(" and ")}" }
-      others = seconders.map(card => "card {card + 1}").join(" and ")
-      support = if seconders.is_empty() { "" } else { "; {others} sent {birth.color.name} too" }
-      "Born {birth.color.name} by card {birth.card + 1}{contest}{support}"
-    }
-    :turned(card, color) => "Turned {color.name} by card {card + 1}"
-    :died(card) => "Killed by card {card + 1}"
-    :cut_off => "Snipped off"
-  }
-}
-
-pub const no_neighbors = "No cell is next to it."
-
-// What the cards are doing about a square now.
-pub fn outlook(cards: [Card], dish: Dish, square: Square) -> Text {
-  if coming_change(cards, dish, square) is some(cause) {
-    return "Next: {cause.words().lower_ascii()}."
-  }
-
-  if dish.at(square) is not none {
-    obeyed = first_match(cards, dish, square) else return "No card matches it, so it rests."
-    return "It now obeys card {obeyed + 1}."
-  }
-
-  neighbors = Direction.all.map(direction => square.toward(direction))
-  if neighbors.all(neighbor => dish.at(neighbor) is none) { return no_neighbors }
-  in_use = Set.of(neighbors.filter_map(neighbor => first_match(cards, dish, neighbor)).sorted())
-  if in_use.is_empty() { return "No card matches the cells next to it." }
-  names = in_use.keys().map(card => "card {card + 1}").join(" and ")
-  "The cells next to it obey {names}, and send no daughter here."
 }

@@ -1,4 +1,5 @@
 import random
+import ./explanation { cause_words }
 import ./film { Film }
 import ./helpers { dish_of, random_cards }
 import ./notation { read_card }
@@ -8,7 +9,7 @@ import ./trial { Cut, Trial }
 fn story(written: [Str], cuts: [Cut], x: Int) -> List<Text> {
   film = Film(Trial(written.map(read_card), Silhouette("utO"), cuts))
   lineage(film, film.frames.size - 1, Square { x, y: 1 })
-    .map(event => "{event.position}: {event.cause.words()}")
+    .map(event => "{event.position}: {cause_words(event.cause)}")
 }
 
 const ripening = [
@@ -34,19 +35,6 @@ test "an empty square says whether it was cut, killed or never reached" {
   expect story(ripening, [], 0).is_empty()
 }
 
-test "the outlook names the winner and the loser of a contest" {
-  cards = ["???/?Y?/??? divide .../P../...", "???/?G?/??? divide .../..B/..."].map(read_card)
-  dish = dish_of("..G.Y..B")
-  expect [0, 1, 2, 3, 6, 7].map(x => outlook(cards, dish, Square { x, y: 0 })) == [
-    "No cell is next to it.",
-    "The cells next to it obey card 2, and send no daughter here.",
-    "It now obeys card 2.",
-    "Next: born pink by card 1, beating card 2's blue.",
-    "No card matches the cells next to it.",
-    "No card matches it, so it rests.",
-  ]
-}
-
 test "every living cell leads back to the first one" (seed: u32) {
   var rng = random.new(seed)
   cards = random_cards(edit rng)
@@ -68,7 +56,7 @@ test "a birth names each other card that sent its color once, in stack order" {
     "???/?P?/??? divide BBB/B.B/BBB",
   ].map(read_card)
   cause = coming_change(cards, dish_of("PBP/G.G/Y.Y"), Square { x: 1, y: 1 }) else panic("no birth")
-  expect cause.words()
+  expect cause_words(cause)
     == "Born blue by card 1, beating card 4's yellow and card 3's pink; "
       + "card 2 and card 4 sent blue too"
   expect cause.cards() == [0, 1, 3]

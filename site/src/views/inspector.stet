@@ -4,8 +4,9 @@ import ../desk
 import ../inspection
 import ../playback
 import ../rules/dish { Square }
-import ../rules/explanation { explanation }
-import ../rules/lineage { Event, no_neighbors, outlook }
+import ../rules/explanation { cause_words, explanation, heading, outlook_words }
+import ../rules/lineage { Event }
+import ../rules/outlook { outlook }
 import ./triumph { Triumph }
 import ./tiles { Swatch }
 
@@ -26,16 +27,16 @@ pub view Inspector() {
 
 view Report(square: Square) {
   color = playback.frame.dish.at(square)
+  mark = playback.marks.first_where(((marked, _)) => marked == square).map(((_, found)) => found)
   prospect = outlook(desk.cards, playback.frame.dish, square)
   paragraphs = inspection.gap.map(gap => explanation(gap, desk.cards, square)) else []
-  has_stump = inspection.gap?.stump_square() is not none
-  is_needless = paragraphs.has(prospect) or (has_stump and prospect == no_neighbors)
+  is_needless = inspection.gap is some(gap) and prospect.is_needless_beside(gap)
 
   <header>
     <div class="summary" aria-live="polite">
       if color is some(shown) { <Swatch shows={:colored(shown)}/> }
-      <h3>{title(square)}</h3>
-      if not is_needless { <p class="outlook muted">{prospect}</p> }
+      <h3>{heading(mark, color)}</h3>
+      if not is_needless { <p class="outlook muted">{outlook_words(prospect)}</p> }
       for i, paragraph in paragraphs key i { <p class="explanation">{paragraph}</p> }
     </div>
     if playback.can_snip(square) {
@@ -75,19 +76,7 @@ view Happening(happening: Event, is_own: Bool) {
         if frame.stage > 0 { " · cut {frame.stage}" }
         " · generation {frame.generation}"
       </small>
-      <span>{happening.cause.words()}</span>
+      <span>{cause_words(happening.cause)}</span>
     </button>
   </li>
-}
-
-fn title(square: Square) -> Text {
-  mark = playback.marks.first_where(((marked, _)) => marked == square).map(((_, mark)) => mark)
-  match (mark, playback.frame.dish.at(square)) {
-    (some(:missing), _) => "A cell is missing here"
-    (some(:extra), _) => "This cell is outside the shape"
-    (some(:restless), _) => "This square won't hold still"
-    (some(:contested), _) => "Births are competing here"
-    (none, some(color)) => "A {color.name} cell"
-    (none, none) => "An empty square"
-  }
 }
