@@ -5,6 +5,7 @@ import ../rules/design { is_name, longest_name, most_cards, most_cuts }
 import ../rules/dish { Color }
 import ../rules/level { Injury }
 import ../workshop
+import ./buttons { RemoveButton }
 import ./tiles { Swatch }
 
 pub view DesignForm() {
@@ -96,17 +97,14 @@ view Cuts() {
         >
           for choice in Injury.all { <option value={choice.name}>{choice.label}</option> }
         </select>
-        <button
+        <RemoveButton
           class="ghost icon small"
           aria-label="Remove cut {i + 1}"
           disabled={injuries.size == 1}
-          on.click={
-            // The next cut takes this one's place, under a double click's second half.
-            if event.click_count <= 1 { workshop.change(design => _ = design.injuries.remove(i)) }
-          }
+          on.remove={workshop.change(design => _ = design.injuries.remove(i))}
         >
           <Icon name={icons.trash_2}/>
-        </button>
+        </RemoveButton>
       </div>
     }
     if injuries.size < most_cuts {

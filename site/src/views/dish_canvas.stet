@@ -1,12 +1,11 @@
 import browser
 import ../canvas/layout { Layout }
 import ../canvas/scene { Scene, Sight }
-import ../canvas/shapes { Pen }
+import ../canvas/surface { wipe }
 import ../desk
 import ../game
 import ../inspection
 import ../playback
-import ../rules/dish { Dish }
 
 // The scissors stay away from a body that's only being previewed.
 live next_cut = if playback.mode != :idle and playback.frame.outcome == :whole {
@@ -74,17 +73,4 @@ fn animate(canvas: HTMLCanvasElement) {
     last_time = now
     scene.draw(pen, wipe(canvas, pen, playback.frame.dish), @sight)
   }
-}
-
-// Clears the canvas, and gives it one pixel for each of the screen's.
-pub fn wipe(canvas: HTMLCanvasElement, pen: Pen, dish: Dish) -> Layout {
-  (width, height) = (F64(canvas.client_width), F64(canvas.client_height))
-  density = window.device_pixel_ratio
-  pixels_across = (width * density).to_int_clamped(1, 8192)
-  pixels_down = (height * density).to_int_clamped(1, 8192)
-  if canvas.width != pixels_across { canvas.width = pixels_across }
-  if canvas.height != pixels_down { canvas.height = pixels_down }
-  pen.set_transform(density, 0, 0, density, 0, 0)
-  pen.clear_rect(0, 0, width, height)
-  Layout(dish, width, height)
 }

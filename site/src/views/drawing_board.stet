@@ -2,6 +2,7 @@
 import icons { Icon }
 import ../game
 import ../workshop
+import ./buttons { UndoAndRedo }
 import ./design_form { DesignForm }
 import ./grid { Brushes, Grid }
 import ./preview { Preview }
@@ -13,24 +14,13 @@ pub view DrawingBoard() {
   <div class="story">
     <h2>{game.design.name}</h2>
     <div class="actions">
-      <button
-        class="ghost icon small"
-        aria-label="Undo"
-        data-tip="Undo"
-        disabled={not workshop.history.can_undo()}
-        on.click={workshop.undo_change()}
-      >
-        <Icon name={icons.undo_2}/>
-      </button>
-      <button
-        class="ghost icon small"
-        aria-label="Redo"
-        data-tip="Redo"
-        disabled={not workshop.history.can_redo()}
-        on.click={workshop.redo_change()}
-      >
-        <Icon name={icons.redo_2}/>
-      </button>
+      <UndoAndRedo
+        is_small
+        can_undo={workshop.history.can_undo()}
+        can_redo={workshop.history.can_redo()}
+        on.undo={workshop.undo_change()}
+        on.redo={workshop.redo_change()}
+      />
       <CopyAndDelete/>
       <button class="primary small" disabled={not problems.is_empty()} on.click={workshop.play()}>
         <Icon name={icons.play}/>"Play it"

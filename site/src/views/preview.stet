@@ -1,11 +1,11 @@
 // A drawing as it will look in its dish, fully grown, with its first cell framed.
 import browser
 import ../canvas/scene { Scene, Sight }
+import ../canvas/surface { wipe }
 import ../rules/dish { Color }
 import ../rules/film { Frame }
 import ../rules/silhouette { Silhouette }
 import ../workshop
-import ./dish_canvas { wipe }
 
 live silhouette = workshop.drawing.silhouette()
 

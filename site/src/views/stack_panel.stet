@@ -8,6 +8,7 @@ import ../inspection
 import ../playback
 import ../rules/stack { Entry }
 import ../work
+import ./buttons { UndoAndRedo }
 import ./card_editor { CardEditor }
 import ./tiles { Swatch }
 
@@ -17,24 +18,12 @@ pub view StackPanel() {
       <h2>"Rule cards"</h2>
       <span class="count muted">"{desk.cards.size} of {game.challenge.allowance.cards}"</span>
       <EarlierStacks key={game.challenge.id}/>
-      <button
-        class="ghost icon"
-        aria-label="Undo"
-        data-tip="Undo"
-        disabled={not desk.history.can_undo()}
-        on.click={desk.undo_change()}
-      >
-        <Icon name={icons.undo_2}/>
-      </button>
-      <button
-        class="ghost icon"
-        aria-label="Redo"
-        data-tip="Redo"
-        disabled={not desk.history.can_redo()}
-        on.click={desk.redo_change()}
-      >
-        <Icon name={icons.redo_2}/>
-      </button>
+      <UndoAndRedo
+        can_undo={desk.history.can_undo()}
+        can_redo={desk.history.can_redo()}
+        on.undo={desk.undo_change()}
+        on.redo={desk.redo_change()}
+      />
       <button
         class="ghost icon"
         aria-label="Start over"

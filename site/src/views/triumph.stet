@@ -5,6 +5,7 @@ import ../game
 import ../navigation
 import ../playback
 import ../rules/levels { levels }
+import ./buttons { RemoveButton }
 
 pub view Triumph() {
   used = desk.cards.size
@@ -19,14 +20,9 @@ pub view Triumph() {
       <header>
         <h3>"It regrows!"</h3>
         if spare > 0 {
-          // The shorter stack may bring the button straight back, under a double click's second
-          // half.
-          <button
-            class="small clear"
-            on.click={if event.click_count <= 1 { desk.remove_idle_cards() }}
-          >
+          <RemoveButton class="small clear" on.remove={desk.remove_idle_cards()}>
             "Remove {spare.with_noun("idle card", "idle cards")}"
-          </button>
+          </RemoveButton>
         }
       </header>
       <p>
