@@ -8,7 +8,7 @@ import ./views/inspector { Inspector }
 import ./views/transport { Stages, Transport }
 import ./views/stack_panel { StackPanel }
 import ./desk
-import ./game
+import ./lifetime { PerLizard }
 import ./navigation
 import ./rules/lizard { Lizard }
 import ./workshop
@@ -55,10 +55,9 @@ view Page() {
     <main>
       <tabs.Panel id="levels" class="puzzle">
         if workshop.is_open {
-          <DrawingBoard key={game.challenge.id}/>
+          <PerLizard><DrawingBoard/></PerLizard>
         } else {
-          // The key closes its dialogs when the lizard goes, so they never turn to another.
-          <Story key={game.challenge.id}/>
+          <PerLizard><Story/></PerLizard>
           <section class="bench" aria-label="Bench">
             <Stages/>
             <DishCanvas/>

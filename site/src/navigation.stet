@@ -4,6 +4,7 @@
 // and `turn_to` and `follow_other_tab` say which of them has to.
 import ./desk
 import ./game
+import ./lifetime
 import ./shelf
 import ./workshop
 import ./rules/card { Card }
@@ -43,11 +44,10 @@ pub action start_blank() {
 pub action start_copy() {
   skip if running
 
-  // Leaving may find that another tab has deleted the lizard, and then there's nothing to copy.
-  id = copy game.challenge.id
-  if await workshop.leave() and game.challenge.id == id {
-    start_drawing(game.design.copied(), desk.cards)
-  }
+  await lifetime.ask_then(
+    () => await workshop.leave(),
+    () => start_drawing(game.design.copied(), desk.cards),
+  )
 }
 
 fn start_drawing(design: Design, cards: [Card]) {

@@ -5,6 +5,7 @@ import widgets/menus
 import ../desk
 import ../game
 import ../inspection
+import ../lifetime { PerLizard }
 import ../playback
 import ../rules/stack { Entry }
 import ../work
@@ -17,7 +18,7 @@ pub view StackPanel() {
     <header>
       <h2>"Rule cards"</h2>
       <span class="count muted">"{desk.cards.size} of {game.challenge.allowance.cards}"</span>
-      <EarlierStacks key={game.challenge.id}/>
+      <PerLizard><EarlierStacks/></PerLizard>
       <UndoAndRedo
         can_undo={desk.history.can_undo()}
         can_redo={desk.history.can_redo()}

@@ -2,6 +2,7 @@
 import icons { Icon }
 import widgets/dialog
 import ../game
+import ../lifetime
 import ../navigation
 import ../workshop
 import ./help { Hint }
@@ -54,18 +55,18 @@ pub view CopyAndDelete() {
 action ask_to_delete() {
   skip if running
 
-  // The question is withdrawn if the lizard goes, as when another tab deletes it.
-  (id, name) = (copy game.challenge.id, copy game.challenge.name)
-  await race(() => await delete_if_sure(id, name), () => await until game.challenge.id != id)
+  await lifetime.ask_then(
+    () => await confirm_deletion(),
+    () => navigation.delete_lizard(copy game.challenge.id),
+  )
 }
 
-fn delete_if_sure(id: Text, name: Text) {
-  is_sure = await dialog.confirm(
-    "Delete {name}?",
+fn confirm_deletion() -> Bool {
+  await dialog.confirm(
+    "Delete {game.challenge.name}?",
     detail: "Its drawing, cards and medal will be gone for good. Links to it will still work.",
     accept: "Delete it",
     decline: "Keep it",
     is_destructive: true,
   )
-  if is_sure { navigation.delete_lizard(id) }
 }

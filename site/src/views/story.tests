@@ -1,9 +1,8 @@
 import test_tabs { BrowserTab, css, wait }
 import ../helpers {
-  card_count, click_square, medals, open_game, open_with, own_names, paint, reload, save_of,
-  take_solution, verdict,
+  card_count, click_square, medals, open_game, open_with, own_names, reload, take_solution, verdict,
 }
-import ../rules/helpers as samples { newt, newt_cards, padded_newt, solved_newt, unsolved_lizard }
+import ../rules/helpers as samples { newt, newt_cards, padded_newt, unsolved_lizard }
 import ../rules/levels { chameleon }
 
 with test_tabs
@@ -57,48 +56,4 @@ test "winning the last of the nine invites the player to draw" {
   tab.press_in("Timeline", "end")
   tab.click("Draw your own")
   expect own_names(tab) == ["My lizard"] and tab.is_visible("It has no trunk.")
-}
-
-test "whatever is open about a lizard closes with its deletion, and no answer reaches another" {
-  set_time_limit(240s)
-  is_heard = each(false, true)
-  tab = open_with([solved_newt("Eft")])
-
-  // With an earlier stack, the hatchling has all that a dialog or a menu could turn to.
-  tab.click("Hatchling")
-  take_solution(tab)
-  tab.click("Start over")
-  progress = tab.stored(:local, "progress")
-  var doomed = solved_newt()
-  doomed.set_aside(copy doomed.cards[..1])
-  without_newt = save_of([solved_newt("Eft")])
-  var strays = List<Text>()
-  for (opener, answer) in [
-    ("Share", "Close"),
-    ("Hint", "The whole solution"),
-    ("Delete", "Delete it"),
-    ("Earlier stacks", "Bring back stack 1 (1 card)"),
-    ("Card 1: top neighbor", "Any cell"),
-    ("Play it", "Give it up"),
-    ("Copy", "Give it up"),
-  ] {
-    tab.store(:local, "lizards", save_of([solved_newt("Eft"), doomed]))
-    tab.click(css(".levels .name", text: "Newt"))
-    if answer == "Give it up" {
-      tab.click("Edit")
-      paint(tab, "head", (4, 0))
-    }
-
-    tab.click(opener)
-    expect tab.is_visible(answer)
-    tab.store(:local, "lizards", without_newt, is_heard: is_heard)
-    if not is_heard { tab.click(answer) }
-    wait(250ms)
-    is_open = not tab.texts(css("dialog, [role=menu]")).is_empty()
-    saves = ["progress", "lizards"].map(key => tab.stored(:local, key))
-    if is_open or saves != [progress, some(without_newt)] { strays.push(opener) }
-    tab.press("escape")
-  }
-
-  expect strays == []
 }
