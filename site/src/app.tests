@@ -4,7 +4,7 @@ import ./rules/notation { read_card }
 import ./rules/design { Design }
 import ./rules/helpers as samples { idle_in_turn, solved_newt }
 import ./helpers {
-  card_count, click_square, finish_hatchling, open_and_win, open_game, open_level_with,
+  card_count, click_square, finish_hatchling, medals, open_and_win, open_game, open_level_with,
   take_solution, verdict,
 }
 
@@ -15,6 +15,17 @@ test "the page opens on the hatchling, and any lizard can be picked" {
   expect tab.texts(css(".story h2")) == ["Hatchling"]
   tab.click("Gecko")
   expect tab.texts(css(".story h2")) == ["Gecko"]
+}
+
+test "the README's first win goes as it says" {
+  tab = open_game()
+  expect verdict(tab) == "It stopped growing with 2 cells missing."
+  finish_hatchling(tab)
+  expect tab.texts("Card 3: color") == ["A yellow cell"]
+  expect verdict(tab) == "That's the shape, and it holds still. But can it heal?"
+  tab.click("Run the test")
+  wait(8s)
+  expect tab.is_visible("It regrows!") and medals(tab) == "★"
 }
 
 test "the keys for Undo and Redo swap between a player's cards and a solution" {
