@@ -188,9 +188,8 @@ the growth and the healing of each cut, and a *frame* is one step on the timelin
 - **Trials** (trial.stet). Each cut is made in the whole body that the last stage left, and removes
   just its own squares. A trial goes on until a stage fails, and passes exactly when the growth and
   the healing of every cut end whole.
-- **Frames** (film.stet). The frames are a trial's generations, once each and in order, with each
-  outcome on its stage's last. The win comes with the frame where the last wound is healed, no
-  sooner.
+- **Frames** (film.stet). A trial's generations are shown once each and in order, with each outcome
+  on its stage's last frame. The win comes when the last wound is shown healed, and no sooner.
 - **Traces** (lineage.stet). Every event in a square's trace happened in the frame that it names, by
   the card or the cut that it names. A birth names exactly the cards that sent a daughter there, as
   *What a square tells you* lists and orders them. No change is left out, from the cell's birth on,
@@ -205,8 +204,7 @@ the growth and the healing of each cut, and a *frame* is one step on the timelin
   the neighbors'. A square that a daughter is sent to is never said to have no card or no neighbor.
 - **Marks** (marks.stet). When a stage ends, just these are marked: cells outside the shape, gaps in
   it, and other squares that would change. So on a dish that holds the silhouette, a body has no
-  marks exactly when it's whole. Before that, just the empty squares where colors compete are
-  marked.
+  marks exactly when it's whole. Until then, marks are just on empty squares where colors compete.
 - **Idle cards** (idle.stet, stack.stet). A card is called idle exactly when it fits the definition
   above. Only idle cards are picked for removal, and all are if the stack passes without them. The
   others stay unchanged and in order. This holds a click at a time: the shorter stack is judged
@@ -244,11 +242,10 @@ the growth and the healing of each cut, and a *frame* is one step on the timelin
 
 ## Where the proofs stop
 
-- **At the page.** Three things aren't proved, but are checked after each event in the page tests:
-  the frames are a trial of the cards on show and the open level, the stack has that level's limits,
-  and its cards are the saved ones. It's only tested that the page reports each win and puts a
-  swapped stack under *Earlier stacks*, and that an own lizard's target, hint and link come from its
-  solution.
+- **At the page.** Three things aren't proved, but the page tests check them after each event: the
+  frames are a trial of the cards on show and the open level, the stack has that level's limits, and
+  its cards are the saved ones. It's only tested that the page reports each win and puts a swapped
+  stack under *Earlier stacks*, and that an own lizard's solution gives its target, hint and link.
 - **At turning a drawing into a puzzle.** Counting a body's pieces, placing its squares in the dish,
   and that cropping it for a link leaves the same dish, are only tested. What's proved about
   drawings, own lizards' medals and links relies on these.
